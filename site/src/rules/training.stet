@@ -1,0 +1,108 @@
+// What the rat has learned, and how a click's credit changes it.
+import ./credit { Credit }
+import ./moves { Move, Prompt, Quirk, Trick, all_moves }
+import ./units { Percent, toward }
+
+const first_skill = 20
+
+// A habit is firm from this strength on, and a quirk is a superstition from that one.
+pub const firm_habit = 50
+const superstitious_habit = 15
+
+// A skill is how close her usual attempt at a trick comes. A habit is how much she favors a move
+// after a prompt.
+pub type Training { skills: [Percent; 3], habits: [[Percent; 7]; 3] }
+
+pub fn Training.new() -> Training { Training { skills: [first_skill; 3], habits: [[0; 7]; 3] } }
+
+pub fn Training.skill(self, trick: Trick) -> Percent { @skills[Int(trick)] }
+
+pub fn Training.habit(self, prompt: Prompt, move: Move) -> Percent {
+  @habits[Int(prompt)][move.index()]
+}
+
+pub fn Training.has_mastered(self, trick: Trick) -> Bool { @skill(trick) == 100 }
+
+// Whether she firmly goes on to this trick from the step before it.
+pub fn Training.is_linked_to(self, trick: Trick) -> Bool {
+  @habit(trick.prompt(), :trick(trick)) >= firm_habit
+}
+
+// Whether she knows this trick, and all the way from it to the open safe.
+pub fn Training.knows_ending_from(self, trick: Trick) -> Bool {
+  from_tug = @has_mastered(:tug)
+  from_reach = @has_mastered(:reach) and @is_linked_to(:tug) and from_tug
+  match trick {
+    :tug => from_tug
+    :reach => from_reach
+    :turn => @has_mastered(:turn) and @is_linked_to(:reach) and from_reach
+  }
+}
+
+pub fn Training.superstitions(self, prompt: Prompt) -> List<Quirk> {
+  Quirk.all.filter(quirk => @habit(prompt, :quirk(quirk)) >= superstitious_habit)
+}
+
+// Learns from one click, whose credits have the latest first.
+pub fn Training.learn(edit self, credits: [Credit]) {
+  // She never grows fonder of a move, or changes a skill, without credit for it.
+  claim every prompt: Prompt {
+    every move: Move {
+      @habit(prompt, move) <= old @habit(prompt, move)
+        or credits.any(credit => credit.deed.prompt == prompt and credit.deed.act.move() == move)
+    }
+  }
+
+  claim every trick: Trick {
+    @skill(trick) == old @skill(trick)
+      or credits.any(credit => credit.deed.act.move() == :trick(trick))
+  }
+
+  for credit in reverse credits {
+    @reinforce(credit.deed.prompt, credit.deed.act.move(), credit.amount)
+  }
+
+  // Only her latest try at a trick shapes it. Otherwise, the poor try that a trainer rightly let
+  // pass would spoil the good one after it.
+  for trick in Trick.all {
+    credit = credits.first_where(it => it.deed.act.move() == :trick(trick)) else continue
+    if credit.deed.act is :attempt(_, closeness) { @shape(trick, closeness, credit.amount) }
+  }
+}
+
+// Draws her usual attempt toward one that was rewarded, for better or worse.
+fn Training.shape(edit self, trick: Trick, closeness: Percent, amount: Percent) {
+  spec usual = old @skill(trick)
+  claim if closeness > usual and amount > 0 { usual < @skill(trick) <= closeness }
+  claim if closeness <= usual { closeness <= @skill(trick) <= usual }
+
+  rate = if closeness > @skill(trick) { amount } else { amount / 2 }
+  @skills[Int(trick)] = toward(@skill(trick), closeness, rate)
+}
+
+// Makes a move likelier after a prompt, at the cost of the other moves there.
+fn Training.reinforce(edit self, prompt: Prompt, move: Move, amount: Percent) {
+  // A chain grows only from its end: one trick links to another only if she knows the rest.
+  claim if prompt != :cue and move is :trick(next) and not old @knows_ending_from(next) {
+    identical(self, old self)
+  }
+
+  if prompt != :cue and move is :trick(next) and not @knows_ending_from(next) { return }
+
+  rate = amount * 2 / 5
+  for other in all_moves {
+    edit habit = @habits[Int(prompt)][other.index()]
+    habit = if other == move {
+      toward(habit, 100, rate)
+    } else {
+      toward(habit, 0, rate / rivalry_divisor(move, other))
+    }
+  }
+}
+
+// A quirk hardly gets in the way of a trick, which is why a superstition is so slow to fade.
+table rivalry_divisor(rewarded: Move, other: Move) -> Int {
+  :trick(_) | :trick(_) => 1
+  :quirk(_) | :quirk(_) => 1
+  _         | _         => 6
+}

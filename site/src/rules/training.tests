@@ -1,0 +1,57 @@
+import ./helpers { credit_for, reward, star_training }
+
+test "a closer attempt pulls her skill up, and a poorer one pulls it down half as hard" {
+  var training = Training()
+  training.learn([credit_for(:cue, :attempt(:tug, 40), amount: 50)])
+  expect training.skill(:tug) == 30
+  training.learn([credit_for(:cue, :attempt(:tug, 10), amount: 50)])
+  expect Trick.all.map(trick => training.skill(trick)) == [20, 20, 25]
+}
+
+test "a poor try just before a good one doesn't spoil it" {
+  var training = Training()
+  training.learn([
+    credit_for(:cue, :attempt(:tug, 22), amount: 50),
+    credit_for(:cue, :attempt(:tug, 1), amount: 25),
+  ])
+  expect training.skill(:tug) == 21
+}
+
+test "the trick that was rewarded lately takes over from the one before" {
+  var training = Training()
+  reward(edit training, :cue, :attempt(:tug, 100), times: 2)
+  expect training.habit(:cue, :trick(:tug)) == 64
+  reward(edit training, :cue, :attempt(:reach, 100))
+  expect training.habit(:cue, :trick(:tug)) == 38
+  expect training.habit(:cue, :trick(:reach)) == 40
+}
+
+test "the same lessons make a chain when the last link comes first, and not otherwise" {
+  var forward = Training()
+  for trick in Trick.all { reward(edit forward, :cue, :attempt(trick, 100)) }
+  var backward = copy forward
+
+  reward(edit forward, :after_turn, :attempt(:reach, 100), times: 5)
+  reward(edit forward, :after_reach, :attempt(:tug, 100), times: 5)
+  expect forward.knows_ending_from(:reach) and not forward.knows_ending_from(:turn)
+
+  reward(edit backward, :after_reach, :attempt(:tug, 100), times: 5)
+  reward(edit backward, :after_turn, :attempt(:reach, 100), times: 5)
+  expect backward.knows_ending_from(:turn)
+}
+
+test "nothing links to a trick that she hasn't mastered" {
+  var training = Training()
+  reward(edit training, :after_reach, :attempt(:tug, 99), times: 5)
+  expect training.habit(:after_reach, :trick(:tug)) == 0
+}
+
+test "one stray click makes a superstition, which takes many clean ones to fade" {
+  var training = star_training()
+  reward(edit training, :after_turn, :fidget(:twirl))
+  expect training.superstitions(:cue).is_empty()
+  reward(edit training, :after_turn, :attempt(:reach, 100), times: 8)
+  expect training.superstitions(:after_turn) == [:twirl]
+  reward(edit training, :after_turn, :attempt(:reach, 100), times: 8)
+  expect training.superstitions(:after_turn).is_empty()
+}
