@@ -1,0 +1,41 @@
+import ./helpers { reward, star_training }
+
+const turn = Act.attempt(:turn, 100)
+const reach = Act.attempt(:reach, 100)
+const tug = Act.attempt(:tug, 100)
+const twirl = Act.fidget(:twirl)
+
+test "only steps that are completed in order score" {
+  expect score([]) == 0
+  expect score([turn, reach, tug]) == 3
+  expect score([twirl, turn, twirl, reach, twirl, tug]) == 3
+  expect score([reach, tug]) == 0
+  expect score([turn, tug]) == 1
+  expect score([reach, turn, tug]) == 1
+  expect score([turn, turn, turn]) == 1
+  expect score([turn, :attempt(:reach, 99), tug]) == 1
+  expect score([reach, turn, reach]) == 2
+}
+
+test "each act is marked with the reason, and a quirk is a superstition only where she learned it" {
+  var training = star_training()
+  reward(edit training, :after_turn, twirl)
+  acts = [twirl, reach, turn, twirl, turn, :attempt(:reach, 60), reach, tug]
+  expect marks(acts, training).map(mark => mark.verdict)
+    == [:distraction, :out_of_order, :counts, :superstition, :encore, :unfinished, :counts, :counts]
+}
+
+test "the marks that count add up to the score" (tries: List<(Trick, Bool)>) {
+  acts = tries.map(((trick, is_whole)) => Act.attempt(trick, if is_whole { 100 } else { 99 }))
+  expect marks(acts, Training()).count(mark => mark.verdict == :counts) == score(acts)
+}
+
+test "an untrained rat never scores, and a star nearly always has full marks" {
+  var rng = random.new(1), full_marks = 0
+  for _ in 0..500 {
+    expect score(perform(Training(), edit rng)) == 0
+    if score(perform(star_training(), edit rng)) == 3 { full_marks += 1 }
+  }
+
+  expect full_marks > 450
+}
