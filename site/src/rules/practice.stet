@@ -1,0 +1,156 @@
+// A training session as it runs: the rat moves, and the trainer clicks and gives treats.
+import random { Rng }
+import ./beat { Beat, sitting_at_home }
+import ./choice { Situation }
+import ./clicker { Clicker }
+import ./credit { Credit, Deed }
+import ./moves { Act, Move, Prompt, Trick }
+import ./training { Training }
+import ./units { Milliseconds, Percent }
+
+pub const pocket_size = 20
+
+pub type Treats = Int where 0 <= it <= pocket_size
+pub type Day = Int where it >= 1
+
+// What lasts from one session to the next.
+pub data Progress {
+  training: Training = Training(),
+  click_value: Percent = 0,
+  pocket: Treats = pocket_size,
+  day: Day = 1,
+  props: List<Trick> = [:turn, :reach, :tug],
+}
+
+pub data Click { time: Milliseconds, value: Percent, credits: List<Credit> }
+pub data Treat { time: Milliseconds, paid_for_click: Bool }
+
+pub type Practice {
+  pub readonly training: Training,
+  pub readonly clicker: Clicker,
+  pub readonly pocket: Treats,
+  pub readonly day: Day,
+  pub readonly situation: Situation,
+  pub readonly now: Milliseconds = 0,
+  pub readonly beat: Beat = sitting_at_home(0),
+  pub readonly deeds: List<Deed> = [],
+  pub readonly last_click: Click? = none,
+  pub readonly last_treat: Treat? = none,
+  pub readonly has_treat_waiting: Bool = false,
+  rng: Rng,
+}
+
+pub fn Practice.new(progress: Progress, seed: Int) -> Practice {
+  Practice {
+    training: progress.training,
+    clicker: Clicker(value: progress.click_value),
+    pocket: progress.pocket,
+    day: progress.day,
+    situation: Situation { props: progress.props },
+    rng: random.new(seed),
+  }
+}
+
+// A click that's still owed its treat is counted as unpaid, so that leaving doesn't excuse it.
+pub fn Practice.progress(self) -> Progress {
+  Progress {
+    training: @training,
+    click_value: @clicker.value_if_unpaid(),
+    pocket: @pocket,
+    day: @day,
+    props: @situation.props,
+  }
+}
+
+pub fn Practice.treats_given(self) -> Int { @day * pocket_size - @pocket }
+
+pub fn Practice.act_under_way(self) -> Act? { @beat.act_under_way(@now) }
+
+pub fn Practice.advance(edit self, elapsed: Milliseconds) {
+  // Time alone teaches her nothing, and makes her forget nothing.
+  claim identical(@training, old @training) and @clicker.value <= old @clicker.value
+
+  @now += elapsed
+  @clicker.wait_until(@now)
+  if @now < @beat.ends() { return }
+
+  match @beat.activity {
+    :act(act) => @situation.follow(act)
+    :eat => {
+      @has_treat_waiting = false
+      @start_from_cue()
+    }
+    :sit | :bow => {}
+  }
+
+  @move_on()
+}
+
+pub fn Practice.click(edit self) {
+  // A click that doesn't mean food teaches nothing.
+  claim if old @clicker.value == 0 { identical(@training, old @training) }
+
+  // What she's only about to do gains nothing from it.
+  claim every prompt: Prompt {
+    every move: Move {
+      @training.habit(prompt, move) <= old @training.habit(prompt, move)
+        or @deeds.any(deed => deed.act.move() == move and deed.begins < @now)
+    }
+  }
+
+  @clicker.click(@now)
+  credits = credit.for_click(@deeds, @now, @clicker.value)
+  @training.learn(credits)
+  @last_click = Click { time: @now, value: @clicker.value, credits }
+}
+
+pub fn Practice.treat(edit self) {
+  claim identical(@training, old @training)
+  claim if old @pocket == 0 { identical(self, old self) } else { @pocket == old @pocket - 1 }
+
+  if @pocket == 0 { return }
+  @pocket -= 1
+  paid_for_click = @clicker.treat(@now)
+  @last_treat = Treat { time: @now, paid_for_click }
+  @has_treat_waiting = true
+
+  // She finishes what she has started before she comes for it.
+  if @act_under_way() is none { @move_on() }
+}
+
+// Uncovers these props, and covers the rest.
+pub fn Practice.set_props(edit self, props: [Trick]) {
+  @situation = Situation { props: Trick.all.filter(trick => props.has(trick)) }
+  if @beat.activity is :act(:attempt(trick, _)) and not props.has(trick) { @move_on() }
+}
+
+// A day lasts for as long as its treats do.
+pub fn Practice.start_next_day(edit self) {
+  if @pocket > 0 { return }
+  @day += 1
+  @pocket = pocket_size
+  @clicker = Clicker(value: @clicker.value_if_unpaid())
+  @beat = sitting_at_home(@now)
+  @has_treat_waiting = false
+  @start_from_cue()
+}
+
+// Each try at the routine stands alone, so a later click says nothing about this one.
+fn Practice.start_from_cue(edit self) {
+  @situation = Situation { props: @situation.props }
+  @deeds.clear()
+}
+
+// Sets off on the next beat. If she hadn't begun the last one, then it never happened.
+fn Practice.move_on(edit self) {
+  now = @now
+  @deeds.retain(deed => 0 < now - deed.begins < credit.memory_span)
+  if @has_treat_waiting {
+    @beat = @beat.next(:eat, now, edit @rng)
+    return
+  }
+
+  act = choice.next_act(@training, @situation, edit @rng)
+  @beat = @beat.next(:act(act), now, edit @rng)
+  @deeds.push(Deed { act, prompt: @situation.prompt, begins: @beat.begins() })
+}

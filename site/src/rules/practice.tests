@@ -1,0 +1,66 @@
+import ./helpers { star_training }
+
+fn charged(props: List<Trick>) -> Practice { Practice(Progress { click_value: 100, props }, 3) }
+
+fn Practice.run_until(edit self, is_done: fn(Practice) -> Bool) {
+  for _ in 0..6000 {
+    if is_done(self) { return }
+    @advance(20)
+  }
+
+  panic("it didn't happen within two minutes")
+}
+
+fn Practice.is_walking_to_prop(self) -> Bool {
+  @beat.activity is :act(:attempt(_, _)) and @act_under_way() is none
+}
+
+test "a click while she walks to the safe is too early to shape the tug" {
+  var practice = charged([:tug])
+  practice.run_until(it => it.is_walking_to_prop())
+  practice.click()
+  expect practice.training.skill(:tug) == 20
+  expect practice.training.habit(:cue, :trick(:tug)) == 0
+}
+
+test "a click during a closer attempt makes that her usual one" {
+  var practice = charged([:tug])
+  practice.run_until(it => it.act_under_way() is some(:attempt(_, 30..=100)))
+  practice.click()
+  expect practice.act_under_way() == :attempt(:tug, practice.training.skill(:tug))
+}
+
+test "she finishes her trick, eats the treat, and starts again from the cue" {
+  var practice = Practice(Progress { training: star_training(), click_value: 100 }, 3)
+  practice.run_until(it => it.act_under_way() == :attempt(:reach, 100))
+  practice.treat()
+  expect practice.act_under_way() == :attempt(:reach, 100)
+  practice.run_until(it => it.beat.activity == :eat)
+  practice.run_until(it => it.beat.activity != :eat)
+  expect practice.situation.prompt == :cue and not practice.has_treat_waiting
+  practice.click()
+  expect practice.last_click is some(click) and click.credits.is_empty()
+}
+
+test "a try that she gave up on the way gets no credit later" {
+  var practice = charged([:tug])
+  practice.run_until(it => it.is_walking_to_prop())
+  would_begin = practice.beat.begins()
+  if each(true, false) { practice.treat() } else { practice.set_props([]) }
+  practice.run_until(it => it.now > would_begin)
+  practice.click()
+  expect practice.training.habit(:cue, :trick(:tug)) == 0
+}
+
+test "the pocket is refilled only once it's empty, and tomorrow's treat doesn't pay for today's click" {
+  var practice = charged([])
+  practice.treat()
+  practice.start_next_day()
+  expect (practice.day, practice.pocket) == (1, 19)
+  for _ in 0..25 { practice.treat() }
+  practice.click()
+  practice.start_next_day()
+  practice.treat()
+  expect (practice.day, practice.pocket, practice.treats_given()) == (2, 19, 21)
+  expect practice.clicker.value == 88
+}
