@@ -76,8 +76,7 @@ fn Training.shape(edit self, trick: Trick, closeness: Percent, amount: Percent) 
   claim if closeness > usual and amount > 0 { usual < @skill(trick) <= closeness }
   claim if closeness <= usual { closeness <= @skill(trick) <= usual }
 
-  rate = if closeness > @skill(trick) { amount } else { amount / 2 }
-  @skills[Int(trick)] = toward(@skill(trick), closeness, rate)
+  @skills[Int(trick)] = toward(@skill(trick), closeness, amount)
 }
 
 // Makes a move likelier after a prompt, at the cost of the other moves there.

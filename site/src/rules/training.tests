@@ -1,11 +1,11 @@
 import ./helpers { credit_for, reward, star_training }
 
-test "a closer attempt pulls her skill up, and a poorer one pulls it down half as hard" {
+test "a closer attempt pulls her skill up, and a poorer one pulls it down" {
   var training = Training()
   training.learn([credit_for(:cue, :attempt(:tug, 40), amount: 50)])
   expect training.skill(:tug) == 30
-  training.learn([credit_for(:cue, :attempt(:tug, 10), amount: 50)])
-  expect Trick.all.map(trick => training.skill(trick)) == [20, 20, 25]
+  training.learn([credit_for(:cue, :attempt(:tug, 14), amount: 50)])
+  expect Trick.all.map(trick => training.skill(trick)) == [20, 20, 22]
 }
 
 test "a poor try just before a good one doesn't spoil it" {

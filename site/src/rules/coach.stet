@@ -1,0 +1,66 @@
+// The lesson plan. The coach only gives advice, and the rat learns the same way without it.
+import ./moves { Act, Trick }
+import ./practice { Practice }
+import ./training { Training, firm_habit }
+
+// A click that's worth this much is good enough to teach with.
+pub const charged_value = 60
+
+// `props` are the ones to have uncovered.
+pub table Lesson | title: Str                 | props: [Trick] {
+  charge         | "Make the click mean food" | []
+  shape_tug      | "Shape the tug"            | [:tug]
+  shape_reach    | "Shape the reach"          | [:reach]
+  link_reach     | "Link reach to tug"        | [:reach, :tug]
+  shape_turn     | "Shape the turn"           | [:turn]
+  link_turn      | "Link the whole routine"   | [:turn, :reach, :tug]
+  show           | "Show night"               | [:turn, :reach, :tug]
+}
+
+pub fn lesson(practice: Practice) -> Lesson {
+  Lesson.all.first_where(it => not it.is_done(practice)) else :show
+}
+
+pub fn Lesson.is_done(self, practice: Practice) -> Bool {
+  training = practice.training
+  match self {
+    :charge => practice.clicker.value >= charged_value
+    :shape_tug => training.has_mastered(:tug)
+    :shape_reach => opens_with(training, :reach) or training.knows_ending_from(:reach)
+    :link_reach => training.knows_ending_from(:reach)
+    :shape_turn => opens_with(training, :turn)
+    :link_turn => training.knows_ending_from(:turn)
+    :show => false
+  }
+}
+
+// A trick can't be linked to the next one until she offers it of her own accord.
+fn opens_with(training: Training, trick: Trick) -> Bool {
+  training.has_mastered(trick) and training.habit(:cue, :trick(trick)) >= firm_habit
+}
+
+pub fn Lesson.suits(self, props: [Trick]) -> Bool { self == :charge or @props == props }
+
+// Whether the lesson calls for a click at this moment.
+pub fn wants_click(practice: Practice) -> Bool {
+  :attempt(trick, closeness) = (practice.act_under_way() else return false) else return false
+  if practice.pocket == 0 or has_clicked_this_beat(practice) { return false }
+
+  current = lesson(practice)
+  ends_chain = trick == :tug and closeness == 100 and practice.situation.prompt == :after_reach
+  match current {
+    :charge => false
+    :shape_tug | :shape_reach | :shape_turn =>
+      current.props.has(trick) and (closeness == 100 or closeness > practice.training.skill(trick))
+    :link_reach => ends_chain
+    :link_turn | :show => ends_chain and turned_before_reaching(practice)
+  }
+}
+
+fn has_clicked_this_beat(practice: Practice) -> Bool {
+  practice.last_click is some(click) and click.time > practice.beat.begins()
+}
+
+fn turned_before_reaching(practice: Practice) -> Bool {
+  practice.deeds.last_where(deed => deed.act.completed() == :reach)?.prompt == :after_turn
+}

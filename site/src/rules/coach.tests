@@ -1,0 +1,99 @@
+// Whole games, played by simulated trainers.
+import random
+import ./helpers { credit_for, star_training }
+import ./moves { Prompt }
+import ./practice { Progress }
+import ./show
+
+const frame = 50
+
+fn pass_time(edit practice: Practice, time: Int) {
+  for _ in 0..time / frame { practice.advance(frame) }
+}
+
+// Clicks `reaction` milliseconds after each sight that `is_worthy` likes, and then gives a treat.
+fn train_until(
+  edit practice: Practice,
+  goal: Lesson,
+  reaction: Int,
+  is_worthy: fn(Practice) -> Bool,
+) {
+  while lesson(practice) != goal and practice.now < 30m.ms() {
+    practice.advance(frame)
+    if lesson(practice) != :charge and not is_worthy(practice) { continue }
+    pass_time(edit practice, reaction)
+    practice.click()
+    pass_time(edit practice, 500)
+    practice.treat()
+    practice.start_next_day()
+    if not lesson(practice).suits(practice.situation.props) {
+      practice.set_props(lesson(practice).props)
+    }
+  }
+}
+
+fn full_marks_in_100_shows(training: Training) -> Int {
+  var rng = random.new(5), count = 0
+  for _ in 0..100 {
+    if show.score(show.perform(training, edit rng)) == 3 { count += 1 }
+  }
+
+  count
+}
+
+test "a trainer who follows the coach has a star within eight minutes and three days" {
+  var practice = Practice(Progress {}, each(0..20))
+  train_until(edit practice, :show, 600, wants_click)
+  expect practice.now < 8m.ms() and practice.day <= 3
+  expect full_marks_in_100_shows(practice.training) >= 75
+}
+
+test "even a careful trainer usually leaves her with a superstition" {
+  var superstitious = 0
+  for seed in 0..20 {
+    var practice = Practice(Progress {}, seed)
+    train_until(edit practice, :show, 600, wants_click)
+    if Prompt.all.any(prompt => not practice.training.superstitions(prompt).is_empty()) {
+      superstitious += 1
+    }
+  }
+
+  expect superstitious >= 15
+}
+
+// The treats that ten rats need to master the tug.
+fn cost_of_tug(reaction: Int, is_worthy: fn(Practice) -> Bool) -> Int {
+  var treats = 0
+  for seed in 0..10 {
+    var practice = Practice(Progress { click_value: 100, props: [:tug] }, seed)
+    train_until(edit practice, :shape_reach, reaction, is_worthy)
+    treats += practice.treats_given()
+  }
+
+  treats
+}
+
+fn is_any_new_attempt(practice: Practice) -> Bool {
+  practice.act_under_way() is some(:attempt(_, _)) and not has_clicked_this_beat(practice)
+}
+
+test "rewarding only closer attempts, and promptly, is what pays" {
+  careful = cost_of_tug(600, wants_click)
+  expect cost_of_tug(600, is_any_new_attempt) > careful * 2
+  expect cost_of_tug(3000, wants_click) > careful * 2
+}
+
+test "the coach can rescue a rat from any muddle" (muddle: List<(Prompt, Act)>, seed: u8) {
+  var training = Training()
+  for (prompt, act) in muddle { training.learn([credit_for(prompt, act)]) }
+  var practice = Practice(Progress { training }, seed)
+  train_until(edit practice, :show, 600, wants_click)
+  expect lesson(practice) == :show
+}
+
+test "the coach goes back to the first lesson when the click has worn out" {
+  var practice = Practice(Progress { training: star_training(), click_value: 70 }, 1)
+  expect lesson(practice) == :show
+  for _ in 0..3 { practice.click() }
+  expect lesson(practice) == :charge
+}
