@@ -1,17 +1,32 @@
 // The Rat's Grand Finale: clicker-train a rat for a miniature show.
+import widgets/shortcuts { Command }
 import ./game
-import ./stage/scene { Scene }
+import ./rehearsal { Rehearsal }
+
+type Shortcut = click | treat
+
+const commands = [
+  Command { id: Shortcut.click, label: "Click", keys: "c" },
+  Command { id: Shortcut.treat, label: "Give a treat", keys: "t" },
+]
+
+var listener = shortcuts.Listener()
+
+fn press(key: KeyEvent) {
+  // A key that's held down mustn't empty the pocket, or wear out the click.
+  if key.repeat { return }
+  match @listener.press(key, commands) else return {
+    :click => game.click()
+    :treat => game.give_treat()
+  }
+}
 
 view Page() {
-  <main class="dark">
-    <header><h1>"The Rat’s Grand Finale"</h1></header>
-    <div class="stage">
-      <Scene
-        beat={game.session.beat}
-        now={game.session.now}
-        props={game.session.situation.props}
-        has_treat={game.session.has_treat_waiting}
-      />
-    </div>
+  <main class="dark" on.keydown={press(event)}>
+    <header>
+      <h1>"The Rat’s Grand Finale"</h1>
+      <p id="day">"Day {game.session.day}"</p>
+    </header>
+    <Rehearsal/>
   </main>
 }

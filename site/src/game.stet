@@ -5,6 +5,12 @@ pub var session = Practice(Progress {}, new_seed())
 
 fn new_seed() -> Int { Random.below(1_000_000_000) }
 
+pub fn click() { @session.click() }
+
+pub fn give_treat() { @session.treat() }
+
+pub fn start_next_day() { @session.start_next_day() }
+
 task keep_time {
   var last_frame = await next_frame()
   loop {

@@ -44,7 +44,7 @@ pub fn Lesson.suits(self, props: [Trick]) -> Bool { self == :charge or @props ==
 // Whether the lesson calls for a click at this moment.
 pub fn wants_click(practice: Practice) -> Bool {
   :attempt(trick, closeness) = (practice.act_under_way() else return false) else return false
-  if practice.pocket == 0 or has_clicked_this_beat(practice) { return false }
+  if practice.pocket == 0 or practice.has_clicked_this_beat() { return false }
 
   current = lesson(practice)
   ends_chain = trick == :tug and closeness == 100 and practice.situation.prompt == :after_reach
@@ -55,10 +55,6 @@ pub fn wants_click(practice: Practice) -> Bool {
     :link_reach => ends_chain
     :link_turn | :show => ends_chain and turned_before_reaching(practice)
   }
-}
-
-fn has_clicked_this_beat(practice: Practice) -> Bool {
-  practice.last_click is some(click) and click.time > practice.beat.begins()
 }
 
 fn turned_before_reaching(practice: Practice) -> Bool {

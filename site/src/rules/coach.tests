@@ -74,7 +74,7 @@ fn cost_of_tug(reaction: Int, is_worthy: fn(Practice) -> Bool) -> Int {
 }
 
 fn is_any_new_attempt(practice: Practice) -> Bool {
-  practice.act_under_way() is some(:attempt(_, _)) and not has_clicked_this_beat(practice)
+  practice.act_under_way() is some(:attempt(_, _)) and not practice.has_clicked_this_beat()
 }
 
 test "rewarding only closer attempts, and promptly, is what pays" {

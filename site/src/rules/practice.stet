@@ -23,7 +23,9 @@ pub data Progress {
 }
 
 pub data Click { time: Milliseconds, value: Percent, credits: List<Credit> }
-pub data Treat { time: Milliseconds, paid_for_click: Bool }
+
+// How the latest click or treat has turned out. A snack is a treat that no click announced.
+pub type Exchange = none_yet | owed | paid | unpaid | snack
 
 pub type Practice {
   pub readonly training: Training,
@@ -35,7 +37,7 @@ pub type Practice {
   pub readonly beat: Beat = sitting_at_home(0),
   pub readonly deeds: List<Deed> = [],
   pub readonly last_click: Click? = none,
-  pub readonly last_treat: Treat? = none,
+  pub readonly exchange: Exchange = :none_yet,
   pub readonly has_treat_waiting: Bool = false,
   rng: Rng,
 }
@@ -66,12 +68,17 @@ pub fn Practice.treats_given(self) -> Int { @day * pocket_size - @pocket }
 
 pub fn Practice.act_under_way(self) -> Act? { @beat.act_under_way(@now) }
 
+pub fn Practice.has_clicked_this_beat(self) -> Bool {
+  @last_click is some(click) and click.time > @beat.begins()
+}
+
 pub fn Practice.advance(edit self, elapsed: Milliseconds) {
   // Time alone teaches her nothing, and makes her forget nothing.
   claim identical(@training, old @training) and @clicker.value <= old @clicker.value
 
   @now += elapsed
   @clicker.wait_until(@now)
+  if @exchange == :owed and @clicker.owed_since is none { @exchange = :unpaid }
   if @now < @beat.ends() { return }
 
   match @beat.activity {
@@ -99,6 +106,7 @@ pub fn Practice.click(edit self) {
   }
 
   @clicker.click(@now)
+  @exchange = :owed
   credits = credit.for_click(@deeds, @now, @clicker.value)
   @training.learn(credits)
   @last_click = Click { time: @now, value: @clicker.value, credits }
@@ -110,8 +118,7 @@ pub fn Practice.treat(edit self) {
 
   if @pocket == 0 { return }
   @pocket -= 1
-  paid_for_click = @clicker.treat(@now)
-  @last_treat = Treat { time: @now, paid_for_click }
+  @exchange = if @clicker.treat(@now) { :paid } else { :snack }
   @has_treat_waiting = true
 
   // She finishes what she has started before she comes for it.

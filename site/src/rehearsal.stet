@@ -1,0 +1,45 @@
+// The screen where the rat is trained.
+import ./game
+import ./panels/hands { Hands }
+import ./panels/last_click { LastClick }
+import ./stage/caption { Caption }
+import ./stage/scene { Scene }
+
+pub view Rehearsal() {
+  <div class="theater">
+    <div class="center">
+      <Stage/>
+      <Hands/>
+    </div>
+    <aside><LastClick/></aside>
+  </div>
+}
+
+view Stage() {
+  session = game.session
+
+  <div class="stage" tabindex="-1">
+    <Scene
+      beat={session.beat}
+      now={session.now}
+      props={session.situation.props}
+      has_treat={session.has_treat_waiting}
+    />
+    if session.act_under_way() is some(act) {
+      <Caption
+        act={act}
+        feet={session.beat.to}
+        training={session.training}
+        is_clicked={session.has_clicked_this_beat()}
+      />
+    }
+    if session.pocket == 0 {
+      <div class="placard paper">
+        <p>"Your pocket is empty."</p>
+        <button class="primary" on.click={game.start_next_day()}>
+          "Start day {session.day + 1}"
+        </button>
+      </div>
+    }
+  </div>
+}

@@ -1,0 +1,67 @@
+import test_tabs { css, wait }
+import ./helpers { click_and_treat, open_game, text_of, wait_to_see }
+
+with test_tabs
+
+test "a click and then a treat raise the click's value, by button or by key" {
+  tab = open_game()
+  tab.click("Click")
+  expect tab.is_visible("Now the treat!")
+  expect tab.is_visible("Nothing. That click was only a noise to her.")
+  tab.click("Treat")
+  expect text_of(tab, "#click-value, #pocket") == "30|19"
+  tab.press("c")
+  tab.press("t")
+  expect text_of(tab, "#click-value, #pocket") == "51|18"
+  expect tab.count(css(".crumbs .eaten")) == 2
+}
+
+test "a treat that comes too late is only a snack, and the click loses value" {
+  tab = open_game()
+  click_and_treat(tab)
+  tab.press("c")
+  wait(3.3s)
+  expect tab.is_visible("No treat came. Empty clicks wear out their meaning.")
+  tab.press("t")
+  expect tab.has_text(css(".news"), "A free snack")
+  expect text_of(tab, "#click-value, #pocket") == "26|18"
+}
+
+test "the treat lies in the dish until she has eaten it" {
+  tab = open_game()
+  tab.press("t")
+  expect tab.count(css("svg .treat")) == 1
+  wait(2s)
+  expect tab.count(css("svg .treat")) == 0
+}
+
+test "a click marks the action that the caption names" {
+  tab = open_game()
+  click_and_treat(tab, times: 3)
+  wait_to_see(tab, "Closer than usual!")
+  shown = text_of(tab, ".caption strong")
+  tab.press("c")
+  expect text_of(tab, ".caption small") == "Click!"
+  expect text_of(tab, "#last-click li:first-child b") == shown
+  expect text_of(tab, "#last-click li:first-child strong") == "+66"
+}
+
+test "the actions before the latest get half as much each" {
+  tab = open_game()
+  click_and_treat(tab, times: 3)
+  wait(10s)
+  wait_to_see(tab, "No closer")
+  tab.press("c")
+  expect tab.texts(css("#last-click strong"))[..3] == ["+66", "+33", "+16"]
+}
+
+test "an empty pocket gives nothing until the next day" {
+  tab = open_game()
+  for _ in 0..20 { tab.press("t") }
+  expect tab.is_disabled("Treat")
+  tab.press("c")
+  tab.press("t")
+  expect text_of(tab, "#click-value, #pocket") == "0|0"
+  tab.click("Start day 2")
+  expect text_of(tab, "#day, #pocket") == "Day 2|20"
+}
