@@ -36,6 +36,11 @@ main > header > p { color: var(--faded) }
 .paper button.primary { border-color: transparent; background: #a3222f; color: white }
 .placard { position: absolute; top: 16%; left: 50%; display: grid; gap: .5rem; translate: -50%; box-shadow: 0 .5rem 2rem #000a; text-align: center }
 
+.coat-fig { --fur: #a79c9a; --shade: #8f8484 }
+.coat-biscuit { --fur: #e3b981; --shade: #cda065 }
+.coat-pearl { --fur: #e9e2dc; --shade: #cfc5bf }
+.coat-pepper { --fur: #77798a; --shade: #616373 }
+
 .bar { position: relative; height: .65rem; border-radius: 1rem; background: var(--edge) }
 .bar > span { display: block; height: 100%; border-radius: inherit; background: var(--fill, var(--gold)); transition: width .3s }
 

@@ -1,4 +1,5 @@
 // The Rat's Grand Finale: clicker-train a rat for a miniature show.
+import widgets/dialog { ConfirmDialog }
 import widgets/shortcuts { Command }
 import ./game
 import ./rehearsal { Rehearsal }
@@ -22,11 +23,15 @@ fn press(key: KeyEvent) {
 }
 
 view Page() {
-  <main class="dark" on.keydown={press(event)}>
+  <main class="dark coat-{game.rat.name}" on.keydown={press(event)}>
     <header>
       <h1>"The Rat’s Grand Finale"</h1>
-      <p id="day">"Day {game.session.day}"</p>
+      <p id="day">"Day {game.session.day} with {game.rat.title}"</p>
+      <div class="row end">
+        <button class="ghost small" on.click={game.start_new_rat()}>"New rat"</button>
+      </div>
     </header>
     <Rehearsal/>
+    <ConfirmDialog/>
   </main>
 }

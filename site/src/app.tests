@@ -1,4 +1,5 @@
 import test_tabs { css, open_tab, wait }
+import ./helpers { click_and_treat, open_game, text_of }
 
 with test_tabs
 
@@ -7,4 +8,42 @@ test "the rat explores the stage by herself" {
   at_first = tab.attribute(css(".rat"), "transform")
   wait(3s)
   expect tab.attribute(css(".rat"), "transform") != at_first
+}
+
+test "a reload keeps her progress, and doesn't excuse an unpaid click" {
+  tab = open_game()
+  click_and_treat(tab, times: 2)
+  tab.reload()
+  expect text_of(tab, "#click-value, #pocket") == "51|18"
+  tab.press("c")
+  tab.reload()
+  expect text_of(tab, "#click-value, #pocket") == "44|18"
+}
+
+test "two tabs train the same rat" {
+  first = open_game()
+  second = open_game()
+  click_and_treat(first)
+  click_and_treat(second)
+  expect text_of(first, "#click-value, #pocket") == "51|18"
+}
+
+test "a save that breaks the rules gives a fresh start" {
+  tab = open_game()
+  click_and_treat(tab)
+  tab.store(:local, "grand-finale", `{"progress": {"pocket": 999}}`)
+  tab.reload()
+  expect text_of(tab, "#click-value, #pocket") == "0|20"
+}
+
+test "a new rat starts from nothing, but only once that's confirmed" {
+  tab = open_game()
+  click_and_treat(tab)
+  tab.click("New rat")
+  tab.press("t")
+  tab.click("Cancel")
+  expect text_of(tab, "#day, #click-value, #pocket") == "Day 1 with Fig|30|19"
+  tab.click("New rat")
+  tab.click("Meet Biscuit")
+  expect text_of(tab, "#day, #click-value, #pocket") == "Day 1 with Biscuit|0|20"
 }

@@ -1,15 +1,58 @@
 // The page's state, and everything that changes it.
+import json { Json }
+import storage
+import widgets/dialog
 import ./rules/practice { Practice, Progress }
+import ./troupe { Performer }
 
-pub var session = Practice(Progress {}, new_seed())
+pub data Saved { rat: Performer = :fig, progress: Progress = Progress {} }
+Saved is Json
+
+live saved = storage.slot("grand-finale", Saved {}, on.outside_change: resume_saved())
+
+pub var session = Practice(@saved.value.progress, new_seed())
+pub live rat = @saved.value.rat
 
 fn new_seed() -> Int { Random.below(1_000_000_000) }
 
-pub fn click() { @session.click() }
+fn resume_saved() { @session = Practice(@saved.value.progress, new_seed()) }
 
-pub fn give_treat() { @session.treat() }
+// Only the trainer's own actions change her progress, so it's saved after each of those.
+fn save() {
+  @saved.set(Saved { ..@saved.value, progress: @session.progress() })
+}
 
-pub fn start_next_day() { @session.start_next_day() }
+pub fn click() {
+  @session.click()
+  save()
+}
+
+pub fn give_treat() {
+  @session.treat()
+  save()
+}
+
+pub fn start_next_day() {
+  @session.start_next_day()
+  save()
+}
+
+pub action start_new_rat() {
+  skip if running
+
+  next = @rat.understudy()
+  detail =
+    "{@rat.title} will retire with all that she has learned, and {next.title} knows nothing yet."
+  if await dialog.confirm(
+    "Train a new rat?",
+    detail: detail,
+    accept: "Meet {next.title}",
+    is_destructive: true,
+  ) {
+    @saved.set(Saved { rat: next })
+    resume_saved()
+  }
+}
 
 task keep_time {
   var last_frame = await next_frame()

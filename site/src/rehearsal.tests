@@ -63,5 +63,5 @@ test "an empty pocket gives nothing until the next day" {
   tab.press("t")
   expect text_of(tab, "#click-value, #pocket") == "0|0"
   tab.click("Start day 2")
-  expect text_of(tab, "#day, #pocket") == "Day 2|20"
+  expect text_of(tab, "#day, #pocket") == "Day 2 with Fig|20"
 }

@@ -1,4 +1,5 @@
 // Everything that the rat can do.
+import json { Json }
 import ./units { Percent }
 
 // The steps of the routine, in their order.
@@ -7,6 +8,8 @@ pub table Trick | title: Str | prop: Str {
   reach         | "Reach"    | "bell"
   tug           | "Tug"      | "safe"
 }
+
+Trick is Json
 
 // What a rat does for her own reasons. A quirk that gets credit becomes a superstition.
 pub table Quirk | title: Str {

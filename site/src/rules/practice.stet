@@ -1,4 +1,5 @@
 // A training session as it runs: the rat moves, and the trainer clicks and gives treats.
+import json { Json }
 import random { Rng }
 import ./beat { Beat, sitting_at_home }
 import ./choice { Situation }
@@ -21,6 +22,8 @@ pub data Progress {
   day: Day = 1,
   props: List<Trick> = [:turn, :reach, :tug],
 }
+
+Progress is Json
 
 pub data Click { time: Milliseconds, value: Percent, credits: List<Credit> }
 

@@ -1,4 +1,5 @@
 // What the rat has learned, and how a click's credit changes it.
+import json { Json }
 import ./credit { Credit }
 import ./moves { Move, Prompt, Quirk, Trick, all_moves }
 import ./units { Percent, toward }
@@ -12,6 +13,7 @@ const superstitious_habit = 15
 // A skill is how close her usual attempt at a trick comes. A habit is how much she favors a move
 // after a prompt.
 pub type Training { skills: [Percent; 3], habits: [[Percent; 7]; 3] }
+pub Training is Json
 
 pub fn Training.new() -> Training { Training { skills: [first_skill; 3], habits: [[0; 7]; 3] } }
 

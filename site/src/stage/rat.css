@@ -1,6 +1,6 @@
-.rat { --fur: #a79c9a; --shade: #8f8484; --belly: #f3e9df }
+/* Each rat’s coat sets --fur and --shade, in style.css. */
 .fur { fill: var(--fur) }
-.belly { fill: var(--belly) }
+.belly { fill: #f8f0e6 }
 .haunch { fill: var(--shade) }
 .skin { fill: #f2aaa6 }
 .tail { fill: #eda29e; stroke: #eda29e; stroke-width: 2; stroke-linejoin: round }
