@@ -2,6 +2,7 @@
 import json { Json }
 import storage
 import widgets/dialog
+import ./rules/moves { Trick }
 import ./rules/practice { Practice, Progress }
 import ./troupe { Performer }
 
@@ -12,6 +13,8 @@ live saved = storage.slot("grand-finale", Saved {}, on.outside_change: resume_sa
 
 pub var session = Practice(@saved.value.progress, new_seed())
 pub live rat = @saved.value.rat
+pub live training = @session.training
+pub live props_out = @session.situation.props
 
 fn new_seed() -> Int { Random.below(1_000_000_000) }
 
@@ -29,6 +32,11 @@ pub fn click() {
 
 pub fn give_treat() {
   @session.treat()
+  save()
+}
+
+pub fn set_props(props: [Trick]) {
+  @session.set_props(props)
   save()
 }
 

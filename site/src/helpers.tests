@@ -1,9 +1,23 @@
 // Steps that the page tests share.
+import json
 import test_tabs { BrowserTab, becomes_true, css, open_tab }
+import ./game { Saved }
+import ./rules/practice { Progress }
+import ./rules/training { Training }
 
 pub fn open_game() -> BrowserTab {
   tab = open_tab("/")
   tab.set_frame_rate(10)
+  tab
+}
+
+// Opens the page on a rat with this training, for whom the click has its full value.
+pub fn open_with(training: Training) -> BrowserTab {
+  tab = open_game()
+  tab.store(:local, "grand-finale", json.encode(Saved {
+    progress: Progress { training, click_value: 100 },
+  }))
+
   tab
 }
 

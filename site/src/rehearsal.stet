@@ -2,6 +2,7 @@
 import ./game
 import ./panels/hands { Hands }
 import ./panels/last_click { LastClick }
+import ./panels/routine { Routine }
 import ./stage/caption { Caption }
 import ./stage/scene { Scene }
 
@@ -10,6 +11,7 @@ pub view Rehearsal() {
     <div class="center">
       <Stage/>
       <Hands/>
+      <Routine/>
     </div>
     <aside><LastClick/></aside>
   </div>
