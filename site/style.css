@@ -17,7 +17,18 @@
 }
 
 body { background: radial-gradient(120% 70% at 40% 0, #3a1820, #1a0d11) no-repeat #1a0d11; color: var(--cream) }
-main { max-width: 82rem; margin: auto; padding: .75rem 1.25rem 2rem; background: none; color: inherit }
+
+/* In a short window the stage narrows, so that the clicker stays in sight below it. */
+main {
+  max-width: clamp(62rem, 192dvh + 3rem, 90rem);
+  margin: auto;
+  padding: .75rem 1.25rem 2rem;
+  background: none;
+  color: inherit;
+}
+
+p, h1, h2 { margin: 0 }
+h1, h2 { font-family: var(--font-heading) }
 h1 { color: var(--gold); font-size: clamp(1.25rem, 3vw, 1.8rem) }
 
 .stage { position: relative; overflow: hidden; border-radius: .75rem; box-shadow: 0 0 0 2px #8a5d1d, 0 1rem 2rem #0008 }
@@ -26,15 +37,27 @@ h1 { color: var(--gold); font-size: clamp(1.25rem, 3vw, 1.8rem) }
 main > header { display: flex; flex-wrap: wrap; align-items: center; gap: 0 1rem; margin-bottom: .75rem }
 main > header > p { color: var(--faded) }
 
-.theater { display: grid; grid-template-columns: minmax(0, 1fr) 22rem; gap: .75rem 1.25rem; align-items: start }
+.theater { display: grid; grid-template-columns: minmax(0, 1fr) 22rem; grid-template-rows: auto 1fr; gap: .75rem 1.25rem; align-items: start }
 .center, .theater > aside { display: grid; gap: 1rem }
+.theater > aside { grid-row: span 2 }
 
 .panel { padding: .8rem 1rem; border: 1px solid var(--edge); border-radius: .75rem; background: var(--panel) }
 .panel h2 { margin-bottom: .5rem; color: var(--gold); font-size: 1.05rem }
 
 .paper { padding: 1rem 1.15rem; border-radius: .75rem; background: var(--cream); color: var(--ink) }
 .paper button.primary { border-color: transparent; background: #a3222f; color: white }
-.placard { position: absolute; top: 16%; left: 50%; display: grid; gap: .5rem; translate: -50%; box-shadow: 0 .5rem 2rem #000a; text-align: center }
+.placard {
+  position: absolute;
+  top: 4%;
+  left: 50%;
+  display: flex;
+  align-items: center;
+  gap: 1rem;
+  padding: .5rem .6rem .5rem 1rem;
+  translate: -50%;
+  box-shadow: 0 .5rem 2rem #000a;
+  white-space: nowrap;
+}
 
 .coat-fig { --fur: #a79c9a; --shade: #8f8484 }
 .coat-biscuit { --fur: #e3b981; --shade: #cda065 }
@@ -46,5 +69,12 @@ main > header > p { color: var(--faded) }
 
 @media (max-width: 62rem) {
   main { padding-inline: .6rem }
-  .theater { grid-template-columns: minmax(0, 1fr) }
+  .theater { grid-template-columns: minmax(0, 1fr); grid-template-rows: none }
+  .theater > aside { grid-row: auto }
+}
+
+@media (max-width: 44rem) {
+  .placard { top: 1%; gap: .5rem; padding: .15rem }
+  .placard p { padding-left: .5rem; font-size: .85rem }
+  .placard button { min-height: 0; padding-block: .2rem }
 }

@@ -2,6 +2,7 @@
 import json { Json }
 import storage
 import widgets/dialog
+import ./rules/coach
 import ./rules/moves { Trick }
 import ./rules/practice { Practice, Progress }
 import ./troupe { Performer }
@@ -13,6 +14,7 @@ live saved = storage.slot("grand-finale", Saved {}, on.outside_change: resume_sa
 
 pub var session = Practice(@saved.value.progress, new_seed())
 pub live rat = @saved.value.rat
+pub live is_click_due = coach.wants_click(@session)
 pub live training = @session.training
 pub live props_out = @session.situation.props
 
@@ -68,7 +70,7 @@ task keep_time {
     now = await next_frame()
 
     // A hidden tab gets no frames, so a long gap counts as a short one.
-    @session.advance((now - last_frame).clamp(0, 100))
+    @session.advance((now - last_frame).clamp(0, 250))
     last_frame = now
   }
 }

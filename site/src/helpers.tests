@@ -7,7 +7,7 @@ import ./rules/training { Training }
 
 pub fn open_game() -> BrowserTab {
   tab = open_tab("/")
-  tab.set_frame_rate(10)
+  tab.set_frame_rate(5)
   tab
 }
 

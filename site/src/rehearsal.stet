@@ -2,6 +2,7 @@
 import ./game
 import ./panels/hands { Hands }
 import ./panels/last_click { LastClick }
+import ./panels/lessons { Lessons, Stagehand }
 import ./panels/routine { Routine }
 import ./stage/caption { Caption }
 import ./stage/scene { Scene }
@@ -11,9 +12,12 @@ pub view Rehearsal() {
     <div class="center">
       <Stage/>
       <Hands/>
-      <Routine/>
     </div>
-    <aside><LastClick/></aside>
+    <aside>
+      <Lessons/>
+      <LastClick/>
+    </aside>
+    <Routine/>
   </div>
 }
 
@@ -32,6 +36,7 @@ view Stage() {
         act={act}
         feet={session.beat.to}
         training={session.training}
+        is_click_due={game.is_click_due}
         is_clicked={session.has_clicked_this_beat()}
       />
     }
@@ -42,6 +47,8 @@ view Stage() {
           "Start day {session.day + 1}"
         </button>
       </div>
+    } else if session.exchange != :owed {
+      <Stagehand/>
     }
   </div>
 }

@@ -1,6 +1,7 @@
 // The trainer's two tools: the clicker, and the pocket of treats.
 import ../game
 import ../rules/clicker { treat_window }
+import ../rules/coach
 import ../rules/practice { Exchange, pocket_size }
 
 pub view Hands() {
@@ -10,7 +11,13 @@ pub view Hands() {
 
   <section class="hands" aria-label="Your tools">
     <div class="tool">
-      <button class="clicker" aria-label="Click" aria-keyshortcuts="C" on.click={game.click()}>
+      <button
+        class="clicker"
+        class.now={game.is_click_due}
+        aria-label="Click"
+        aria-keyshortcuts="C"
+        on.click={game.click()}
+      >
         "Click" <kbd>"C"</kbd>
       </button>
       <div>

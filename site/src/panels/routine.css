@@ -23,7 +23,8 @@ li.linked::before { border: 3px solid var(--gold); box-shadow: 0 0 .7rem #edc063
 .right { background: var(--green) }
 .wrong { background: #7b5a5c }
 .quirk { background: var(--lilac) }
-.superstition { display: block; margin-top: .35rem; color: var(--lilac) }
+small { display: block; margin-top: .3rem; color: var(--faded) }
+.superstition { color: var(--lilac) }
 
 .legend { display: flex; flex-wrap: wrap; justify-content: center; gap: 0 1rem; margin-top: .5rem; color: var(--faded); font-size: .8rem }
 i { display: inline-block; width: .6rem; height: .6rem; margin-right: .35rem; border-radius: 50% }

@@ -46,6 +46,9 @@ view Step(trick: Trick) {
     </p>
     <div class="bar"><span style.width="{skill}%"></span></div>
     <Odds trick={trick}/>
+    if trick != :turn and not game.training.knows_ending_from(trick) {
+      <small class="blocked">"No link until she knows the rest."</small>
+    }
     for quirk in game.training.superstitions(trick.prompt()) {
       <small class="superstition">"Superstition: {quirk.name}s first"</small>
     }

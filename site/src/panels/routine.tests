@@ -18,6 +18,7 @@ test "each step shows her skill, her odds, its link and its superstitions" {
   expect text_of(tab, ".chance") == "20% likely|20% likely|63% likely"
   expect tab.attribute(css(".step-tug .right"), "style")?.contains("63") == true
   expect text_of(tab, ".linked h2") == "3. Tug"
+  expect [".step-reach .blocked", ".blocked"].map(it => tab.count(css(it))) == [1, 1]
   expect text_of(tab, ".step-reach .superstition") == "Superstition: twirls first"
   expect tab.count(css(".superstition")) == 1
 }

@@ -16,6 +16,6 @@ small { color: var(--fill); font-size: .9em; font-weight: 600 }
 i { position: absolute; inset-block: -3px; width: 2px; background: white; transition: left .3s }
 .whole, .closer { --fill: var(--green) }
 .no_closer { --fill: var(--faded) }
-.caption:has(.whole, .closer) { box-shadow: 0 0 0 2px var(--green), 0 0 1.5rem #8fdca488 }
+.caption.due { box-shadow: 0 0 0 2px var(--green), 0 0 1.5rem #8fdca488 }
 .caption.clicked, .clicked .bar { --fill: var(--gold) }
 .caption.clicked { box-shadow: 0 0 0 2px var(--gold), 0 0 1.5rem #edc06388 }

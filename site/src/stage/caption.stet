@@ -15,13 +15,14 @@ fn compare(closeness: Percent, usual: Percent) -> Comparison {
   if closeness == 100 { :whole } else if closeness > usual { :closer } else { :no_closer }
 }
 
-pub view Caption(act: Act, feet: Place, training: Training, is_clicked: Bool) {
+pub view Caption(act: Act, feet: Place, training: Training, is_click_due: Bool, is_clicked: Bool) {
   headroom = if act is :attempt(:turn | :reach, _) { 190.0 } else { 135.0 }
 
   <div
     class="caption"
+    class.due={is_click_due}
     class.clicked={is_clicked}
-    style.left="{feet.x / width * 100.0}%"
+    style.left="{(feet.x + 25.0) / width * 100.0}%"
     style.top="{(feet.y - headroom) / height * 100.0}%"
   >
     <strong>{act.title()}</strong>

@@ -1,0 +1,72 @@
+// The coach's card: what to do now, and how far through the plan the rat is.
+import icons { Icon }
+import ../game
+import ../rules/coach { Lesson, charged_value }
+
+pub view Lessons() {
+  live current = coach.lesson(game.session)
+  live done = Lesson.all.filter(lesson => lesson.is_done(game.session))
+
+  <section class="paper">
+    <div class="advice" aria-live="polite" tabindex="-1">
+      <small>"Lesson {Int(@current) + 1} of {Lesson.all.size}"</small>
+      <h2 id="lesson">{@current.title}</h2>
+      <p>{advice(@current, game.rat.title)}</p>
+    </div>
+    <ol>
+      for lesson in Lesson.all {
+        <li class.done={@done.has(lesson)} class.current={lesson == @current}>
+          <span>
+            if @done.has(lesson) { <Icon name={icons.check}/> } else { "{Int(lesson) + 1}" }
+          </span>
+          {lesson.title}
+        </li>
+      }
+    </ol>
+  </section>
+}
+
+// Offers to set the props that the lesson needs. It's on the stage, where the trainer is looking.
+pub view Stagehand() {
+  live current = coach.lesson(game.session)
+
+  if not @current.suits(game.props_out) {
+    <div class="placard paper">
+      <p class="wide-only">"Next: " <b>{@current.title}</b></p>
+      <button class="primary" on.click={game.set_props(@current.props)}>
+        {props_request(@current)}
+      </button>
+    </div>
+  }
+}
+
+fn props_request(lesson: Lesson) -> Text {
+  match lesson.props {
+    [only] => "Set out just the {only.prop}"
+    [first, second] => "Set out the {first.prop} and the {second.prop}"
+    else => "Set out every prop"
+  }
+}
+
+fn advice(lesson: Lesson, rat: Str) -> Text {
+  match lesson {
+    :charge =>
+      "{rat} is to turn on the drum, ring the bell and open the safe. But first she has to "
+        + "trust the click. Click, then treat, until its value reaches {charged_value}."
+    :shape_tug => "Teach the last step first. When a tug is closer than her usual try, click and "
+      + "treat. Let the others pass, since she’ll drift toward whatever you reward."
+    :shape_reach =>
+      "Now the step before. Click each reach that beats her usual one, until she rings "
+        + "the bell every time."
+    :link_reach => "Hold your click when she rings. Wait for her to go on and open the safe, and "
+      + "click that. If she skips the bell, she gets nothing."
+    :shape_turn =>
+      "The first step comes last. Click each fuller turn, until she spins right round. "
+        + "Whatever she did just before gets some credit too, so watch for superstitions."
+    :link_turn =>
+      "She knows the way from the bell, so a link to it will hold. Click only at the end "
+        + "of a whole run: turn, reach, tug. It takes a few."
+    :show => "{rat} is ready. More whole runs will make her surer. On the night there’s no clicker "
+      + "and there are no treats, just one cue."
+  }
+}

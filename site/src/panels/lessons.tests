@@ -1,0 +1,33 @@
+import test_tabs { becomes_true, css, wait }
+import ../helpers { click_and_treat, open_game, text_of }
+
+with test_tabs
+
+test "the first lesson ends when the click is worth 60, and the next asks for its prop" {
+  tab = open_game()
+  click_and_treat(tab, times: 2)
+  expect text_of(tab, "#lesson") == "Make the click mean food"
+  expect not tab.is_visible("Set out just the safe")
+  click_and_treat(tab)
+  expect text_of(tab, "#lesson") == "Shape the tug"
+  expect text_of(tab, "li.done") == "Make the click mean food"
+  tab.click("Set out just the safe")
+  expect ["drum", "bell", "safe"].map(prop => tab.is_checked(prop)) == [false, false, true]
+}
+
+test "doing just what the page says takes a new rat through every lesson" {
+  set_time_limit(300s)
+  tab = open_game()
+  click_and_treat(tab, times: 3)
+  var seen = Set<Text>()
+  while not seen.has("Show night") {
+    while tab.count(css(".placard")) > 0 { tab.click(css(".placard button")) }
+    while tab.count(css(".clicker.now")) == 0 { wait(1s) }
+    click_and_treat(tab)
+    seen.add(text_of(tab, "#lesson"))
+  }
+
+  expect seen.size == 6
+  expect text_of(tab, ".skill") == "100%|100%|100%"
+  expect tab.count(css(".linked")) == 2
+}
