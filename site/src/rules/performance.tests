@@ -1,0 +1,20 @@
+import ./helpers { star_training }
+
+test "nothing happens until the cue" {
+  var performance = Performance(star_training(), 1)
+  for _ in 0..100 { performance.advance(250) }
+  expect performance.phase == :waiting and performance.seen().is_empty()
+}
+
+test "the house sees every act that she picked, one at a time" (seed: u8, is_star: Bool) {
+  training = if is_star { star_training() } else { Training() }
+  var performance = Performance(training, seed), rng = random.new(seed)
+  performance.give_cue()
+  while performance.phase != :over {
+    seen_before = performance.seen().size
+    performance.advance(250)
+    expect performance.seen().size - seen_before is 0 | 1
+  }
+
+  expect performance.seen().map(mark => mark.act) == show.perform(training, edit rng)
+}
