@@ -16,7 +16,8 @@
   --ink: #33201b;
 }
 
-body { background: radial-gradient(120% 70% at 40% 0, #3a1820, #1a0d11) no-repeat #1a0d11; color: var(--cream) }
+html { background: #1a0d11 }
+body { min-height: 100dvh; background: radial-gradient(120% 70% at 40% 0, #3a1820, #1a0d11) no-repeat #1a0d11; color: var(--cream) }
 
 /* In a short window the stage narrows, so that the clicker stays in sight below it. */
 main {
@@ -31,7 +32,7 @@ p, h1, h2 { margin: 0 }
 h1, h2 { font-family: var(--font-heading) }
 h1 { color: var(--gold); font-size: clamp(1.25rem, 3vw, 1.8rem) }
 
-.stage { position: relative; overflow: hidden; border-radius: .75rem; box-shadow: 0 0 0 2px #8a5d1d, 0 1rem 2rem #0008 }
+.stage { position: relative; overflow: hidden; border-radius: .75rem; box-shadow: 0 0 0 2px #8a5d1d }
 .stage > svg { display: block; width: 100% }
 
 main > header { display: flex; flex-wrap: wrap; align-items: center; gap: 0 1rem; margin-bottom: .75rem }

@@ -3,6 +3,7 @@ import widgets/dialog { ConfirmDialog }
 import widgets/shortcuts { Command }
 import ./game
 import ./rehearsal { Rehearsal }
+import ./show_night { ShowNight }
 
 type Shortcut = click | treat
 
@@ -12,10 +13,11 @@ const commands = [
 ]
 
 var listener = shortcuts.Listener()
+live is_show_night = game.performance is not none
 
 fn press(key: KeyEvent) {
   // A key that's held down mustn't empty the pocket, or wear out the click.
-  if key.repeat { return }
+  if key.repeat or @is_show_night { return }
   match @listener.press(key, commands) else return {
     :click => game.click()
     :treat => game.give_treat()
@@ -28,10 +30,16 @@ view Page() {
       <h1>"The Rat’s Grand Finale"</h1>
       <p id="day">"Day {game.session.day} with {game.rat.title}"</p>
       <div class="row end">
-        <button class="ghost small" on.click={game.start_new_rat()}>"New rat"</button>
+        if not @is_show_night {
+          <button class="ghost small" on.click={game.start_new_rat()}>"New rat"</button>
+        }
       </div>
     </header>
-    <Rehearsal/>
+    if game.performance is some(performance) {
+      <ShowNight performance={performance}/>
+    } else {
+      <Rehearsal/>
+    }
     <ConfirmDialog/>
   </main>
 }

@@ -4,7 +4,9 @@ import storage
 import widgets/dialog
 import ./rules/coach
 import ./rules/moves { Trick }
+import ./rules/performance { Performance }
 import ./rules/practice { Practice, Progress }
+import ./rules/units { Milliseconds }
 import ./troupe { Performer }
 
 pub data Saved { rat: Performer = :fig, progress: Progress = Progress {} }
@@ -17,6 +19,9 @@ pub live rat = @saved.value.rat
 pub live is_click_due = coach.wants_click(@session)
 pub live training = @session.training
 pub live props_out = @session.situation.props
+
+// While there's a show, the practice session stands still.
+pub var performance: Performance? = none
 
 fn new_seed() -> Int { Random.below(1_000_000_000) }
 
@@ -64,13 +69,33 @@ pub action start_new_rat() {
   }
 }
 
+pub fn open_show() { @performance = Performance(@training, new_seed()) }
+
+pub fn give_cue() {
+  if edit @performance is some(performance) { performance.give_cue() }
+}
+
+// The session starts afresh, so that no click or treat reaches back to before the show.
+pub fn leave_show() {
+  @performance = none
+  @session = Practice(@session.progress(), new_seed())
+}
+
+fn advance(elapsed: Milliseconds) {
+  if edit @performance is some(performance) {
+    performance.advance(elapsed)
+  } else {
+    @session.advance(elapsed)
+  }
+}
+
 task keep_time {
   var last_frame = await next_frame()
   loop {
     now = await next_frame()
 
     // A hidden tab gets no frames, so a long gap counts as a short one.
-    @session.advance((now - last_frame).clamp(0, 250))
+    advance((now - last_frame).clamp(0, 250))
     last_frame = now
   }
 }

@@ -23,6 +23,9 @@ pub view Lessons() {
         </li>
       }
     </ol>
+    <button class="open-show" class.primary={@current == :show} on.click={game.open_show()}>
+      if @current == :show { "Open the show" } else { "Open the show anyway" }
+    </button>
   </section>
 }
 

@@ -2,7 +2,7 @@
 import ../rules/beat { Place }
 import ./pose { Pose, size }
 
-pub view Rat(pose: Pose) {
+pub view Rat(pose: Pose, is_in_costume: Bool) {
   hip = pose.hip()
   neck = pose.neck()
   shoulder = pose.on_body(46.0, 7.0)
@@ -27,6 +27,7 @@ pub view Rat(pose: Pose) {
     <HindLeg hip={hip} x={-16.0 + pose.stride}/>
     <g transform="translate({neck.x} {neck.y}) rotate({-pose.nose})">
       <Head has_eyes_shut={pose.has_eyes_shut}/>
+      if is_in_costume { <Costume/> }
     </g>
     <Arm shoulder={shoulder} paw={Place { ..pose.paw, x: pose.paw.x - pose.stride }}/>
   </g>
@@ -54,6 +55,16 @@ view Arm(shoulder: Place, paw: Place) {
     d="M{shoulder.x} {shoulder.y}Q{(shoulder.x + paw.x) / 2.0 - 3.0} {(shoulder.y + paw.y) / 2.0 + 6.0} {paw.x - 1.0} {paw.y - 1.0}"
   />
   <ellipse class="skin" cx={paw.x + 3.0} cy={paw.y} rx="7" ry="4"/>
+}
+
+view Costume() {
+  <g class="costume" transform="translate(15 -17) rotate(16)">
+    <path d="M-9 0l-2-25h22l-2 25z" fill="#a3222f"/>
+    <rect x="-9.5" y="-9" width="19" height="5" fill="#f3cd6b"/>
+    <rect x="-16" y="-3" width="32" height="4" rx="2" fill="#74141f"/>
+  </g>
+  <path d="M0 22l-12-7v14zM0 22l12-6v14z" fill="#c7353c"/>
+  <circle cy="22" r="3" fill="#f3cd6b"/>
 }
 
 view Head(has_eyes_shut: Bool) {

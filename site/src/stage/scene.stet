@@ -7,7 +7,16 @@ import ./props { Bell, Dish, Drum, Safe, Shadow, Sheet }
 import ./rat { Rat }
 import ./scenery { Backdrop, Proscenium, height, width }
 
-pub view Scene(beat: Beat, now: Milliseconds, props: [Trick], has_treat: Bool) {
+// `children` are drawn over the rat, but behind the drapes.
+pub view Scene(
+  beat: Beat,
+  now: Milliseconds,
+  props: [Trick],
+  has_treat: Bool = false,
+  is_in_costume: Bool = false,
+  is_safe_open: Bool = false,
+  children: view(),
+) {
   posed = pose.at(beat, now)
   ground = beat.place(now)
   tugged = effort_at(:tug, beat, now)
@@ -22,15 +31,16 @@ pub view Scene(beat: Beat, now: Milliseconds, props: [Trick], has_treat: Bool) {
     <Bell swing={bell_swing(beat, now)} is_lowered={props.has(:reach)}/>
     if props.has(:tug) {
       <Safe
-        opened={door_opening(beat, now)}
+        opened={if is_safe_open { 1.0 } else { door_opening(beat, now) }}
         held={if tugged > 0.0 { some(posed.mouth()) } else { none }}
       />
     } else {
       <Sheet x={808.0} width={122.0} height={124.0}/>
     }
     <Shadow x={posed.feet.x} y={ground.y} radius={58.0}/>
-    <Rat pose={posed}/>
+    <Rat pose={posed} is_in_costume={is_in_costume}/>
     <Dish has_treat={has_treat}/>
+    children()
     <Proscenium/>
   </svg>
 }

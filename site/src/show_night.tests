@@ -1,0 +1,75 @@
+import test_tabs { BrowserTab, css, wait }
+import ./helpers { click_and_treat, open_game, open_with, text_of, wait_to_see }
+import ./rules/helpers as rats
+import ./rules/moves { Prompt }
+import ./rules/training { Training }
+
+with test_tabs
+
+fn watch_show(tab: BrowserTab) {
+  tab.click(css(".open-show"))
+  tab.click("Give the cue")
+  wait_to_see(tab, "Encore")
+}
+
+test "a star waits for her cue, and then opens the safe for full marks" {
+  tab = open_with(rats.star_training())
+  click_and_treat(tab, times: 2)
+  tab.click("Open the show")
+  wait(5s)
+  expect text_of(tab, "#score") == "0 of 3 steps in order" and tab.count(css("li, .safe.open")) == 0
+  tab.click("Give the cue")
+  wait_to_see(tab, "1 of 3 steps in order")
+  expect text_of(tab, ".won") == "Turn" and not tab.is_visible("Give the cue")
+  wait_to_see(tab, "2 of 3 steps in order")
+  expect tab.count(css(".ringing")) == 1
+  wait_to_see(tab, "Encore")
+  expect text_of(tab, "#score") == "3 of 3 steps in order"
+  expect text_of(tab, ".counts b") == "Turn 100%|Reach 100%|Tug 100%"
+  expect text_of(tab, "#cost") == "Trained in 1 day, on 2 treats."
+  expect tab.count(css(".safe.open")) == 1 and tab.count(css(".confetti")) > 0
+
+  tab.click("Encore")
+  expect text_of(tab, "#score") == "0 of 3 steps in order" and tab.count(css(".safe.open")) == 0
+}
+
+test "an untrained rat potters about until the music runs out" {
+  tab = open_game()
+  watch_show(tab)
+  expect text_of(tab, "h2, #score") == "Rat seen on stage|0 of 3 steps in order"
+  expect tab.count(css("li")) == 12 and tab.count(css(".safe.open, .won")) == 0
+}
+
+test "opening the safe out of order scores nothing" {
+  var training = Training()
+  rats.reward(edit training, :cue, :attempt(:tug, 100), times: 10)
+  tab = open_with(training)
+  watch_show(tab)
+  expect text_of(tab, "h2, #score") == "Fig skips to the cheese|0 of 3 steps in order"
+  expect text_of(tab, ".out_of_order b") == "Tug 100%"
+  expect tab.count(css(".safe.open")) == 1 and tab.count(css(".confetti")) == 0
+}
+
+test "her superstitious twirls come on stage with her" {
+  var training = rats.star_training()
+  for prompt in Prompt.all {
+    rats.reward(edit training, prompt, :fidget(:twirl), times: 6)
+  }
+
+  tab = open_with(training)
+  watch_show(tab)
+  expect tab.texts(css(".superstition b")).has("Twirl")
+  expect tab.has_text(css(".story"), "Nobody asked for the twirl")
+}
+
+test "the keys do nothing in a show, and a treat after it can't pay for a click before it" {
+  tab = open_with(Training())
+  tab.press("c")
+  tab.click("Open the show anyway")
+  tab.click("Give the cue")
+  tab.press("t")
+  tab.press("c")
+  tab.click("Back to rehearsal")
+  tab.press("t")
+  expect text_of(tab, "#click-value, #pocket") == "88|19"
+}
