@@ -1,9 +1,11 @@
 // The Rat's Grand Finale: clicker-train a rat for a miniature show.
+import icons { Icon }
 import widgets/dialog { ConfirmDialog }
 import widgets/shortcuts { Command }
 import ./game
 import ./rehearsal { Rehearsal }
 import ./show_night { ShowNight }
+import ./sound
 
 type Shortcut = click | treat
 
@@ -30,6 +32,9 @@ view Page() {
       <h1>"The Rat’s Grand Finale"</h1>
       <p id="day">"Day {game.session.day} with {game.rat.title}"</p>
       <div class="row end">
+        <button class="ghost small" aria-pressed={sound.is_muted} on.click={sound.toggle()}>
+          <Icon name={icons.volume_x}/>"Mute"
+        </button>
         if not @is_show_night {
           <button class="ghost small" on.click={game.start_new_rat()}>"New rat"</button>
         }

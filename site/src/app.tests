@@ -47,3 +47,11 @@ test "a new rat starts from nothing, but only once that's confirmed" {
   tab.click("Meet Biscuit")
   expect text_of(tab, "#day, #click-value, #pocket") == "Day 1 with Biscuit|0|20"
 }
+
+test "muting is remembered" {
+  tab = open_tab("/")
+  expect tab.attribute("Mute", "aria-pressed") == "false"
+  tab.click("Mute")
+  tab.reload()
+  expect tab.attribute("Mute", "aria-pressed") == "true"
+}

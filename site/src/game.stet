@@ -2,11 +2,13 @@
 import json { Json }
 import storage
 import widgets/dialog
+import ./rules/beat { Beat }
 import ./rules/coach
 import ./rules/moves { Trick }
 import ./rules/performance { Performance }
 import ./rules/practice { Practice, Progress }
 import ./rules/units { Milliseconds }
+import ./sound
 import ./troupe { Performer }
 
 pub data Saved { rat: Performer = :fig, progress: Progress = Progress {} }
@@ -34,11 +36,14 @@ fn save() {
 
 pub fn click() {
   @session.click()
+  sound.click()
   save()
 }
 
 pub fn give_treat() {
+  if @session.pocket == 0 { return }
   @session.treat()
+  sound.treat()
   save()
 }
 
@@ -73,6 +78,7 @@ pub fn open_show() { @performance = Performance(@training, new_seed()) }
 
 pub fn give_cue() {
   if edit @performance is some(performance) { performance.give_cue() }
+  sound.cue()
 }
 
 // The session starts afresh, so that no click or treat reaches back to before the show.
@@ -101,3 +107,27 @@ task keep_time {
 }
 
 fn next_frame() -> Int { (await Window.next_frame()).to_int_clamped() }
+
+live trick_at_its_peak = if @performance is some(performance) {
+  peaking_trick(performance.beat, performance.now)
+} else {
+  peaking_trick(@session.beat, @session.now)
+}
+
+fn peaking_trick(beat: Beat, now: Milliseconds) -> Trick? {
+  if beat.has_peaked(now) { (try beat.act_under_way(now)).completed() } else { none }
+}
+
+task sound_tricks {
+  restart on @trick_at_its_peak
+
+  if @trick_at_its_peak is some(trick) { sound.completed(trick) }
+}
+
+task sound_triumph {
+  run while @performance is some(performance)
+    and performance.phase == :over
+    and performance.score() == 3
+
+  sound.fanfare()
+}

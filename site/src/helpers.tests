@@ -5,9 +5,11 @@ import ./game { Saved }
 import ./rules/practice { Progress }
 import ./rules/training { Training }
 
+// It's muted, since a test that makes a sound has to run in Chromium, which is slower.
 pub fn open_game() -> BrowserTab {
   tab = open_tab("/")
   tab.set_frame_rate(5)
+  tab.store(:local, "grand-finale-muted", "true")
   tab
 }
 

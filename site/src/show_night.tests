@@ -73,3 +73,13 @@ test "the keys do nothing in a show, and a treat after it can't pay for a click 
   tab.press("t")
   expect text_of(tab, "#click-value, #pocket") == "88|19"
 }
+
+test "a show plays to its end with the sound on" {
+  set_time_limit(120s)
+  tab = open_with(rats.star_training())
+  tab.click("Mute")
+  expect tab.attribute("Mute", "aria-pressed") == "false"
+  click_and_treat(tab)
+  watch_show(tab)
+  expect text_of(tab, "#score") == "3 of 3 steps in order"
+}

@@ -19,6 +19,9 @@ pub type Activity = act(Act) | eat | sit | bow
 // Walking takes a while even on the spot, which leaves time to click for the beat before.
 const shortest_walk = 400
 
+// An activity is at its height when this much of it has gone by.
+pub const peak = 0.35
+
 pub data Beat { activity: Activity, from: Place, to: Place, sets_off: Milliseconds }
 
 pub fn sitting_at_home(now: Milliseconds) -> Beat {
@@ -46,6 +49,9 @@ pub fn Beat.walked(self, now: Milliseconds) -> F64 { fraction(@sets_off, @begins
 
 // How much of the activity is behind her, from 0 to 1.
 pub fn Beat.progress(self, now: Milliseconds) -> F64 { fraction(@begins(), @ends(), now) }
+
+// Whether someone watching can tell yet how the activity has come out.
+pub fn Beat.has_peaked(self, now: Milliseconds) -> Bool { @progress(now) >= peak }
 
 fn fraction(start: Int, end: Int, now: Int) -> F64 {
   (F64(now - start) / F64(end - start)).clamp(0.0, 1.0)

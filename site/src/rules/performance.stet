@@ -7,9 +7,6 @@ import ./units { Milliseconds }
 
 pub type Phase = waiting | playing | over
 
-// The house sees how an act has come out once this much of it has gone by.
-const climax = 0.35
-
 // `started` counts the marks that she has set off on.
 pub type Performance {
   pub readonly phase: Phase = :waiting,
@@ -51,7 +48,7 @@ pub fn Performance.advance(edit self, elapsed: Milliseconds) {
 
 // What the house has seen so far.
 pub fn Performance.seen(self) -> List<Mark> {
-  is_in_suspense = @beat.activity is :act(_) and @beat.progress(@now) < climax
+  is_in_suspense = @beat.activity is :act(_) and not @beat.has_peaked(@now)
   @marks[..if is_in_suspense { @started - 1 } else { @started }]
 }
 

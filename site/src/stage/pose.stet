@@ -1,6 +1,6 @@
 // How the rat holds herself at each moment of a beat. She's a jointed puppet, seen from the side.
 import math { pi, tau }
-import ../rules/beat { Beat, Place }
+import ../rules/beat { Beat, Place, peak }
 import ../rules/moves { Quirk, Trick }
 import ../rules/units { Milliseconds, Percent }
 
@@ -30,7 +30,7 @@ pub fn at(beat: Beat, now: Milliseconds) -> Pose {
 // enough to be seen, and dies away.
 pub fn effort(closeness: Percent, progress: F64) -> F64 { F64(closeness) / 100.0 * swell(progress) }
 
-fn swell(progress: F64) -> F64 { ease(progress / 0.35) * ease((1.0 - progress) / 0.2) }
+fn swell(progress: F64) -> F64 { ease(progress / peak) * ease((1.0 - progress) / 0.2) }
 
 pub fn ease(fraction: F64) -> F64 {
   x = fraction.clamp(0.0, 1.0)
