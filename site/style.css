@@ -37,6 +37,8 @@ h1 { color: var(--gold); font-size: clamp(1.25rem, 3vw, 1.8rem) }
 
 main > header { display: flex; flex-wrap: wrap; align-items: center; gap: 0 1rem; margin-bottom: .75rem }
 main > header > p { color: var(--faded) }
+.toolbar { display: flex; gap: .25rem; margin-left: auto }
+.toolbar [aria-pressed=true] { background: var(--gold); color: var(--ink) }
 
 .theater { display: grid; grid-template-columns: minmax(0, 1fr) 22rem; grid-template-rows: auto 1fr; gap: .75rem 1.25rem; align-items: start }
 .center, .theater > aside { display: grid; gap: 1rem }
@@ -75,6 +77,8 @@ main > header > p { color: var(--faded) }
 }
 
 @media (max-width: 44rem) {
+  main > header { justify-content: space-between; margin-bottom: .4rem }
+  .toolbar { justify-content: space-between; width: 100% }
   .placard { top: 1%; gap: .5rem; padding: .15rem }
   .placard p { padding-left: .5rem; font-size: .85rem }
   .placard button { min-height: 0; padding-block: .2rem }

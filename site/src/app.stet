@@ -7,22 +7,23 @@ import ./rehearsal { Rehearsal }
 import ./show_night { ShowNight }
 import ./sound
 
-type Shortcut = click | treat
+type Shortcut = click | treat | pause
 
 const commands = [
   Command { id: Shortcut.click, label: "Click", keys: "c" },
   Command { id: Shortcut.treat, label: "Give a treat", keys: "t" },
+  Command { id: Shortcut.pause, label: "Pause", keys: "p" },
 ]
 
 var listener = shortcuts.Listener()
-live is_show_night = game.performance is not none
 
 fn press(key: KeyEvent) {
   // A key that's held down mustn't empty the pocket, or wear out the click.
-  if key.repeat or @is_show_night { return }
+  if key.repeat { return }
   match @listener.press(key, commands) else return {
     :click => game.click()
     :treat => game.give_treat()
+    :pause => game.toggle_pause()
   }
 }
 
@@ -31,14 +32,7 @@ view Page() {
     <header>
       <h1>"The Rat’s Grand Finale"</h1>
       <p id="day">"Day {game.session.day} with {game.rat.title}"</p>
-      <div class="row end">
-        <button class="ghost small" aria-pressed={sound.is_muted} on.click={sound.toggle()}>
-          <Icon name={icons.volume_x}/>"Mute"
-        </button>
-        if not @is_show_night {
-          <button class="ghost small" on.click={game.start_new_rat()}>"New rat"</button>
-        }
-      </div>
+      <Toolbar/>
     </header>
     if game.performance is some(performance) {
       <ShowNight performance={performance}/>
@@ -47,4 +41,30 @@ view Page() {
     }
     <ConfirmDialog/>
   </main>
+}
+
+view Toolbar() {
+  <div class="toolbar">
+    if not game.is_show_night {
+      <Toggle label="Pause" is_on={game.is_paused} on.toggle={game.toggle_pause()}>
+        <Icon name={icons.pause}/>
+      </Toggle>
+      <Toggle label="Slow" is_on={game.is_slow} on.toggle={game.toggle_slow()}>
+        <Icon name={icons.snail}/>
+      </Toggle>
+      <button class="ghost small" on.click={game.start_new_rat()}>
+        <Icon name={icons.rat}/>"New rat"
+      </button>
+    }
+    <Toggle label="Mute" is_on={sound.is_muted} on.toggle={sound.toggle()}>
+      <Icon name={icons.volume_x}/>
+    </Toggle>
+  </div>
+}
+
+view Toggle(label: Str, is_on: Bool, on.toggle, children: view()) {
+  <button class="ghost small" aria-pressed={is_on} on.click={on.toggle()}>
+    children()
+    {label}
+  </button>
 }

@@ -24,6 +24,13 @@ pub live props_out = @session.situation.props
 
 // While there's a show, the practice session stands still.
 pub var performance: Performance? = none
+pub live is_show_night = @performance is not none
+
+// These are for practice. A show always plays at its own pace.
+pub var is_paused = false
+pub var is_slow = false
+
+pub live can_train = not @is_paused and not @is_show_night
 
 fn new_seed() -> Int { Random.below(1_000_000_000) }
 
@@ -35,13 +42,14 @@ fn save() {
 }
 
 pub fn click() {
+  if not @can_train { return }
   @session.click()
   sound.click()
   save()
 }
 
 pub fn give_treat() {
-  if @session.pocket == 0 { return }
+  if not @can_train or @session.pocket == 0 { return }
   @session.treat()
   sound.treat()
   save()
@@ -74,6 +82,10 @@ pub action start_new_rat() {
   }
 }
 
+pub fn toggle_pause() { @is_paused = not @is_paused and not @is_show_night }
+
+pub fn toggle_slow() { @is_slow = not @is_slow }
+
 pub fn open_show() { @performance = Performance(@training, new_seed()) }
 
 pub fn give_cue() {
@@ -90,8 +102,8 @@ pub fn leave_show() {
 fn advance(elapsed: Milliseconds) {
   if edit @performance is some(performance) {
     performance.advance(elapsed)
-  } else {
-    @session.advance(elapsed)
+  } else if not @is_paused {
+    @session.advance(if @is_slow { elapsed / 2 } else { elapsed })
   }
 }
 

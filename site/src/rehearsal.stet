@@ -40,7 +40,12 @@ view Stage() {
         is_clicked={session.has_clicked_this_beat()}
       />
     }
-    if session.pocket == 0 {
+    if game.is_paused {
+      <div class="placard paper">
+        <p>"Paused."</p>
+        <button class="primary" on.click={game.toggle_pause()}>"Carry on"</button>
+      </div>
+    } else if session.pocket == 0 {
       <div class="placard paper">
         <p>"Your pocket is empty."</p>
         <button class="primary" on.click={game.start_next_day()}>

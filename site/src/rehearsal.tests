@@ -65,3 +65,28 @@ test "an empty pocket gives nothing until the next day" {
   tab.click("Start day 2")
   expect text_of(tab, "#day, #pocket") == "Day 2 with Fig|20"
 }
+
+test "a pause stops the rat, the keys and the time that's left for a treat" {
+  tab = open_game()
+  tab.press("c")
+  tab.press("p")
+  frozen = tab.attribute(css(".rat"), "transform")
+  wait(10s)
+  tab.press("t")
+  tab.press("c")
+  expect tab.attribute(css(".rat"), "transform") == frozen and tab.is_disabled("Click")
+  expect text_of(tab, "#click-value, #pocket") == "0|20"
+  tab.click("Carry on")
+  tab.press("t")
+  expect text_of(tab, "#click-value, #pocket") == "30|19"
+}
+
+test "at the slow pace there's twice as long for a treat" {
+  tab = open_game()
+  tab.click("Slow")
+  tab.press("c")
+  wait(5.5s)
+  expect tab.is_visible("Now the treat!")
+  wait(1s)
+  expect not tab.is_visible("Now the treat!")
+}

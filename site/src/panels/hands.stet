@@ -16,6 +16,7 @@ pub view Hands() {
         class.now={game.is_click_due}
         aria-label="Click"
         aria-keyshortcuts="C"
+        disabled={not game.can_train}
         on.click={game.click()}
       >
         "Click" <kbd>"C"</kbd>
@@ -30,7 +31,7 @@ pub view Hands() {
         class="treat"
         aria-label="Treat"
         aria-keyshortcuts="T"
-        disabled={@pocket == 0}
+        disabled={@pocket == 0 or not game.can_train}
         on.click={game.give_treat()}
       >
         "Treat" <kbd>"T"</kbd>
