@@ -55,3 +55,20 @@ test "muting is remembered" {
   tab.reload()
   expect tab.attribute("Mute", "aria-pressed") == "true"
 }
+
+test "both screens fit a phone, with the clicker in sight below the stage" {
+  tab = open_game()
+  tab.resize(360, 640)
+  click_and_treat(tab, times: 3)
+  expect not tab.overflows_horizontally(css("html"))
+  clicker = tab.bounding_box(css(".clicker"))
+  expect tab.bounding_box(css(".stage")).y >= 0.0 and clicker.y + clicker.height < 640.0
+  tab.click("Open the show anyway")
+  expect not tab.overflows_horizontally(css("html"))
+  expect tab.bounding_box(css(".stage")).y >= 0.0
+}
+
+test "pressing things at random breaks nothing" {
+  set_time_limit(120s)
+  open_game().run_random_steps(60)
+}

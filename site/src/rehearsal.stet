@@ -5,6 +5,7 @@ import ./panels/last_click { LastClick }
 import ./panels/lessons { Lessons, Stagehand }
 import ./panels/routine { Routine }
 import ./stage/caption { Caption }
+import ./stage/flourishes { ClickRing }
 import ./stage/scene { Scene }
 
 pub view Rehearsal() {
@@ -30,7 +31,11 @@ view Stage() {
       now={session.now}
       props={session.situation.props}
       has_treat={session.has_treat_waiting}
-    />
+    >
+      if session.last_click is some(click) {
+        <ClickRing feet={session.beat.place(session.now)} age={session.now - click.time}/>
+      }
+    </Scene>
     if session.act_under_way() is some(act) {
       <Caption
         act={act}

@@ -61,7 +61,7 @@ view Countdown() {
 table news(exchange: Exchange) -> Str {
   :none_yet => "Click first, and then treat within three seconds."
   :owed     => "Now the treat!"
-  :paid     => "Click, then food. She trusts that sound."
+  :paid     => "Click, then food. She connects the two."
   :unpaid   => "No treat came. Empty clicks wear out their meaning."
   :snack    => "A free snack. With no click just before it, it teaches nothing."
 }

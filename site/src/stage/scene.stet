@@ -2,6 +2,7 @@
 import ../rules/beat { Beat }
 import ../rules/moves { Trick }
 import ../rules/units { Milliseconds }
+import ./flourishes { Flourish }
 import ./pose
 import ./props { Bell, Dish, Drum, Safe, Shadow, Sheet }
 import ./rat { Rat }
@@ -40,6 +41,7 @@ pub view Scene(
     <Shadow x={posed.feet.x} y={ground.y} radius={58.0}/>
     <Rat pose={posed} is_in_costume={is_in_costume}/>
     <Dish has_treat={has_treat}/>
+    <Flourish beat={beat} now={now} mouth={posed.mouth()}/>
     children()
     <Proscenium/>
   </svg>
