@@ -47,6 +47,8 @@ main > header > p { color: var(--faded) }
 .panel { padding: .8rem 1rem; border: 1px solid var(--edge); border-radius: .75rem; background: var(--panel) }
 .panel h2 { margin-bottom: .5rem; color: var(--gold); font-size: 1.05rem }
 
+dialog { border: 1px solid var(--edge); background: var(--panel) }
+
 .paper { padding: 1rem 1.15rem; border-radius: .75rem; background: var(--cream); color: var(--ink) }
 .paper button.primary { border-color: transparent; background: #a3222f; color: white }
 .placard {
@@ -74,11 +76,12 @@ main > header > p { color: var(--faded) }
   main { padding-inline: .6rem }
   .theater { grid-template-columns: minmax(0, 1fr); grid-template-rows: none }
   .theater > aside { grid-row: auto }
+  .stage { width: min(100%, 192svh - 11rem); margin-inline: auto }
 }
 
 @media (max-width: 44rem) {
   main > header { justify-content: space-between; margin-bottom: .4rem }
-  .toolbar { justify-content: space-between; width: 100% }
+  .toolbar { justify-content: end; width: 100%; margin-top: .25rem }
   .placard { top: 1%; gap: .5rem; padding: .15rem }
   .placard p { padding-left: .5rem; font-size: .85rem }
   .placard button { min-height: 0; padding-block: .2rem }

@@ -72,3 +72,14 @@ test "pressing things at random breaks nothing" {
   set_time_limit(120s)
   open_game().run_random_steps(60)
 }
+
+test "the game goes on when nothing can be saved" {
+  tab = open_game()
+  click_and_treat(tab)
+  tab.set_storage_full(true)
+  click_and_treat(tab)
+  expect text_of(tab, "#click-value, #pocket") == "51|18"
+  tab.click("New rat")
+  tab.click("Meet Biscuit")
+  expect text_of(tab, "#day, #click-value, #pocket") == "Day 1 with Biscuit|0|20"
+}

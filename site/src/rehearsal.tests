@@ -41,7 +41,7 @@ test "a click marks the action that the caption names" {
   wait_to_see(tab, "Closer than usual!")
   shown = text_of(tab, ".caption strong")
   tab.press("c")
-  expect text_of(tab, ".caption small") == "Click!"
+  expect text_of(tab, ".caption small") == "Clicked"
   expect text_of(tab, "#last-click li:first-child b") == shown
   expect text_of(tab, "#last-click li:first-child strong") == "+66"
 }

@@ -20,10 +20,10 @@ pub view ShowNight(performance: Performance) {
           now={performance.now}
           props={Trick.all}
           is_in_costume={true}
+          has_confetti={@score == 3}
           is_safe_open={performance.is_safe_open()}
         >
           <Spotlight feet={performance.beat.place(performance.now)} are_lights_up={@score == 3}/>
-          if @score == 3 { <Confetti/> }
           <Curtain/>
         </Scene>
         <Audience is_cheering={@score == 3}/>

@@ -15,10 +15,10 @@ button {
 }
 button:active { translate: 0 3px; box-shadow: 0 1px 0 var(--rim) }
 .clicker { --rim: #74141f; background: #c7353c; color: white }
-.clicker.now { box-shadow: 0 0 0 4px var(--green), 0 0 1.75rem var(--green) }
+.clicker.now, .treat:enabled:has(.countdown) { box-shadow: 0 0 0 4px var(--green), 0 0 1.75rem var(--green) }
 .treat { --rim: #96661a; background: var(--gold); color: var(--ink) }
 kbd { border: 1px solid; background: none; color: inherit; font-size: .7rem }
-.countdown { position: absolute; inset: 0 auto 0 0; background: #fff7 }
+.countdown { position: absolute; bottom: 0; left: 0; height: .5rem; background: #2f7a55 }
 
 .crumbs { display: grid; grid-template-columns: repeat(20, 1fr); gap: 1px }
 .crumbs span { height: .65rem; background: #f7c33f; clip-path: polygon(0 100%, 75% 0, 100% 35%, 100% 100%) }

@@ -40,6 +40,11 @@ pub view Stagehand() {
         {props_request(@current)}
       </button>
     </div>
+  } else if @current == :show {
+    <div class="placard paper">
+      <p>"{game.rat.title} is ready!"</p>
+      <button class="primary" on.click={game.open_show()}>"Raise the curtain"</button>
+    </div>
   }
 }
 
@@ -54,10 +59,12 @@ fn props_request(lesson: Lesson) -> Text {
 fn advice(lesson: Lesson, rat: Str) -> Text {
   match lesson {
     :charge =>
-      "{rat} is to turn on the drum, ring the bell and open the safe. But first she has to "
-        + "trust the click. Click, then treat, until its value reaches {charged_value}."
+      "{rat}’s act is a turn on the drum, a reach for the bell and a tug that opens the safe. "
+        + "But so far the click is only a noise. Click, then treat, until its value "
+        + "reaches {charged_value}."
     :shape_tug => "Teach the last step first. When a tug is closer than her usual try, click and "
-      + "treat. Let the others pass, since she’ll drift toward whatever you reward."
+      + "treat. Let the others pass, since she’ll drift toward whatever you reward. "
+      + "The clicker glows green when it’s time."
     :shape_reach =>
       "Now the step before. Click each reach that beats her usual one, until she rings "
         + "the bell every time."

@@ -30,4 +30,6 @@ test "doing just what the page says takes a new rat through every lesson" {
   expect seen.size == 6
   expect text_of(tab, ".skill") == "100%|100%|100%"
   expect tab.count(css(".linked")) == 2
+  tab.click("Raise the curtain")
+  expect tab.is_focused("Give the cue")
 }

@@ -47,7 +47,13 @@ view Step(trick: Trick) {
     <div class="bar"><span style.width="{skill}%"></span></div>
     <Odds trick={trick}/>
     if trick != :turn and not game.training.knows_ending_from(trick) {
-      <small class="blocked">"No link until she knows the rest."</small>
+      <small class="blocked">
+        if skill < 100 {
+          "It can’t link until it’s mastered."
+        } else {
+          "It has to link to the tug first."
+        }
+      </small>
     }
     for quirk in game.training.superstitions(trick.prompt()) {
       <small class="superstition">"Superstition: {quirk.name}s first"</small>

@@ -36,6 +36,6 @@ pub view Caption(act: Act, feet: Place, training: Training, is_click_due: Bool, 
         <small class={comparison.name}>{comparison.label}</small>
       }
     }
-    if is_clicked { <small>"Click!"</small> }
+    if is_clicked { <small>"Clicked"</small> }
   </div>
 }

@@ -3,6 +3,7 @@ import ../rules/beat { Beat }
 import ../rules/moves { Trick }
 import ../rules/units { Milliseconds }
 import ./flourishes { Flourish }
+import ./house { Confetti }
 import ./pose
 import ./props { Bell, Dish, Drum, Safe, Shadow, Sheet }
 import ./rat { Rat }
@@ -15,6 +16,7 @@ pub view Scene(
   props: [Trick],
   has_treat: Bool = false,
   is_in_costume: Bool = false,
+  has_confetti: Bool = false,
   is_safe_open: Bool = false,
   children: view(),
 ) {
@@ -24,6 +26,7 @@ pub view Scene(
 
   <svg viewBox="0 0 {width} {height}" role="img" aria-label="A rat on the stage of a toy theater">
     <Backdrop/>
+    if has_confetti { <Confetti/> }
     if props.has(:turn) {
       <Drum turned={effort_at(:turn, beat, now)}/>
     } else {
