@@ -52,7 +52,7 @@ pub fn Clicker.value_if_unpaid(self) -> Percent {
 }
 
 fn after_no_treat(value: Percent) -> Percent {
-  claim result < value or value == 0 == result
+  claim if value > 0 { result < value } else { result == 0 }
 
   // The loss is gradual. One forgotten treat never costs more than an eighth, rounded up.
   claim result >= value - (value + 7) / 8

@@ -108,6 +108,11 @@ pub fn Practice.click(edit self) {
     }
   }
 
+  claim every trick: Trick {
+    @training.skill(trick) == old @training.skill(trick)
+      or @deeds.any(deed => deed.act.move() == :trick(trick) and deed.begins < @now)
+  }
+
   @clicker.click(@now)
   @exchange = :owed
   credits = credit.for_click(@deeds, @now, @clicker.value)

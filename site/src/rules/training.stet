@@ -86,6 +86,9 @@ fn Training.reinforce(edit self, prompt: Prompt, move: Move, amount: Percent) {
   // A chain grows only from its end: one trick links to another only if she knows the rest.
   claim if prompt != :cue and move is :trick(next) and not old @knows_ending_from(next) {
     identical(self, old self)
+  } else {
+    // Otherwise, any credit but the very faintest makes the habit stronger, if it can be.
+    amount < 3 or @habit(prompt, move) > old @habit(prompt, move) or @habit(prompt, move) == 100
   }
 
   if prompt != :cue and move is :trick(next) and not @knows_ending_from(next) { return }
