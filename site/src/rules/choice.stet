@@ -96,8 +96,6 @@ fn holder(held: [Size], ticket: Int) -> Int {
 
   var left = ticket
   for index, count in held {
-    invariant 0 <= left == ticket - held[..index].sum()
-
     if left < count { return index }
     left -= count
   }

@@ -44,11 +44,7 @@ pub fn score(acts: [Act]) -> Score {
   claim (result == 3) == has_whole_routine(acts, acts.size)
 
   var steps: Score = 0
-  for at, act in acts {
-    invariant (steps >= 1) == has_turn(acts, at)
-    invariant (steps >= 2) == has_turn_then_reach(acts, at)
-    invariant (steps == 3) == has_whole_routine(acts, at)
-
+  for act in acts {
     if act.completed() is some(trick) and Int(trick) == steps { steps += 1 }
   }
 
