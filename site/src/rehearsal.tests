@@ -1,4 +1,4 @@
-import test_tabs { css, wait }
+import test_tabs { BrowserTab, css, wait }
 import ./helpers { click_and_treat, open_game, text_of, wait_to_see }
 
 with test_tabs
@@ -40,10 +40,15 @@ test "a click marks the action that the caption names" {
   click_and_treat(tab, times: 3)
   wait_to_see(tab, "Closer than usual!")
   shown = text_of(tab, ".caption strong")
+  wait(1s)
   tab.press("c")
   expect text_of(tab, ".caption small") == "Clicked"
   expect text_of(tab, "#last-click li:first-child b") == shown
   expect text_of(tab, "#last-click li:first-child strong") == "+66"
+
+  // She began it up to a frame before it was seen.
+  expect text_of(tab, "#last-click li:first-child small") is "1.0 s before" | "1.1 s before"
+    | "1.2 s before"
 }
 
 test "the actions before the latest get half as much each" {
@@ -63,6 +68,8 @@ test "an empty pocket gives nothing until the next day" {
   tab.press("t")
   expect text_of(tab, "#click-value, #pocket") == "0|0"
   tab.click("Start day 2")
+  expect text_of(tab, "#day, #pocket") == "Day 2 with Fig|20"
+  tab.reload()
   expect text_of(tab, "#day, #pocket") == "Day 2 with Fig|20"
 }
 
@@ -89,4 +96,25 @@ test "at the slow pace there's twice as long for a treat" {
   expect tab.is_visible("Now the treat!")
   wait(1s)
   expect not tab.is_visible("Now the treat!")
+}
+
+test "a key that's held down gives one treat" {
+  tab = open_game()
+  tab.key_down("t")
+  for _ in 0..3 { tab.key_repeat("t") }
+  expect text_of(tab, "#pocket") == "19"
+}
+
+fn style_of(tab: BrowserTab, selector: Str) -> Text? { tab.attribute(css(selector), "style") }
+
+test "each bar is as long as its figure" {
+  tab = open_game()
+  click_and_treat(tab, times: 3)
+  wait_to_see(tab, "Closer than usual!")
+  (_, some(closeness)) = text_of(tab, ".caption strong").cut(' ') else panic("it has no figure")
+  expect style_of(tab, ".caption .bar span") == "width: {closeness};"
+  expect style_of(tab, ".caption .bar i") == "left: 20%;"
+  tab.press("c")
+  expect style_of(tab, ".hands .bar span") == "width: 66%;"
+  expect style_of(tab, "#last-click li:first-child .bar span") == "width: 66%;"
 }
