@@ -42,6 +42,7 @@ pub view Confetti() {
       width="10"
       height="5"
       fill="hsl({piece * 47} 85% 68%)"
+      style.rotate="{piece * 67 % 180}deg"
       style.animation-delay="{piece * 173 % 2200}ms"
       style.animation-duration="{2200 + piece * 311 % 1500}ms"
     />
