@@ -133,9 +133,10 @@ pub fn Practice.treat(edit self) {
   if @act_under_way() is none { @move_on() }
 }
 
-// Uncovers these props, and covers the rest.
+// Uncovers these props and covers the rest, which sends her back to the cue.
 pub fn Practice.set_props(edit self, props: [Trick]) {
-  @situation = Situation { props: Trick.all.filter(trick => props.has(trick)) }
+  @situation.prompt = :cue
+  @situation.props = Trick.all.filter(trick => props.has(trick))
   if @beat.activity is :act(:attempt(trick, _)) and not props.has(trick) { @move_on() }
 }
 

@@ -64,3 +64,10 @@ test "the pocket is refilled only once it's empty, and tomorrow's treat doesn't 
   expect (practice.day, practice.pocket, practice.treats_given()) == (2, 19, 21)
   expect practice.clicker.value == 88
 }
+
+test "covering the prop that she's walking to doesn't let her repeat the quirk before it" {
+  var practice = Practice(Progress { props: [:tug] }, each(0..20))
+  practice.run_until(it => it.situation.last_quirk == :twirl and it.is_walking_to_prop())
+  practice.set_props([])
+  expect practice.beat.activity is :act(:fidget(:sniff | :groom | :hop))
+}

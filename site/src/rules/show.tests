@@ -39,3 +39,11 @@ test "an untrained rat never scores, and a star nearly always has full marks" {
 
   expect full_marks > 450
 }
+
+test "even a rat who lives to twirl doesn't do one quirk twice running" (seed: u8) {
+  var training = Training(), rng = random.new(seed)
+  reward(edit training, :cue, twirl, times: 12)
+  acts = perform(training, edit rng)
+  expect acts.has(twirl)
+  for i in 1..acts.size { expect acts[i] is :attempt(_, _) or acts[i] != acts[i - 1] }
+}
