@@ -41,6 +41,12 @@ pub fn Training.knows_ending_from(self, trick: Trick) -> Bool {
   }
 }
 
+// Whether this move can become more of a habit here. Only a link between tricks has to wait.
+fn Training.can_learn(self, prompt: Prompt, move: Move) -> Bool {
+  :trick(next) = move else return true
+  prompt == :cue or @knows_ending_from(next)
+}
+
 pub fn Training.superstitions(self, prompt: Prompt) -> List<Quirk> {
   Quirk.all.filter(quirk => @habit(prompt, :quirk(quirk)) >= superstitious_habit)
 }
@@ -60,8 +66,20 @@ pub fn Training.learn(edit self, credits: [Credit]) {
       or credits.any(credit => credit.deed.act.move() == :trick(trick))
   }
 
+  // A chain grows only from its end: one trick links to another only if she knew the rest.
+  claim every prompt: Prompt {
+    every next: Trick {
+      if prompt != :cue and not old @knows_ending_from(next) {
+        @habit(prompt, :trick(next)) <= old @habit(prompt, :trick(next))
+      }
+    }
+  }
+
+  // Links go by what she knew at the click, so that one credit can't open the way for another.
+  at_click = copy self
   for credit in reverse credits {
-    @reinforce(credit.deed.prompt, credit.deed.act.move(), credit.amount)
+    (prompt, move) = (credit.deed.prompt, credit.deed.act.move())
+    if at_click.can_learn(prompt, move) { @reinforce(prompt, move, credit.amount) }
   }
 
   // Only her latest try at a trick shapes it. Otherwise, the poor try that a trainer rightly let
@@ -83,15 +101,8 @@ fn Training.shape(edit self, trick: Trick, closeness: Percent, amount: Percent) 
 
 // Makes a move likelier after a prompt, at the cost of the other moves there.
 fn Training.reinforce(edit self, prompt: Prompt, move: Move, amount: Percent) {
-  // A chain grows only from its end: one trick links to another only if she knows the rest.
-  claim if prompt != :cue and move is :trick(next) and not old @knows_ending_from(next) {
-    identical(self, old self)
-  } else {
-    // Otherwise, any credit but the very faintest makes the habit stronger, if it can be.
-    amount < 3 or @habit(prompt, move) > old @habit(prompt, move) or @habit(prompt, move) == 100
-  }
-
-  if prompt != :cue and move is :trick(next) and not @knows_ending_from(next) { return }
+  // Any credit but the very faintest makes the habit stronger, if it can be.
+  claim amount < 3 or @habit(prompt, move) > old @habit(prompt, move) or @habit(prompt, move) == 100
 
   rate = amount * 2 / 5
   for other in all_moves {

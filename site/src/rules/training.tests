@@ -55,3 +55,35 @@ test "one stray click makes a superstition, which takes many clean ones to fade"
   reward(edit training, :after_turn, :attempt(:reach, 100), times: 8)
   expect training.superstitions(:after_turn).is_empty()
 }
+
+// She has mastered every trick, and her link from the reach to the tug is on the edge of firm.
+fn with_last_link(strength: Percent) -> Training {
+  var training = Training { ..Training(), skills: [100; 3] }
+  training.habits[Int(Prompt.after_reach)][Move.trick(:tug).index()] = strength
+  training
+}
+
+test "a click can't link to an ending that she knows neither before it nor after it" {
+  var training = with_last_link(48)
+
+  // The tug's credit takes the last link to 51, and the twirl's takes it back to 47.
+  training.learn([
+    credit_for(:after_reach, :fidget(:twirl), amount: 100),
+    credit_for(:after_turn, :attempt(:reach, 100), amount: 50),
+    credit_for(:cue, :attempt(:turn, 100), amount: 25),
+    credit_for(:after_reach, :attempt(:tug, 100), amount: 12),
+  ])
+  expect training.habit(:after_reach, :trick(:tug)) == 47
+  expect training.habit(:after_turn, :trick(:reach)) == 0
+}
+
+test "a click links to an ending that she knew, even if an earlier credit loosens that ending" {
+  var training = with_last_link(50)
+  training.learn([
+    credit_for(:after_turn, :attempt(:reach, 100), amount: 100),
+    credit_for(:after_reach, :attempt(:turn, 100), amount: 50),
+    credit_for(:after_reach, :fidget(:twirl), amount: 25),
+  ])
+  expect training.habit(:after_reach, :trick(:tug)) == 49
+  expect training.habit(:after_turn, :trick(:reach)) == 40
+}
