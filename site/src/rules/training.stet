@@ -51,6 +51,42 @@ pub fn Training.superstitions(self, prompt: Prompt) -> List<Quirk> {
   Quirk.all.filter(quirk => @habit(prompt, :quirk(quirk)) >= superstitious_habit)
 }
 
+// Whether this is a link to a trick from which she doesn't yet know the way to the safe.
+pub spec fn Training.is_dead_end(self, prompt: Prompt, move: Move) -> Bool {
+  prompt != :cue and move is :trick(next) and not @knows_ending_from(next)
+}
+
+// What one credit makes of the habit of `move`, where `rewarded` came after the same prompt.
+spec fn nudged(habit: Percent, move: Move, rewarded: Move, amount: Percent) -> Percent {
+  if move == rewarded {
+    toward(habit, 100, amount * 2 / 5)
+  } else if (move is :trick(_)) == (rewarded is :trick(_)) {
+    toward(habit, 0, amount * 2 / 5)
+  } else {
+    toward(habit, 0, amount * 2 / 5 / 6)
+  }
+}
+
+// What a click should make of a habit. Its credits take effect in turn, ending with the latest.
+pub spec fn Training.habit_after(self, credits: [Credit], prompt: Prompt, move: Move) -> Percent {
+  latest = credits.first() else return @habit(prompt, move)
+  so_far = @habit_after(credits[1..], prompt, move)
+  rewarded = latest.deed.act.move()
+  if latest.deed.prompt != prompt or @is_dead_end(prompt, rewarded) { return so_far }
+  nudged(so_far, move, rewarded, latest.amount)
+}
+
+// What a click should make of a skill. It goes toward her latest try, as far as that try's credit.
+pub spec fn Training.skill_after(self, credits: [Credit], trick: Trick) -> Percent {
+  usual = @skill(trick)
+  credit = credits.first_where(it => it.deed.act.move() == :trick(trick)) else return usual
+  if credit.deed.act is :attempt(_, closeness) {
+    toward(usual, closeness, credit.amount)
+  } else {
+    usual
+  }
+}
+
 // Learns from one click, whose credits have the latest first.
 pub fn Training.learn(edit self, credits: [Credit]) {
   // She never grows fonder of a move, or changes a skill, without credit for it.
@@ -75,16 +111,37 @@ pub fn Training.learn(edit self, credits: [Credit]) {
     }
   }
 
+  // Every credit has its effect, and nothing else has any.
+  claim every prompt: Prompt {
+    every move: Move {
+      @habit(prompt, move) == (old self).habit_after(credits, prompt, move)
+    }
+  }
+
+  claim every trick: Trick { @skill(trick) == (old self).skill_after(credits, trick) }
+
   // Links go by what she knew at the click, so that one credit can't open the way for another.
   at_click = copy self
-  for credit in reverse credits {
+  for at, credit in reverse credits {
+    invariant @skills == at_click.skills
+    invariant every prompt: Prompt {
+      every move: Move {
+        @habit(prompt, move) == at_click.habit_after(credits[at..], prompt, move)
+      }
+    }
+
     (prompt, move) = (credit.deed.prompt, credit.deed.act.move())
     if at_click.can_learn(prompt, move) { @reinforce(prompt, move, credit.amount) }
   }
 
   // Only her latest try at a trick shapes it. Otherwise, the poor try that a trainer rightly let
   // pass would spoil the good one after it.
-  for trick in Trick.all {
+  for at, trick in Trick.all {
+    invariant every it: Trick {
+      @skill(it)
+        == if Int(it) < at { at_click.skill_after(credits, it) } else { at_click.skill(it) }
+    }
+
     credit = credits.first_where(it => it.deed.act.move() == :trick(trick)) else continue
     if credit.deed.act is :attempt(_, closeness) { @shape(trick, closeness, credit.amount) }
   }
@@ -103,6 +160,14 @@ fn Training.shape(edit self, trick: Trick, closeness: Percent, amount: Percent) 
 fn Training.reinforce(edit self, prompt: Prompt, move: Move, amount: Percent) {
   // Any credit but the very faintest makes the habit stronger, if it can be.
   claim amount < 3 or @habit(prompt, move) > old @habit(prompt, move) or @habit(prompt, move) == 100
+  claim @skills == old @skills
+  claim every place: Prompt {
+    every other: Move {
+      strength = old @habit(place, other)
+      @habit(place, other)
+        == if place == prompt { nudged(strength, other, move, amount) } else { strength }
+    }
+  }
 
   rate = amount * 2 / 5
   for other in all_moves {

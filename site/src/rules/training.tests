@@ -87,3 +87,27 @@ test "a click links to an ending that she knew, even if an earlier credit loosen
   expect training.habit(:after_reach, :trick(:tug)) == 49
   expect training.habit(:after_turn, :trick(:reach)) == 40
 }
+
+test "one click strengthens every step of a whole run, and the latest most" {
+  var training = with_last_link(50)
+  training.learn([
+    credit_for(:after_reach, :attempt(:tug, 100), amount: 100),
+    credit_for(:after_turn, :attempt(:reach, 100), amount: 50),
+    credit_for(:cue, :attempt(:turn, 100), amount: 25),
+    credit_for(:cue, :fidget(:twirl), amount: 12),
+  ])
+
+  // They go 40%, 20% and 10% of the way to 100. The twirl gains 4, and the turn takes 1 back.
+  expect Trick.all.map(trick => training.habit(trick.prompt(), :trick(trick))) == [10, 20, 70]
+  expect training.habit(:cue, :quirk(:twirl)) == 3
+}
+
+test "of three equally good tries, the latest shapes its trick most" {
+  var training = Training()
+  training.learn([
+    credit_for(:cue, :attempt(:reach, 40), amount: 100),
+    credit_for(:cue, :attempt(:tug, 40), amount: 50),
+    credit_for(:cue, :attempt(:turn, 40), amount: 25),
+  ])
+  expect Trick.all.map(trick => training.skill(trick)) == [25, 40, 30]
+}

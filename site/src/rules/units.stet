@@ -9,6 +9,7 @@ pub type Milliseconds = Int where it >= 0
 // steps do get there.
 pub fn toward(from: Percent, to: Percent, rate: Percent) -> Percent {
   claim min(from, to) <= result <= max(from, to)
+  claim (result - from).abs() == ((to - from).abs() * rate).ceil_div(100)
   claim (result == from) == (rate == 0 or from == to)
 
   distance = ((to - from).abs() * rate + 99) / 100
