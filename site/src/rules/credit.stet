@@ -12,6 +12,11 @@ pub data Deed { act: Act, prompt: Prompt, begins: Milliseconds }
 
 pub data Credit { deed: Deed, amount: Percent }
 
+// Each credit is half of the one for the action after it, rounded down.
+pub spec fn is_halving(credits: [Credit]) -> Bool {
+  every i in 1..credits.size { credits[i].amount == credits[i - 1].amount / 2 }
+}
+
 // Shares out a click that's worth `value`, and returns the credits with the latest first.
 pub fn for_click(deeds: [Deed], clicked: Milliseconds, value: Percent) -> List<Credit> {
   // Only things that she really did get credit, and only if they came shortly before the click.
@@ -37,6 +42,14 @@ pub fn for_click(deeds: [Deed], clicked: Milliseconds, value: Percent) -> List<C
 
   claim every credit in result { 0 < credit.amount <= value }
 
+  // Each step back gets half as much, and no action is left out until that comes to nothing.
+  claim is_halving(result)
+  claim if result.last() is some(faintest) and faintest.amount > 1 {
+    every deed in deeds {
+      if 0 < clicked - deed.begins < memory_span { result.any(credit => credit.deed == deed) }
+    }
+  }
+
   remembered = deeds
     .filter(deed => 0 < clicked - deed.begins < memory_span)
     .sorted_by(deed => clicked - deed.begins)
@@ -52,6 +65,7 @@ pub fn for_click(deeds: [Deed], clicked: Milliseconds, value: Percent) -> List<C
     }
 
     invariant if at == 0 { amount == most } else { credits[0].amount == most }
+    invariant is_halving(credits) and (at == 0 or amount == credits[at - 1].amount / 2)
 
     if amount == 0 { break }
     credits.push(Credit { deed, amount })

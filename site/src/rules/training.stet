@@ -1,8 +1,10 @@
 // What the rat has learned, and how a click's credit changes it.
 import json { Json }
-import ./credit { Credit }
+import ./credit { Credit, Deed, is_halving }
 import ./moves { Move, Prompt, Quirk, Trick, all_moves }
 import ./units { Percent, toward }
+
+part learning_laws
 
 const first_skill = 20
 
