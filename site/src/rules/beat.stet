@@ -65,6 +65,10 @@ pub fn Beat.place(self, now: Milliseconds) -> Place {
 
 // What she's doing, unless she's still on her way to it.
 pub fn Beat.act_under_way(self, now: Milliseconds) -> Act? {
+  claim every act: Act {
+    (result == act) == (@activity == :act(act) and now > @begins())
+  }
+
   if @activity is :act(act) and @begins() < now { act } else { none }
 }
 

@@ -44,6 +44,28 @@ pub type Practice {
   pub readonly has_treat_waiting: Bool = false,
   rng: Rng,
 }
+  // Her record ends with the act that she has set off on, timed just as the stage begins it.
+  claim if @beat.activity is :act(act) {
+    @deeds.last() is some(deed) and deed.act == act and deed.begins == @beat.begins()
+  }
+  // She had begun everything else in it before she set off.
+  claim @beat.sets_off <= @now
+  claim every i in 0..@deeds.size {
+    @deeds[i].begins < @beat.sets_off or (i == @deeds.size - 1 and @beat.activity is :act(_))
+  }
+
+// Whether a click at this moment would reach back to this action.
+spec fn Practice.remembers(self, deed: Deed) -> Bool { @deeds.has(deed) and @is_recent(deed) }
+
+spec fn Practice.is_recent(self, deed: Deed) -> Bool { 0 < @now - deed.begins < 8000 }
+
+spec fn Practice.is_on_stage(self, deed: Deed) -> Bool {
+  @beat.activity is :act(_) and @deeds.last() == deed
+}
+
+spec fn Practice.remembers_same_as(self, earlier: Practice) -> Bool {
+  @now == earlier.now and every deed: Deed { @remembers(deed) == earlier.remembers(deed) }
+}
 
 pub fn Practice.new(progress: Progress, seed: Int) -> Practice {
   Practice {
@@ -76,8 +98,16 @@ pub fn Practice.has_clicked_this_beat(self) -> Bool {
 }
 
 pub fn Practice.advance(edit self, elapsed: Milliseconds) {
-  // Time alone teaches her nothing, and makes her forget nothing.
+  // Time alone teaches her nothing, and undoes none of her training.
   claim identical(@training, old @training) and @clicker.value <= old @clicker.value
+
+  // She remembers each action from when she begins it on stage, for eight seconds or until a meal.
+  spec has_eaten = old @beat.activity == :eat and old @now + elapsed >= old @beat.ends()
+  claim @now == old @now + elapsed
+  claim every deed: Deed {
+    @remembers(deed)
+      == (not has_eaten and @is_recent(deed) and (old @remembers(deed) or old @is_on_stage(deed)))
+  }
 
   @now += elapsed
   @clicker.wait_until(@now)
@@ -86,10 +116,7 @@ pub fn Practice.advance(edit self, elapsed: Milliseconds) {
 
   match @beat.activity {
     :act(act) => @situation.follow(act)
-    :eat => {
-      @has_treat_waiting = false
-      @start_from_cue()
-    }
+    :eat => @start_from_cue()
     :sit | :bow => {}
   }
 
@@ -113,6 +140,8 @@ pub fn Practice.click(edit self) {
       or @deeds.any(deed => deed.act.move() == :trick(trick) and deed.begins < @now)
   }
 
+  claim @remembers_same_as(old self)
+
   @clicker.click(@now)
   @exchange = :owed
   credits = credit.for_click(@deeds, @now, @clicker.value)
@@ -123,6 +152,7 @@ pub fn Practice.click(edit self) {
 pub fn Practice.treat(edit self) {
   claim identical(@training, old @training)
   claim if old @pocket == 0 { identical(self, old self) } else { @pocket == old @pocket - 1 }
+  claim @remembers_same_as(old self)
 
   if @pocket == 0 { return }
   @pocket -= 1
@@ -135,6 +165,8 @@ pub fn Practice.treat(edit self) {
 
 // Uncovers these props and covers the rest, which sends her back to the cue.
 pub fn Practice.set_props(edit self, props: [Trick]) {
+  claim identical(@training, old @training) and @remembers_same_as(old self)
+
   @situation.prompt = :cue
   @situation.props = Trick.all.filter(trick => props.has(trick))
   if @beat.activity is :act(:attempt(trick, _)) and not props.has(trick) { @move_on() }
@@ -142,23 +174,37 @@ pub fn Practice.set_props(edit self, props: [Trick]) {
 
 // A day lasts for as long as its treats do.
 pub fn Practice.start_next_day(edit self) {
+  claim identical(@training, old @training)
+
+  // She starts from the cue, with nothing of yesterday's for a click to credit.
+  claim if old @pocket > 0 {
+    identical(self, old self)
+  } else {
+    @day == old @day + 1
+      and @pocket == pocket_size
+      and @deeds.is_empty()
+      and @situation.prompt == :cue
+  }
+
   if @pocket > 0 { return }
   @day += 1
   @pocket = pocket_size
   @clicker = Clicker(value: @clicker.value_if_unpaid())
-  @beat = sitting_at_home(@now)
-  @has_treat_waiting = false
   @start_from_cue()
 }
 
 // Each try at the routine stands alone, so a later click says nothing about this one.
 fn Practice.start_from_cue(edit self) {
+  @beat = sitting_at_home(@now)
+  @has_treat_waiting = false
   @situation = Situation { props: @situation.props }
   @deeds.clear()
 }
 
 // Sets off on the next beat. If she hadn't begun the last one, then it never happened.
 fn Practice.move_on(edit self) {
+  claim @remembers_same_as(old self)
+
   now = @now
   @deeds.retain(deed => 0 < now - deed.begins < credit.memory_span)
   if @has_treat_waiting {

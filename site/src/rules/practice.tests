@@ -71,3 +71,34 @@ test "covering the prop that she's walking to doesn't let her repeat the quirk b
   practice.set_props([])
   expect practice.beat.activity is :act(:fidget(:sniff | :groom | :hop))
 }
+
+fn Practice.credited(self) -> List<(Act, Percent)> {
+  click = @last_click else panic("nobody has clicked")
+  click.credits.map(credit => (credit.deed.act, credit.amount))
+}
+
+test "a try can be credited from a millisecond after she begins it, and no sooner" {
+  var practice = charged([:tug])
+  practice.run_until(it => it.is_walking_to_prop())
+  lateness = each(-50, 0, 1)
+  practice.advance(practice.beat.begins() - practice.now + lateness)
+  practice.click()
+  expect practice.training.habit(:cue, :trick(:tug)) == if lateness > 0 { 40 } else { 0 }
+}
+
+test "a click reaches back eight seconds, however often she has set off since" {
+  var practice = charged([:tug])
+  practice.run_until(it => it.act_under_way() is not none)
+  (began, age) = (practice.beat.begins(), each(7999, 8000))
+  while practice.now < began + age { practice.advance(1) }
+  practice.click()
+  expect practice.last_click?.credits.any(credit => credit.deed.begins == began) == (age < 8000)
+}
+
+test "a new day starts from the cue, and its first click credits nothing from the day before" {
+  var practice = Practice(Progress { training: star_training(), click_value: 100, pocket: 0 }, 3)
+  practice.run_until(it => it.situation.prompt == :after_reach)
+  practice.start_next_day()
+  practice.click()
+  expect practice.credited().is_empty() and practice.situation.prompt == :cue
+}
