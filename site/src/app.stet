@@ -4,8 +4,13 @@ import widgets/dialog { ConfirmDialog }
 import widgets/shortcuts { Command }
 import ./game
 import ./rehearsal { Rehearsal }
+import ./rules/practice { Practice }
+import ./rules/training { Training }
 import ./show_night { ShowNight }
 import ./sound
+
+// No handler, action or task can teach her anything but by a click.
+claim never uses Training.learn except [Practice.click]
 
 type Shortcut = click | treat | pause
 

@@ -118,3 +118,12 @@ test "each bar is as long as its figure" {
   expect style_of(tab, ".hands .bar span") == "width: 66%;"
   expect style_of(tab, "#last-click li:first-child .bar span") == "width: 66%;"
 }
+
+test "a second click with no treat between marks the action for less" {
+  tab = open_game()
+  click_and_treat(tab, times: 3)
+  wait_to_see(tab, "No closer")
+  tab.press("c")
+  tab.press("c")
+  expect text_of(tab, "#click-value, #last-click li:first-child strong") == "58|+58"
+}

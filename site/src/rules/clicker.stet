@@ -48,6 +48,12 @@ pub fn Clicker.wait_until(edit self, now: Milliseconds) {
 
 // What the click will be worth if no treat comes.
 pub fn Clicker.value_if_unpaid(self) -> Percent {
+  claim if @owed_since is none or @value == 0 {
+    result == @value
+  } else {
+    @value - (@value + 7) / 8 <= result < @value
+  }
+
   if @owed_since is none { @value } else { after_no_treat(@value) }
 }
 

@@ -68,6 +68,8 @@ spec fn Practice.remembers_same_as(self, earlier: Practice) -> Bool {
 }
 
 pub fn Practice.new(progress: Progress, seed: Int) -> Practice {
+  claim result.progress() == progress and result.deeds.is_empty()
+
   Practice {
     training: progress.training,
     clicker: Clicker(value: progress.click_value),
@@ -80,6 +82,8 @@ pub fn Practice.new(progress: Progress, seed: Int) -> Practice {
 
 // A click that's still owed its treat is counted as unpaid, so that leaving doesn't excuse it.
 pub fn Practice.progress(self) -> Progress {
+  claim identical(result.training, @training) and result.click_value == @clicker.value_if_unpaid()
+
   Progress {
     training: @training,
     click_value: @clicker.value_if_unpaid(),
@@ -100,6 +104,13 @@ pub fn Practice.has_clicked_this_beat(self) -> Bool {
 pub fn Practice.advance(edit self, elapsed: Milliseconds) {
   // Time alone teaches her nothing, and undoes none of her training.
   claim identical(@training, old @training) and @clicker.value <= old @clicker.value
+
+  // A click goes unpaid once its three seconds are up, and no sooner.
+  claim if old @clicker.owed_since is some(clicked) and @now - clicked > 3000 {
+    @clicker.value == old @clicker.value_if_unpaid() and @clicker.owed_since is none
+  } else {
+    identical(@clicker, old @clicker)
+  }
 
   // She remembers each action from when she begins it on stage, for eight seconds or until a meal.
   spec has_eaten = old @beat.activity == :eat and old @now + elapsed >= old @beat.ends()
@@ -142,6 +153,26 @@ pub fn Practice.click(edit self) {
 
   claim @remembers_same_as(old self)
 
+  // It teaches at the value that's left once any click before it has gone unpaid.
+  spec value = old @clicker.value_if_unpaid()
+  claim @clicker.value == value and @clicker.owed_since == @now
+  claim @last_click is some(click)
+    and click.time == @now
+    and click.value == value
+    and click.credits == credit.for_click(@deeds, @now, value)
+
+  // She learns just what the page lists.
+  claim @last_click is some(click) and @training.has_learned(click.credits, old @training)
+
+  // No link grows toward an ending that she didn't know.
+  claim every prompt: Prompt {
+    every move: Move {
+      if old @training.is_dead_end(prompt, move) {
+        @training.habit(prompt, move) <= old @training.habit(prompt, move)
+      }
+    }
+  }
+
   @clicker.click(@now)
   @exchange = :owed
   credits = credit.for_click(@deeds, @now, @clicker.value)
@@ -154,6 +185,16 @@ pub fn Practice.treat(edit self) {
   claim if old @pocket == 0 { identical(self, old self) } else { @pocket == old @pocket - 1 }
   claim @remembers_same_as(old self)
 
+  // Only a treat from the pocket, within three seconds of a click, makes the click worth more.
+  spec pays =
+    old @pocket > 0 and old @clicker.owed_since is some(clicked) and old @now - clicked <= 3000
+  claim if pays {
+    (@clicker.value > old @clicker.value or @clicker.value == 100) and @clicker.owed_since is none
+  } else {
+    @clicker.value <= old @clicker.value
+      and @clicker.value_if_unpaid() == old @clicker.value_if_unpaid()
+  }
+
   if @pocket == 0 { return }
   @pocket -= 1
   @exchange = if @clicker.treat(@now) { :paid } else { :snack }
@@ -165,7 +206,8 @@ pub fn Practice.treat(edit self) {
 
 // Uncovers these props and covers the rest, which sends her back to the cue.
 pub fn Practice.set_props(edit self, props: [Trick]) {
-  claim identical(@training, old @training) and @remembers_same_as(old self)
+  claim identical(@training, old @training) and identical(@clicker, old @clicker)
+  claim @remembers_same_as(old self)
 
   @situation.prompt = :cue
   @situation.props = Trick.all.filter(trick => props.has(trick))
@@ -175,6 +217,11 @@ pub fn Practice.set_props(edit self, props: [Trick]) {
 // A day lasts for as long as its treats do.
 pub fn Practice.start_next_day(edit self) {
   claim identical(@training, old @training)
+
+  // Tomorrow's treat can't pay for today's click.
+  claim if old @pocket == 0 {
+    @clicker.value == old @clicker.value_if_unpaid() and @clicker.owed_since is none
+  }
 
   // She starts from the cue, with nothing of yesterday's for a click to credit.
   claim if old @pocket > 0 {

@@ -102,3 +102,15 @@ test "a new day starts from the cue, and its first click credits nothing from th
   practice.click()
   expect practice.credited().is_empty() and practice.situation.prompt == :cue
 }
+
+test "a second click with no treat between teaches at the value that the first one left" {
+  var practice = charged([])
+  practice.run_until(it => it.act_under_way() is not none)
+  act = practice.act_under_way() else panic("she has just begun one")
+  practice.click()
+  practice.click()
+  expect practice.credited() == [(act, 88)]
+
+  // The first click takes it to 40, and the second goes 35% of the rest of the way.
+  expect practice.training.habit(:cue, act.move()) == 61
+}

@@ -89,6 +89,16 @@ pub spec fn Training.skill_after(self, credits: [Credit], trick: Trick) -> Perce
   }
 }
 
+pub spec fn Training.has_learned(self, credits: [Credit], at_click: Training) -> Bool {
+  habits_match = every prompt: Prompt {
+    every move: Move {
+      @habit(prompt, move) == at_click.habit_after(credits, prompt, move)
+    }
+  }
+
+  habits_match and every trick: Trick { @skill(trick) == at_click.skill_after(credits, trick) }
+}
+
 // Learns from one click, whose credits have the latest first.
 pub fn Training.learn(edit self, credits: [Credit]) {
   // She never grows fonder of a move, or changes a skill, without credit for it.
@@ -114,13 +124,7 @@ pub fn Training.learn(edit self, credits: [Credit]) {
   }
 
   // Every credit has its effect, and nothing else has any.
-  claim every prompt: Prompt {
-    every move: Move {
-      @habit(prompt, move) == (old self).habit_after(credits, prompt, move)
-    }
-  }
-
-  claim every trick: Trick { @skill(trick) == (old self).skill_after(credits, trick) }
+  claim @has_learned(credits, old self)
 
   // Links go by what she knew at the click, so that one credit can't open the way for another.
   at_click = copy self
