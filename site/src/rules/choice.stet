@@ -23,6 +23,14 @@ pub data Situation {
 }
 
 pub fn Situation.allows(self, move: Move) -> Bool {
+  claim every trick: Trick {
+    if move == :trick(trick) { result == @props.has(trick) }
+  }
+
+  claim every quirk: Quirk {
+    if move == :quirk(quirk) { result == (@last_quirk != quirk) }
+  }
+
   match move {
     :trick(trick) => @props.has(trick)
     :quirk(quirk) => @last_quirk != quirk
@@ -34,7 +42,19 @@ pub fn Situation.follow(edit self, act: Act) {
   @last_quirk = if act is :fidget(quirk) { quirk } else { none }
 }
 
+// Whether this move holds the next ticket that `rng` draws from all that her training deals out.
+pub spec fn wins_draw(move: Move, training: Training, situation: Situation, rng: Rng) -> Bool {
+  held = all_moves.map(it => tickets(training, situation, it))
+  if held.sum() == 0 { return false }
+  var hat = rng
+  drawn = hat.below(held.sum())
+  first = held[..move.index()].sum()
+  first <= drawn < first + tickets(training, situation, move)
+}
+
 pub fn next_act(training: Training, situation: Situation, edit rng: Rng) -> Act {
+  claim never panics
+  claim wins_draw(result.move(), training, situation, old rng)
   claim situation.allows(result.move())
 
   // A trick that she has mastered never goes wrong.
@@ -51,11 +71,19 @@ pub fn next_act(training: Training, situation: Situation, edit rng: Rng) -> Act 
 
 // The chance that she picks this move next, to the nearest percent.
 pub fn chance(training: Training, situation: Situation, move: Move) -> Int {
+  spec dealt = all_moves.sum(it => tickets(training, situation, it))
+  claim (result * dealt - tickets(training, situation, move) * 100).abs() * 2 <= dealt
+
   total = lottery(training, situation).sum()
   (tickets(training, situation, move) * 100 + total / 2) / total
 }
 
 fn lottery(training: Training, situation: Situation) -> List<Size> {
+  // Some quirk is always open to her, so there's always a ticket to draw.
+  claim result.sum() > 0
+
+  prove tickets(training, situation, :quirk(:twirl)) + tickets(training, situation, :quirk(:sniff))
+    > 0
   all_moves.map(move => tickets(training, situation, move))
 }
 
@@ -86,6 +114,19 @@ pub proof fn firm_habit_beats_instinct(
   require training.habit(situation.prompt, taught) >= firm_habit
   require training.habit(situation.prompt, untaught) == 0
   claim tickets(training, situation, taught) > 3 * tickets(training, situation, untaught)
+}
+
+// Every bit of habit counts, and it's the habit for where she is in the routine.
+pub proof fn stronger_habit_holds_more(
+  weaker: Training,
+  stronger: Training,
+  situation: Situation,
+  move: Move,
+) {
+  require situation.allows(move)
+  require every trick: Trick { weaker.skill(trick) == stronger.skill(trick) }
+  require weaker.habit(situation.prompt, move) < stronger.habit(situation.prompt, move)
+  claim tickets(weaker, situation, move) < tickets(stronger, situation, move)
 }
 
 // Who holds the ticket with this number, if they're dealt out in order from 0.

@@ -67,6 +67,17 @@ spec fn Practice.remembers_same_as(self, earlier: Practice) -> Bool {
   @now == earlier.now and every deed: Deed { @remembers(deed) == earlier.remembers(deed) }
 }
 
+// Whether she has just set off for a treat that's waiting, or else on a move that `rng` drew from
+// her training. The move is recorded under the prompt that it was drawn for.
+spec fn Practice.has_set_off(self, rng: Rng) -> Bool {
+  if @beat.sets_off != @now { return false }
+  if @has_treat_waiting { return @beat.activity == :eat }
+  @beat.activity is :act(act)
+    and @situation.allows(act.move())
+    and choice.wins_draw(act.move(), @training, @situation, rng)
+    and @deeds.last()?.prompt == @situation.prompt
+}
+
 pub fn Practice.new(progress: Progress, seed: Int) -> Practice {
   claim result.progress() == progress and result.deeds.is_empty()
 
@@ -102,6 +113,9 @@ pub fn Practice.has_clicked_this_beat(self) -> Bool {
 }
 
 pub fn Practice.advance(edit self, elapsed: Milliseconds) {
+  spec has_ended = old @now + elapsed >= old @beat.ends()
+  spec has_eaten = has_ended and old @beat.activity == :eat
+
   // Time alone teaches her nothing, and undoes none of her training.
   claim identical(@training, old @training) and @clicker.value <= old @clicker.value
 
@@ -113,11 +127,23 @@ pub fn Practice.advance(edit self, elapsed: Milliseconds) {
   }
 
   // She remembers each action from when she begins it on stage, for eight seconds or until a meal.
-  spec has_eaten = old @beat.activity == :eat and old @now + elapsed >= old @beat.ends()
   claim @now == old @now + elapsed
   claim every deed: Deed {
     @remembers(deed)
       == (not has_eaten and @is_recent(deed) and (old @remembers(deed) or old @is_on_stage(deed)))
+  }
+
+  // When a beat ends, and no sooner, she goes on from where it has brought her in the routine.
+  claim if has_ended {
+    @has_set_off(old @rng)
+  } else {
+    identical(@beat, old @beat) and @situation == old @situation
+  }
+
+  claim if has_eaten { @situation.prompt == :cue }
+  claim if has_ended and old @beat.activity is :act(act) {
+    @situation.prompt == old @situation.prompt.after(act)
+      and (act is :attempt(_, _) or not @situation.allows(act.move()))
   }
 
   @now += elapsed
@@ -152,6 +178,7 @@ pub fn Practice.click(edit self) {
   }
 
   claim @remembers_same_as(old self)
+  claim identical(@beat, old @beat) and @situation == old @situation
 
   // It teaches at the value that's left once any click before it has gone unpaid.
   spec value = old @clicker.value_if_unpaid()
@@ -184,6 +211,8 @@ pub fn Practice.treat(edit self) {
   claim identical(@training, old @training)
   claim if old @pocket == 0 { identical(self, old self) } else { @pocket == old @pocket - 1 }
   claim @remembers_same_as(old self)
+  claim @situation == old @situation
+  claim identical(@beat, old @beat) or @has_set_off(old @rng)
 
   // Only a treat from the pocket, within three seconds of a click, makes the click worth more.
   spec pays =
@@ -208,6 +237,10 @@ pub fn Practice.treat(edit self) {
 pub fn Practice.set_props(edit self, props: [Trick]) {
   claim identical(@training, old @training) and identical(@clicker, old @clicker)
   claim @remembers_same_as(old self)
+  claim @situation.prompt == :cue and @situation.last_quirk == old @situation.last_quirk
+  claim every trick: Trick { @situation.allows(:trick(trick)) == props.has(trick) }
+  claim if @beat.activity is :act(:attempt(trick, _)) { props.has(trick) }
+  claim identical(@beat, old @beat) or @has_set_off(old @rng)
 
   @situation.prompt = :cue
   @situation.props = Trick.all.filter(trick => props.has(trick))
@@ -251,6 +284,7 @@ fn Practice.start_from_cue(edit self) {
 // Sets off on the next beat. If she hadn't begun the last one, then it never happened.
 fn Practice.move_on(edit self) {
   claim @remembers_same_as(old self)
+  claim @has_set_off(old @rng)
 
   now = @now
   @deeds.retain(deed => 0 < now - deed.begins < credit.memory_span)

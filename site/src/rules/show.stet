@@ -1,7 +1,7 @@
 // Show night: what she does after the one cue, and what the judges make of it.
 import random { Rng }
 import ./choice { Situation }
-import ./moves { Act, Prompt, Trick }
+import ./moves { Act, Prompt, Quirk, Trick }
 import ./training { Training }
 
 // The band has music for only this many moves.
@@ -26,8 +26,18 @@ pub fn perform(training: Training, edit rng: Rng) -> List<Act> {
   claim every i in 0..result.size - 1 { result[i].completed() != :tug }
   claim result.size == most_moves or result[result.size - 1].completed() == :tug
 
+  // Each act is one draw from her training, for the place that the acts before it brought her to.
+  claim are_her_draws(result, training, old rng)
+
+  // She never does one quirk twice running.
+  claim every i in 1..result.size { result[i] is :attempt(_, _) or result[i] != result[i - 1] }
+
   var acts = List<Act>(), situation = Situation {}
   while acts.size < most_moves {
+    invariant are_her_draws(acts, training, old rng)
+    invariant situation == situation_after(acts)
+    invariant identical(rng, rng_after(acts, training, old rng))
+
     act = choice.next_act(training, situation, edit rng)
     acts.push(act)
     if act.completed() == :tug { break }
@@ -35,6 +45,52 @@ pub fn perform(training: Training, edit rng: Rng) -> List<Act> {
   }
 
   acts
+}
+
+spec fn are_her_draws(acts: [Act], training: Training, rng: Rng) -> Bool {
+  every i in 0..acts.size {
+    earlier = acts[..i]
+    choice.wins_draw(
+      acts[i].move(),
+      training,
+      situation_after(earlier),
+      rng_after(earlier, training, rng),
+    )
+  }
+}
+
+// Each draw is a fresh one, which goes on from where the last left the generator.
+spec fn rng_after(acts: [Act], training: Training, rng: Rng) -> Rng {
+  if acts.is_empty() { return rng }
+  earlier = acts[..acts.size - 1]
+  after_draw(training, situation_after(earlier), rng_after(earlier, training, rng)) else rng
+}
+
+// This is only for `rng_after`, which can't make the call itself. A proof takes the result to be
+// none if the call doesn't return.
+fn after_draw(training: Training, situation: Situation, rng: Rng) -> Rng? {
+  var hat = copy rng
+  _ = choice.next_act(training, situation, edit hat)
+  hat
+}
+
+// A show starts from the cue, with every prop out.
+spec fn situation_after(acts: [Act]) -> Situation {
+  Situation {
+    prompt: prompt_after(acts),
+    props: [:turn, :reach, :tug],
+    last_quirk: if acts.last() is some(:fidget(quirk)) { quirk } else { none },
+  }
+}
+
+spec fn prompt_after(acts: [Act]) -> Prompt {
+  latest = acts.last() else return :cue
+  match latest {
+    :attempt(:turn, 100) => :after_turn
+    :attempt(:reach, 100) => :after_reach
+    :attempt(:tug, 100) => :cue
+    else => prompt_after(acts[..acts.size - 1])
+  }
 }
 
 // A step scores only if she completes it, and has completed the steps before it in their order.
