@@ -83,3 +83,22 @@ test "a show plays to its end with the sound on" {
   watch_show(tab)
   expect text_of(tab, "#score") == "3 of 3 steps in order"
 }
+
+test "at every moment, the scoreboard counts the listed moves that were done in order" {
+  var training = rats.star_training()
+  rats.reward(edit training, :after_turn, :attempt(each(:reach, :tug), 100), times: 12)
+  tab = open_with(training)
+  tab.click(css(".open-show"))
+  tab.click("Give the cue")
+  routine: List<Text> = ["Turn 100%", "Reach 100%", "Tug 100%"]
+  while not tab.is_visible("Encore") {
+    wait(400ms)
+    var steps = 0
+    for move in tab.texts(css("li b")) {
+      if routine.get(steps) == move { steps += 1 }
+    }
+
+    expect text_of(tab, "#score") == "{steps} of 3 steps in order"
+    expect tab.count(css(".won")) == steps and tab.count(css(".counts")) == steps
+  }
+}

@@ -20,7 +20,8 @@ pub type Activity = act(Act) | eat | sit | bow
 const shortest_walk = 400
 
 // An activity is at its height when this much of it has gone by.
-pub const peak = 0.35
+const peak_percent = 35
+pub const peak = F64(peak_percent) / 100.0
 
 pub data Beat { activity: Activity, from: Place, to: Place, sets_off: Milliseconds }
 
@@ -50,8 +51,13 @@ pub fn Beat.walked(self, now: Milliseconds) -> F64 { fraction(@sets_off, @begins
 // How much of the activity is behind her, from 0 to 1.
 pub fn Beat.progress(self, now: Milliseconds) -> F64 { fraction(@begins(), @ends(), now) }
 
-// Whether someone watching can tell yet how the activity has come out.
-pub fn Beat.has_peaked(self, now: Milliseconds) -> Bool { @progress(now) >= peak }
+// Whether someone watching can tell yet how the activity has come out. The score goes by this, so
+// it's worked out in whole numbers.
+pub fn Beat.has_peaked(self, now: Milliseconds) -> Bool {
+  claim if result { now > @begins() } else { now - @begins() < length(@activity) }
+
+  now >= @begins() + length(@activity) * peak_percent / 100
+}
 
 fn fraction(start: Int, end: Int, now: Int) -> F64 {
   (F64(now - start) / F64(end - start)).clamp(0.0, 1.0)

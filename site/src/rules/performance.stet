@@ -1,6 +1,7 @@
 // A show as it unfolds in time. The cue is the only thing that the trainer can do in it.
 import random { Rng }
 import ./beat { Beat, sitting_at_home }
+import ./moves { Act }
 import ./show { Mark, Score }
 import ./training { Training }
 import ./units { Milliseconds }
@@ -16,16 +17,28 @@ pub type Performance {
   started: Size = 0,
   rng: Rng,
 }
-  claim @started <= @marks.size
+  claim @started <= @marks.size and @beat.sets_off <= @now
+  // The act on stage is the latest one that she has set off on.
+  claim if @beat.activity is :act(act) {
+    @phase == :playing and @started > 0 and @marks[@started - 1].act == act
+  }
+  claim if @phase == :waiting { @started == 0 }
+  claim if @phase == :over { @started == @marks.size }
+
+spec fn acts_of(marks: [Mark]) -> [Act] { marks.map(mark => mark.act) }
 
 pub fn Performance.new(training: Training, seed: Int) -> Performance {
+  claim show.are_her_draws(acts_of(result.marks), training, random.new(seed))
+  claim result.phase == :waiting and result.seen().is_empty()
+
   var rng = random.new(seed)
   acts = show.perform(training, edit rng)
   Performance { marks: show.marks(acts, training), rng }
 }
 
 pub fn Performance.give_cue(edit self) {
-  claim if old @phase != :waiting { identical(self, old self) }
+  claim if old @phase != :waiting { identical(self, old self) } else { @phase == :playing }
+  claim @marks == old @marks and @seen() == old @seen()
 
   if @phase == :waiting {
     @phase = :playing
@@ -34,6 +47,22 @@ pub fn Performance.give_cue(edit self) {
 }
 
 pub fn Performance.advance(edit self, elapsed: Milliseconds) {
+  claim @marks == old @marks and @now == old @now + elapsed
+  claim (@phase == :waiting) == (old @phase == :waiting)
+
+  // The house sees an act once, as it comes to its height on stage, and sees nothing else.
+  spec on_stage = old @beat
+  claim if on_stage.activity is :act(act)
+      and not on_stage.has_peaked(old @now)
+      and on_stage.has_peaked(@now) {
+    acts_of(@seen()) == acts_of(old @seen()) + [act]
+  } else {
+    @seen() == old @seen()
+  }
+
+  // No act is cut short.
+  claim if @now < on_stage.ends() { identical(@beat, on_stage) }
+
   @now += elapsed
   if @phase != :playing or @now < @beat.ends() { return }
 
@@ -48,10 +77,24 @@ pub fn Performance.advance(edit self, elapsed: Milliseconds) {
 
 // What the house has seen so far.
 pub fn Performance.seen(self) -> List<Mark> {
+  claim if @phase == :waiting { result.is_empty() }
+  claim if @phase == :over { result == @marks }
+
   is_in_suspense = @beat.activity is :act(_) and not @beat.has_peaked(@now)
   @marks[..if is_in_suspense { @started - 1 } else { @started }]
 }
 
-pub fn Performance.score(self) -> Score { show.score(@seen().map(mark => mark.act)) }
+pub fn Performance.score(self) -> Score {
+  claim result == show.score(acts_of(@seen()))
 
-pub fn Performance.is_safe_open(self) -> Bool { @seen().any(mark => mark.act.completed() == :tug) }
+  // Full marks never go up before the house has seen the safe open.
+  claim if result == 3 { @is_safe_open() }
+
+  show.score(@seen().map(mark => mark.act))
+}
+
+pub fn Performance.is_safe_open(self) -> Bool {
+  claim result == acts_of(@seen()).has(:attempt(:tug, 100))
+
+  @seen().any(mark => mark.act.completed() == :tug)
+}

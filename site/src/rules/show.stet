@@ -47,7 +47,7 @@ pub fn perform(training: Training, edit rng: Rng) -> List<Act> {
   acts
 }
 
-spec fn are_her_draws(acts: [Act], training: Training, rng: Rng) -> Bool {
+pub spec fn are_her_draws(acts: [Act], training: Training, rng: Rng) -> Bool {
   every i in 0..acts.size {
     earlier = acts[..i]
     choice.wins_draw(
@@ -123,6 +123,13 @@ spec fn has_whole_routine(acts: [Act], end: Int) -> Bool {
 
 // Says of each act why it did or didn't score.
 pub fn marks(acts: [Act], training: Training) -> List<Mark> {
+  claim result.map(mark => mark.act) == acts
+
+  // An act is said to count exactly when it raises the score.
+  claim every i in 0..acts.size {
+    (result[i].verdict == :counts) == (score(acts[..i + 1]) > score(acts[..i]))
+  }
+
   var marked = List<Mark>(), prompt = Prompt.cue
   for at, act in acts {
     marked.push(Mark { act, verdict: verdict(act, score(acts[..at]), prompt, training) })
