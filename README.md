@@ -57,8 +57,8 @@ twice the treats. A test plays a show with the sound on, but nothing checks how 
 - "In order" is strict. A reach and a tug with no turn before them score 0, though the safe opens.
   Quirks, repeats and unfinished tries between the steps cost nothing.
 - An action counts as before the click once it has begun. Walking to a prop isn't yet a try.
-- After a treat, or after opening the safe, she starts again from the cue. Once she has eaten, a
-  click can't credit anything from before the meal.
+- She starts again from the cue after a meal, after opening the safe, on a new day, and when you
+  change the props. A click can't credit anything from before her last meal, or from yesterday.
 - Habits change only with clicks, so leaving her alone does no harm. She never does one quirk twice
   running, and the odds that the page shows are for when she hasn't just done one.
 - A day lasts for 20 treats. There's no deadline, and you can open the show as often as you like.

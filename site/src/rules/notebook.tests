@@ -1,0 +1,152 @@
+// An onlooker watches a session and works out in a notebook what it should teach her. The notebook
+// has its own copy of each rule and number on purpose, so that one slip can't change both.
+import random
+import ./helpers { star_training }
+import ./moves { Act, Move, Prompt, Trick, all_moves }
+import ./practice { Practice, Progress }
+import ./training { Training }
+
+data Sighting { act: Act, prompt: Prompt, began: Int }
+
+data Notebook {
+  habits: Map<(Prompt, Move), Int>,
+  skills: List<Int>,
+  value: Int = 100,
+  unpaid_click: Int? = none,
+  prompt: Prompt = :cue,
+  prompt_at_setting_off: Prompt = :cue,
+  since_meal: List<Sighting> = [],
+}
+
+fn habits_of(training: Training) -> Map<(Prompt, Move), Int> {
+  var habits = Map<(Prompt, Move), Int>()
+  for prompt in Prompt.all {
+    for move in all_moves { habits[(prompt, move)] = training.habit(prompt, move) }
+  }
+
+  habits
+}
+
+fn skills_of(training: Training) -> List<Int> { Trick.all.map(it => Int(training.skill(it))) }
+
+fn share(whole: Int, percent: Int) -> Int { (whole * percent).ceil_div(100) }
+
+fn Notebook.write_off_click(edit self) {
+  if @unpaid_click.take() is not none { @value -= share(@value, 12) }
+}
+
+fn Notebook.start_over(edit self) {
+  @prompt = :cue
+  @since_meal.clear()
+}
+
+fn Notebook.credits(self, now: Int) -> List<(Sighting, Int)> {
+  recent = @since_meal.filter(it => now - it.began < 8000).reversed()
+  latest = recent.first() else return []
+  most = @value * min(100, (8000 - (now - latest.began)) / 65) / 100
+  List.filled_by(recent.size, i => (recent[i], most >> i)).filter(it => it.1 > 0)
+}
+
+fn Notebook.learn(edit self, credits: [(Sighting, Int)]) {
+  var endings = List<Trick>()
+  for trick in reverse Trick.all {
+    if @skills[Int(trick)] < 100 { break }
+    endings.push(trick)
+    if @habits[(Prompt.all[Int(trick)], :trick(trick))] < 50 { break }
+  }
+
+  usual = copy @skills
+  for (seen, amount) in reverse credits {
+    if seen.act is :attempt(trick, closeness) {
+      gap = closeness - usual[Int(trick)]
+      @skills[Int(trick)] = usual[Int(trick)]
+        + if gap < 0 { -share(-gap, amount) } else { share(gap, amount) }
+      if seen.prompt != :cue and not endings.has(trick) { continue }
+    }
+
+    for move in all_moves {
+      edit habit = @habits[(seen.prompt, move)]
+      is_alike = (move is :quirk(_)) == (seen.act is :fidget(_))
+      if move == seen.act.move() {
+        habit += share(100 - habit, amount * 40 / 100)
+      } else {
+        habit -= share(habit, if is_alike { amount * 40 / 100 } else { amount / 15 })
+      }
+    }
+  }
+}
+
+// `elapsed` is shorter than any act, so she can't begin one and end it unseen.
+fn Notebook.watch(edit self, edit practice: Practice, elapsed: Int) {
+  (beat, was_acting) = (practice.beat, practice.act_under_way() is not none)
+  practice.advance(elapsed)
+  if @unpaid_click is some(clicked) and practice.now > clicked + 3000 { @write_off_click() }
+  if practice.now >= beat.ends() {
+    match beat.activity {
+      :eat => @start_over()
+      :act(:attempt(trick, 100)) => @prompt = Prompt.all[(Int(trick) + 1) % 3]
+      else => {}
+    }
+  } else if not was_acting and practice.act_under_way() is some(act) {
+    expect act is :attempt(_, _) or @since_meal.last()?.act != act
+    @since_meal.push(Sighting { act, prompt: @prompt_at_setting_off, began: beat.begins() })
+  }
+}
+
+fn Notebook.click(edit self, edit practice: Practice) {
+  @write_off_click()
+  @unpaid_click = practice.now
+  credits = @credits(practice.now)
+  @learn(credits)
+
+  practice.click()
+  click = practice.last_click else panic("the click was lost")
+  expect click.credits.map(
+    it => (
+      Sighting { act: it.deed.act, prompt: it.deed.prompt, began: it.deed.begins },
+      Int(it.amount),
+    )
+  ) == credits
+  expect habits_of(practice.training) == @habits and skills_of(practice.training) == @skills
+}
+
+fn Notebook.treat(edit self, edit practice: Practice) {
+  if practice.pocket > 0 and @unpaid_click.take() is not none { @value += share(100 - @value, 30) }
+  practice.treat()
+}
+
+fn Notebook.start_next_day(edit self, edit practice: Practice) {
+  if practice.pocket == 0 {
+    @write_off_click()
+    @start_over()
+  }
+
+  practice.start_next_day()
+}
+
+test "whatever a trainer does, she learns what an onlooker works out" (seed: u16, is_star: Bool) {
+  training = if is_star { star_training() } else { Training() }
+  var practice = Practice(Progress { training, click_value: 100, pocket: 5 }, seed)
+  var notebook = Notebook { habits: habits_of(training), skills: skills_of(training) }
+  var whim = random.stream(seed, 1)
+  for _ in 0..2000 {
+    beat = practice.beat
+    match whim.below(150) {
+      0 => notebook.click(edit practice)
+      1 => notebook.treat(edit practice)
+      2 | 3 => {
+        notebook.click(edit practice)
+        notebook.treat(edit practice)
+      }
+      4 | 5 => {
+        practice.set_props(Trick.all.filter(_ => whim.chance(0.7)))
+        notebook.prompt = :cue
+      }
+      6 | 7 => notebook.start_next_day(edit practice)
+      else => notebook.watch(edit practice, whim.between(0, 250))
+    }
+
+    if practice.beat != beat { notebook.prompt_at_setting_off = notebook.prompt }
+    expect practice.clicker.value == notebook.value and practice.situation.prompt == notebook.prompt
+  }
+}
