@@ -102,3 +102,13 @@ test "at every moment, the scoreboard counts the listed moves that were done in 
     expect tab.count(css(".won")) == steps and tab.count(css(".counts")) == steps
   }
 }
+
+test "an encore is drawn afresh" {
+  tab = open_game()
+  watch_show(tab)
+  first_show = text_of(tab, "li b")
+  tab.click("Encore")
+  tab.click("Give the cue")
+  wait_to_see(tab, "Encore")
+  expect tab.count(css("li")) == 12 and text_of(tab, "li b") != first_show
+}

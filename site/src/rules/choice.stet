@@ -62,6 +62,11 @@ pub fn next_act(training: Training, situation: Situation, edit rng: Rng) -> Act 
     closeness == 100
   }
 
+  // Any other try comes out near her usual one at that same trick.
+  claim if result is :attempt(trick, closeness) {
+    training.skill(trick) - 18 <= closeness <= training.skill(trick) + 24
+  }
+
   held = lottery(training, situation)
   match all_moves[holder(held, rng.below(held.sum()))] {
     :trick(trick) => :attempt(trick, attempt(training.skill(trick), edit rng))

@@ -42,6 +42,14 @@ pub fn for_click(deeds: [Deed], clicked: Milliseconds, value: Percent) -> List<C
 
   claim every credit in result { 0 < credit.amount <= value }
 
+  // A later click fades evenly over the rest of the eight seconds, and no faster.
+  claim every deed in deeds {
+    age = clicked - deed.begins
+    if 1500 < age < 8000 {
+      (result.first()?.amount else 0) >= value * ((8000 - age) / 65) / 100
+    }
+  }
+
   // Each step back gets half as much, and no action is left out until that comes to nothing.
   claim is_halving(result)
   claim if result.last() is some(faintest) and faintest.amount > 1 {

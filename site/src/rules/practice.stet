@@ -213,6 +213,7 @@ pub fn Practice.treat(edit self) {
   claim @remembers_same_as(old self)
   claim @situation == old @situation
   claim identical(@beat, old @beat) or @has_set_off(old @rng)
+  claim if old @pocket > 0 { @has_treat_waiting }
 
   // Only a treat from the pocket, within three seconds of a click, makes the click worth more.
   spec pays =

@@ -36,3 +36,8 @@ test "the story mentions a superstition, but not a chance fidget" {
   reward(edit training, :after_turn, :fidget(:twirl))
   expect review_of(acts, training).story.contains("Nobody asked for the twirl")
 }
+
+test "the review covers a long show to its last move" {
+  acts = List.filled(show.most_moves - 3, reach) + [turn, reach, tug]
+  expect review_of(acts, star_training()).headline == "Fig brings the house down!"
+}

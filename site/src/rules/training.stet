@@ -34,6 +34,11 @@ pub fn Training.is_linked_to(self, trick: Trick) -> Bool {
 
 // Whether she knows this trick, and all the way from it to the open safe.
 pub fn Training.knows_ending_from(self, trick: Trick) -> Bool {
+  claim result == every step: Trick {
+    (Int(step) < Int(trick) or @skill(step) == 100)
+      and (Int(step) <= Int(trick) or @habit(step.prompt(), :trick(step)) >= 50)
+  }
+
   from_tug = @has_mastered(:tug)
   from_reach = @has_mastered(:reach) and @is_linked_to(:tug) and from_tug
   match trick {

@@ -111,3 +111,11 @@ test "of three equally good tries, the latest shapes its trick most" {
   ])
   expect Trick.all.map(trick => training.skill(trick)) == [25, 40, 30]
 }
+
+test "a quirk is a superstition from a strength of 15" {
+  var training = Training()
+  training.learn([credit_for(:cue, :fidget(:hop), amount: 35)])
+  training.learn([credit_for(:after_turn, :fidget(:hop), amount: 38)])
+  expect Prompt.all.map(prompt => training.habit(prompt, :quirk(:hop))) == [14, 15, 0]
+  expect Prompt.all.map(prompt => training.superstitions(prompt).size) == [0, 1, 0]
+}
