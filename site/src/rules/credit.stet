@@ -67,11 +67,6 @@ pub fn for_click(deeds: [Deed], clicked: Milliseconds, value: Percent) -> List<C
   var credits = List<Credit>(), amount = most
   for at, deed in remembered {
     invariant credits.size == at and every i in 0..at { credits[i].deed == remembered[i] }
-    invariant every i in 0..at { amount < credits[i].amount <= most }
-    invariant every i in 0..at {
-      every j in 0..i { credits[i].amount < credits[j].amount }
-    }
-
     invariant if at == 0 { amount == most } else { credits[0].amount == most }
     invariant is_halving(credits) and (at == 0 or amount == credits[at - 1].amount / 2)
 

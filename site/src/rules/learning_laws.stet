@@ -122,11 +122,6 @@ pub proof fn latest_try_shapes_most(
 
   if credits.find_where(it => it.deed.act.move() == :trick(other)) is some(at)
       and credits[at].deed.act is :attempt(_, tried) {
-    if at > 0 { earlier_gets_half_at_most(credits, 0, at) }
-    prove training.skill_after(credits, other)
-      == toward(training.skill(other), tried, credits[at].amount)
-    prove training.skill_after(credits, latest)
-      == toward(training.skill(latest), closeness, credits[0].amount)
     prove (tried - training.skill(other)).abs() * credits[at].amount
       <= (closeness - training.skill(latest)).abs() * credits[0].amount
   }
