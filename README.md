@@ -21,36 +21,63 @@ the speed. A coach leads you through it in several minutes, and you're free to i
 
 ## The rules, and what's proved
 
+A *skill* is how close her usual try at a trick comes. A *habit* is how much she favors a move at one
+place in the routine.
+
 **A click credits only actions that came before it, with the latest getting the most.**
-Proved: credit goes only to recorded actions that began in the eight seconds before the click. The
-latest of them comes first, and of two credited actions the later gets more. A click within 1.5
-seconds gives its whole value. No habit grows and no skill changes for a move that she hasn't begun.
-Only tested: that the record matches what she did on stage, and that each step back halves the credit.
+- Proved of her memory: it has each action from the moment that she begins it on stage, until eight
+  seconds pass, she has eaten or a new day starts, and it has nothing else.
+- Proved of the credits: they go only to those actions. The latest gets the click's whole value
+  within 1.5 seconds, each step back gets half as much, and none is skipped until that comes to 0.
+- Proved of what she learns: each habit and skill changes by just what the listed credits call for,
+  and no habit grows and no skill changes for a move that she hasn't begun. The latest try moves its
+  skill at least as far as an earlier try that was no more unusual.
+- Proved of habits that aren't blocked links (see below), given a credit of at least 3: if the latest
+  action's habit was 0, it gains more than any other. A step that's the only one credited at its
+  place, as in a clean run, gains unless it's at 100. Of two such steps the later gains at least as
+  much, unless it was the stronger already.
+- It isn't always so that the latest habit *gains* the most, since moves at one place are rivals. A
+  click on a turn at 100 that also credits a tug just before it leaves them at 88 and 12.
+- Only tested: that a click after 1.5 seconds does give less.
 
 **Clicks without treats gradually lose their value.**
-Proved: a click with no treat within three seconds, or before the next click, lowers the value
-unless it's 0, by at most an eighth, rounded up. A treat in time raises it unless it's 100, and any
-other treat doesn't. A click worth 0 teaches nothing, and neither does a treat or the passing of time.
+- Proved: a click with no treat within three seconds, or before the next click or the next day,
+  lowers the value unless it's 0, by at most an eighth, rounded up. The next click teaches at that
+  lower value, and the progress to be saved has it too. A treat in time raises the value unless it's
+  100, and any other treat doesn't. A click worth 0 teaches nothing, and neither does a treat, a
+  change of props, a new day or the passing of time.
+- Only tested: the exact amounts that the value rises and falls by.
 
-**The rat picks each step from her training.**
-Each move holds tickets in a lottery. Proved: every move that's open to her holds some, a firm habit
-holds over three times as many as an untaught move, a drawn ticket goes to its holder, and a
-mastered trick never falls short. Only tested: that her picks then come as often as the odds that
-the page shows, and that a show draws on the same training.
+**The rat picks each step from her training.** Each move holds tickets in a lottery.
+- Proved: every move that's open to her holds some, a stronger habit holds more, and a firm one holds
+  over three times as many as an untaught move. In practice and in a show, each move that she sets
+  off on holds the ticket that was drawn from her training, for her place in the routine. It's never
+  at a covered prop, or the quirk that she has just done. A try comes out near her skill at that
+  trick, and a mastered trick never falls short. A move's odds are its share of the tickets.
+- Only tested: that the draws are even, so that her picks come as often as those odds.
 
 **The score counts only steps completed in order.**
-Proved: a list of acts scores at least 1 exactly when it has a whole turn, at least 2 when a whole
-reach follows that, and 3 when a whole tug follows that. A show stops when the safe opens, or after
-12 moves. Only tested: that the acts that are scored are the ones that the house saw.
+- Proved: the house sees nothing before the cue, and then each act once, as it comes to its height on
+  stage. The score is always that of the acts seen so far: at least 1 exactly when they have a whole
+  turn, at least 2 when a whole reach follows that, and 3 when a whole tug follows that. An act is
+  marked "counts" exactly when it raises the score. Her acts stop when the safe opens, or after 12.
+- Only tested: that a show then comes to its end, the other marks, and the review.
 
 **Closer attempts shape a trick, and a chain grows from its end.**
-Proved, of each single change to her training: a skill moves toward the rewarded try and never past
-it, and a link to a trick can't grow until she has mastered it and knows the way from it to the
-safe. Only tested: making those changes from a click's credits.
+- Proved, of a whole click: a skill moves toward her latest credited try at that trick, and never
+  past it. A link to a trick is blocked, and can't grow, unless before the click she had mastered
+  that trick and knew the way from it to the safe.
+
+**Where the proofs stop.** They cover site/src/rules, for calls that return, and suppose that the
+game's clock doesn't overflow. Guards, such as those on the ranges of numbers, are checked at run
+time. "On stage" means the beat that the page is given to draw. It's only tested that the page draws
+that beat, shows the rules' figures, and hands them her training, the time and your presses. The
+compiler checks that the page can call `Training.learn` only by way of a click.
 
 The coach, the drawing, saving and the controls are only tested. Simulated trainers play whole
 games, which show that following the coach makes a star, and that careless or late clicks cost over
-twice the treats. A test plays a show with the sound on, but nothing checks how it sounds.
+twice the treats. Random sessions are compared, click by click, with a separate model of the rules in
+rules/notebook.tests. A test plays a show with the sound on, but nothing checks how it sounds.
 
 ## What was decided where the brief is silent
 
@@ -60,7 +87,9 @@ twice the treats. A test plays a show with the sound on, but nothing checks how 
 - She starts again from the cue after a meal, after opening the safe, on a new day, and when you
   change the props. A click can't credit anything from before her last meal, or from yesterday.
 - Habits change only with clicks, so leaving her alone does no harm. She never does one quirk twice
-  running, and the odds that the page shows are for when she hasn't just done one.
+  running, though she may after a meal or a night's rest. The odds that the page shows are for when
+  she hasn't just done one.
+- The click that makes one link firm can't also start the link before it. That takes another click.
 - A day lasts for 20 treats. There's no deadline, and you can open the show as often as you like.
 - Her progress is saved in the browser and shared by its tabs. Reloading, or opening the show,
   counts a click that's still owed its treat as unpaid.
