@@ -120,12 +120,12 @@ test "a quirk is a superstition from a strength of 15" {
   expect Prompt.all.map(prompt => training.superstitions(prompt).size) == [0, 1, 0]
 }
 
-test "a full habit gives some ground to a rival that the same click credits" {
+test "a click on a turn doesn't weaken it, though it also credits the tug just before" {
   var training = star_training()
   expect training.habit(:cue, :trick(:turn)) == 100
   training.learn([
     credit_for(:cue, :attempt(:turn, 100), amount: 100),
     credit_for(:cue, :attempt(:tug, 100), amount: 50),
   ])
-  expect Trick.all.map(trick => training.habit(:cue, :trick(trick))) == [88, 0, 12]
+  expect Trick.all.map(trick => training.habit(:cue, :trick(trick))) == [100, 0, 12]
 }
