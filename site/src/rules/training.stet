@@ -128,6 +128,15 @@ pub fn Training.learn(edit self, credits: [Credit]) {
     }
   }
 
+  // A click never weakens the action that it marks, whatever she did just before. It strengthens
+  // it, unless the credit is very faint or the habit can't grow.
+  claim if credits.first() is some(latest) {
+    (prompt, move) = (latest.deed.prompt, latest.deed.act.move())
+    strength = old @habit(prompt, move)
+    can_grow = latest.amount >= 3 and strength < 100 and not old @is_dead_end(prompt, move)
+    if can_grow { @habit(prompt, move) > strength } else { @habit(prompt, move) >= strength }
+  }
+
   // Every credit has its effect, and nothing else has any.
   claim @has_learned(credits, old self)
 
