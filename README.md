@@ -32,12 +32,13 @@ place in the routine.
 - Proved of what she learns: each habit and skill changes by just what the listed credits call for,
   and no habit grows and no skill changes for a move that she hasn't begun. The latest try moves its
   skill at least as far as an earlier try that was no more unusual.
-- Proved of habits that aren't blocked links (see below), given a credit of at least 3: if the latest
-  action's habit was 0, it gains more than any other. A step that's the only one credited at its
-  place, as in a clean run, gains unless it's at 100. Of two such steps the later gains at least as
-  much, unless it was the stronger already.
-- It isn't always so that the latest habit *gains* the most, since moves at one place are rivals. A
-  click on a turn at 100 that also credits a tug just before it leaves them at 88 and 12.
+- Proved: a click never weakens the latest action's habit, whatever she did just before it.
+- Proved of habits that aren't blocked links (see below), given a credit of at least 3: the latest
+  action's habit gains unless it's at 100, and if it was 0, it gains more than any other. A step
+  that's the only one credited at its place, as in a clean run, gains unless it's at 100. Of two such
+  steps the later gains at least as much, unless it was the stronger already.
+- The latest habit doesn't always *gain* the most, since a strong one has little left to gain. A
+  click on a turn at 100 that also credits a new tug just before it leaves them at 100 and 12.
 - Only tested: that a click after 1.5 seconds does give less.
 
 **Clicks without treats gradually lose their value.**

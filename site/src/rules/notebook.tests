@@ -56,7 +56,10 @@ fn Notebook.learn(edit self, credits: [(Sighting, Int)]) {
   }
 
   usual = copy @skills
+  habits_before = copy @habits
   for (seen, amount) in reverse credits {
+    marked = (seen.prompt, seen.act.move())
+    if @habits[marked] < habits_before[marked] { @habits[marked] = habits_before[marked] }
     if seen.act is :attempt(trick, closeness) {
       gap = closeness - usual[Int(trick)]
       @skills[Int(trick)] = usual[Int(trick)]

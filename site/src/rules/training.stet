@@ -79,8 +79,9 @@ pub spec fn Training.habit_after(self, credits: [Credit], prompt: Prompt, move: 
   latest = credits.first() else return @habit(prompt, move)
   so_far = @habit_after(credits[1..], prompt, move)
   rewarded = latest.deed.act.move()
-  if latest.deed.prompt != prompt or @is_dead_end(prompt, rewarded) { return so_far }
-  nudged(so_far, move, rewarded, latest.amount)
+  if latest.deed.prompt != prompt { return so_far }
+  start = if move == rewarded { max(so_far, @habit(prompt, move)) } else { so_far }
+  if @is_dead_end(prompt, rewarded) { start } else { nudged(start, move, rewarded, latest.amount) }
 }
 
 // What a click should make of a skill. It goes toward her latest try, as far as that try's credit.
@@ -151,6 +152,11 @@ pub fn Training.learn(edit self, credits: [Credit]) {
     }
 
     (prompt, move) = (credit.deed.prompt, credit.deed.act.move())
+
+    // A move first gets back what it lost to the credits for earlier moves, or those would outweigh
+    // its own.
+    edit habit = @habits[Int(prompt)][move.index()]
+    habit = max(habit, at_click.habit(prompt, move))
     if at_click.can_learn(prompt, move) { @reinforce(prompt, move, credit.amount) }
   }
 
