@@ -1,4 +1,4 @@
-import ./helpers { star_training }
+import ./helpers { reward, star_training }
 
 fn charged(props: List<Trick>) -> Practice { Practice(Progress { click_value: 100, props }, 3) }
 
@@ -113,4 +113,18 @@ test "a second click with no treat between teaches at the value that the first o
 
   // The first click takes it to 40, and the second goes 35% of the rest of the way.
   expect practice.training.habit(:cue, act.move()) == 61
+}
+
+test "a trick that she masters on the way to her next try doesn't fall short" {
+  var training = Training()
+  reward(edit training, :cue, :attempt(:tug, 90), times: 3)
+  var practice = Practice(Progress { training, click_value: 100, props: [:tug] }, 3)
+  practice.run_until(
+    it => it.is_walking_to_prop()
+      and it.deeds.map(deed => deed.act) is [.., :attempt(:tug, 100), :attempt(:tug, 0..=99)]
+  )
+  practice.click()
+  expect practice.training.has_mastered(:tug)
+  practice.run_until(it => it.act_under_way() is some(:attempt(_, _)))
+  expect practice.act_under_way() == :attempt(:tug, 100)
 }
