@@ -53,6 +53,11 @@ pub type Practice {
   claim every i in 0..@deeds.size {
     @deeds[i].begins < @beat.sets_off or (i == @deeds.size - 1 and @beat.activity is :act(_))
   }
+  // A try on stage is near the skill that she has now, and is whole if she has mastered the trick.
+  claim if @beat.activity is :act(:attempt(trick, closeness)) {
+    skill = @training.skill(trick)
+    skill - 18 <= closeness <= skill + 24 and (skill < 100 or closeness == 100)
+  }
 
 // Whether a click at this moment would reach back to this action.
 spec fn Practice.remembers(self, deed: Deed) -> Bool { @deeds.has(deed) and @is_recent(deed) }
