@@ -54,7 +54,8 @@ place in the routine.
   over three times as many as an untaught move. In practice and in a show, each move that she sets
   off on holds the ticket that was drawn from her training, for her place in the routine. It's never
   at a covered prop, or the quirk that she has just done. A try comes out near her skill at that
-  trick, and a mastered trick never falls short. A move's odds are its share of the tickets.
+  trick, even if a click changed it on her way there, and a mastered trick never falls short. A
+  move's odds are its share of the tickets.
 - Only tested: that the draws are even, so that her picks come as often as those odds.
 
 **The score counts only steps completed in order.**

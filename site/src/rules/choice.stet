@@ -150,7 +150,7 @@ fn holder(held: [Size], ticket: Int) -> Int {
 }
 
 // Her slips get smaller as she nears the whole trick.
-fn attempt(skill: Percent, edit rng: Rng) -> Percent {
+pub fn attempt(skill: Percent, edit rng: Rng) -> Percent {
   slip = min(worst_slip, 100 - skill)
   rng.between(skill - slip, skill + best_stretch).clamp(1, 100)
 }

@@ -149,7 +149,8 @@ test "whatever a trainer does, she learns what an onlooker works out" (seed: u16
       else => notebook.watch(edit practice, whim.between(0, 250))
     }
 
-    if practice.beat != beat { notebook.prompt_at_setting_off = notebook.prompt }
+    has_set_off = (practice.beat.sets_off, practice.beat.to) != (beat.sets_off, beat.to)
+    if has_set_off { notebook.prompt_at_setting_off = notebook.prompt }
     expect practice.clicker.value == notebook.value and practice.situation.prompt == notebook.prompt
   }
 }

@@ -183,7 +183,19 @@ pub fn Practice.click(edit self) {
   }
 
   claim @remembers_same_as(old self)
-  claim identical(@beat, old @beat) and @situation == old @situation
+  claim @situation == old @situation
+
+  // It doesn't interrupt her. All that it can change on stage is how a try that's to come turns
+  // out.
+  claim if old @beat.activity is :act(:attempt(trick, _))
+      and @now <= old @beat.begins()
+      and @training.skill(trick) != old @training.skill(trick) {
+    @beat.activity is :act(act)
+      and act.move() == :trick(trick)
+      and identical(@beat, Beat { ..old @beat, activity: :act(act) })
+  } else {
+    identical(@beat, old @beat)
+  }
 
   // It teaches at the value that's left once any click before it has gone unpaid.
   spec value = old @clicker.value_if_unpaid()
@@ -191,7 +203,7 @@ pub fn Practice.click(edit self) {
   claim @last_click is some(click)
     and click.time == @now
     and click.value == value
-    and click.credits == credit.for_click(@deeds, @now, value)
+    and click.credits == credit.for_click(old @deeds, @now, value)
 
   // She learns just what the page lists.
   claim @last_click is some(click) and @training.has_learned(click.credits, old @training)
@@ -208,8 +220,18 @@ pub fn Practice.click(edit self) {
   @clicker.click(@now)
   @exchange = :owed
   credits = credit.for_click(@deeds, @now, @clicker.value)
+  at_click = copy @training
   @training.learn(credits)
   @last_click = Click { time: @now, value: @clicker.value, credits }
+
+  // A try that she has yet to begin was drawn from her old skill, so it's drawn again.
+  if @beat.activity is :act(:attempt(trick, _))
+      and @beat.act_under_way(@now) is none
+      and @training.skill(trick) != at_click.skill(trick) {
+    act = Act.attempt(trick, choice.attempt(@training.skill(trick), edit @rng))
+    @beat.activity = :act(act)
+    @deeds[@deeds.size - 1].act = act
+  }
 }
 
 pub fn Practice.treat(edit self) {
