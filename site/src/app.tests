@@ -48,6 +48,16 @@ test "a new rat starts from nothing, but only once that's confirmed" {
   expect text_of(tab, "#day, #click-value, #pocket") == "Day 1 with Biscuit|0|20"
 }
 
+test "an old question about retiring Fig can't erase the rat who has replaced her" {
+  (first, second) = (open_game(), open_game())
+  first.click("New rat")
+  second.click("New rat")
+  second.click("Meet Biscuit")
+  click_and_treat(second, times: 3)
+  if first.is_visible("Meet Biscuit") { first.click("Meet Biscuit") }
+  expect text_of(second, "#day, #click-value, #pocket") == "Day 1 with Biscuit|66|17"
+}
+
 test "muting is remembered" {
   tab = open_tab("/")
   expect tab.attribute("Mute", "aria-pressed") == "false"
