@@ -1,5 +1,5 @@
 import test_tabs { css, open_tab, wait }
-import ./helpers { click_and_treat, open_game, text_of }
+import ./helpers { Change, click_and_treat, make_change, offer_of_new_rat, open_game, text_of }
 
 with test_tabs
 
@@ -56,6 +56,19 @@ test "an old question about retiring Fig can't erase the rat who has replaced he
   click_and_treat(second, times: 3)
   if first.is_visible("Meet Biscuit") { first.click("Meet Biscuit") }
   expect text_of(second, "#day, #click-value, #pocket") == "Day 1 with Biscuit|66|17"
+}
+
+test "no answer erases what another tab has saved since the question was asked" {
+  (first, second) = (open_game(), open_game())
+  first.click("New rat")
+  expect offer_of_new_rat(first) == "Meet Biscuit"
+
+  // After four new rats, the one in training is called Fig again.
+  change = each(Change.all)
+  for _ in 0..each(1, 4) { make_change(second, change) }
+  saved = second.stored(:local, "grand-finale")
+  if offer_of_new_rat(first) is some(label) { first.click(label) }
+  expect second.stored(:local, "grand-finale") == saved
 }
 
 test "muting is remembered" {

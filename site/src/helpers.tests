@@ -35,3 +35,30 @@ pub fn click_and_treat(tab: BrowserTab, times: Int = 1) {
 pub fn wait_to_see(tab: BrowserTab, text: Str) {
   expect becomes_true(2m, () => tab.is_visible(text))
 }
+
+// Each way that a trainer can change what's saved.
+pub type Change = teach | treat | prop | day | rat
+
+pub fn make_change(tab: BrowserTab, change: Change) {
+  match change {
+    :teach => {
+      expect becomes_true(1m, () => tab.count(css(".caption")) == 1)
+      click_and_treat(tab, times: 2)
+    }
+    :treat => tab.click("Treat")
+    :prop => tab.click("drum")
+    :day => {
+      for _ in 0..20 { tab.press("t") }
+      tab.click(css(".placard button"))
+    }
+    :rat => {
+      tab.click("New rat")
+      tab.click(offer_of_new_rat(tab) else panic("it didn't ask"))
+    }
+  }
+}
+
+// The label of the button that retires the rat, if that question is open.
+pub fn offer_of_new_rat(tab: BrowserTab) -> Text? {
+  tab.texts(css("dialog button")).first_where(label => label.starts_with("Meet "))
+}
