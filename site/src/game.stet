@@ -14,7 +14,7 @@ import ./troupe { Performer }
 pub data Saved { rat: Performer = :fig, progress: Progress = Progress {} }
 Saved is Json
 
-live saved = storage.slot("grand-finale", Saved {}, on.outside_change: resume_saved())
+live saved = storage.slot("grand-finale", Saved {}, on.outside_change: follow_other_tab())
 
 pub var session = Practice(@saved.value.progress, new_seed())
 pub live rat = @saved.value.rat
@@ -35,6 +35,13 @@ pub live can_train = not @is_paused and not @is_show_night
 fn new_seed() -> Int { Random.below(1_000_000_000) }
 
 fn resume_saved() { @session = Practice(@saved.value.progress, new_seed()) }
+
+fn follow_other_tab() {
+  resume_saved()
+
+  // An open question was about the rat as she was, and a yes would erase the other tab's work.
+  start_new_rat.stop()
+}
 
 // Only the trainer's own actions change her progress, so it's saved after each of those.
 fn save() {
