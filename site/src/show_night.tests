@@ -1,5 +1,5 @@
 import test_tabs { BrowserTab, css, wait }
-import ./helpers { click_and_treat, open_game, open_with, text_of, wait_to_see }
+import ./helpers { click_and_treat, make_change, open_game, open_with, text_of, wait_to_see }
 import ./rules/helpers as rats
 import ./rules/moves { Prompt }
 import ./rules/training { Training }
@@ -111,4 +111,14 @@ test "an encore is drawn afresh" {
   tab.click("Give the cue")
   wait_to_see(tab, "Encore")
   expect tab.count(css("li")) == 12 and text_of(tab, "li b") != first_show
+}
+
+test "a new rat from another tab doesn't perform with the old one's training" {
+  tab = open_with(rats.star_training())
+  tab.click("Open the show")
+  make_change(open_game(), :rat)
+  tab.click("Give the cue")
+  wait_to_see(tab, "Encore")
+  expect text_of(tab, "#day, h2, #score")
+    == "Day 1 with Biscuit|Rat seen on stage|0 of 3 steps in order"
 }
