@@ -1,7 +1,10 @@
 import test_tabs { BrowserTab, css, wait }
-import ./helpers { click_and_treat, make_change, open_game, open_with, text_of, wait_to_see }
+import ./helpers {
+  Change, click_and_treat, make_change, open_game, open_with, text_of, wait_to_see,
+}
 import ./rules/helpers as rats
 import ./rules/moves { Prompt }
+import ./rules/performance { Phase }
 import ./rules/training { Training }
 
 with test_tabs
@@ -121,4 +124,28 @@ test "a new rat from another tab doesn't perform with the old one's training" {
   wait_to_see(tab, "Encore")
   expect text_of(tab, "#day, h2, #score")
     == "Day 1 with Biscuit|Rat seen on stage|0 of 3 steps in order"
+}
+
+test "whatever another tab does, and whenever, the show is that of the rat as she is now" {
+  tab = open_with(rats.star_training())
+  tab.click("Open the show")
+  (phase, change) = (each(Phase.all), each(Change.all))
+  if phase != :waiting {
+    tab.click("Give the cue")
+    wait_to_see(tab, if phase == :over { "Encore" } else { "1 of 3 steps in order" })
+  }
+
+  other = open_game()
+
+  // A star has nothing left to learn but a quirk.
+  if change == :teach {
+    for prop in ["drum", "bell", "safe"] { other.click(prop) }
+  }
+
+  make_change(other, change)
+  needs_cue = phase == :waiting or change is :teach | :rat
+  expect tab.is_visible("Give the cue") == needs_cue
+  if needs_cue { tab.click("Give the cue") }
+  wait_to_see(tab, "Encore")
+  expect text_of(tab, "li b").contains("100%") == (change != :rat)
 }
