@@ -95,7 +95,8 @@ rules/notebook.tests. A test plays a show with the sound on, but nothing checks 
 - A day lasts for 20 treats. There's no deadline, and you can open the show as often as you like.
 - Her progress is saved in the browser and shared by its tabs. Reloading, or opening the show,
   counts a click that's still owed its treat as unpaid.
-- When another tab saves, an open "New rat" question is withdrawn.
+- When another tab saves, an open "New rat" question is withdrawn. If it has changed her training,
+  an open show starts over and waits for its cue.
 
 ## The code
 

@@ -37,7 +37,11 @@ fn new_seed() -> Int { Random.below(1_000_000_000) }
 fn resume_saved() { @session = Practice(@saved.value.progress, new_seed()) }
 
 fn follow_other_tab() {
+  has_new_training = @saved.value.progress.training != @training
   resume_saved()
+
+  // A show's moves are all drawn as it opens.
+  if @is_show_night and has_new_training { open_show() }
 
   // An open question was about the rat as she was, and a yes would erase the other tab's work.
   start_new_rat.stop()
