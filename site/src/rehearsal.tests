@@ -98,6 +98,15 @@ test "at the slow pace there's twice as long for a treat" {
   expect not tab.is_visible("Now the treat!")
 }
 
+test "the slow pace is no slower on a fast screen" {
+  tab = open_game()
+  tab.set_frame_rate(200)
+  tab.click("Slow")
+  tab.press("c")
+  wait(6.5s)
+  expect text_of(tab, ".news") == "No treat came. Empty clicks wear out their meaning."
+}
+
 test "a key that's held down gives one treat" {
   tab = open_game()
   tab.key_down("t")
