@@ -136,3 +136,17 @@ test "a second click with no treat between marks the action for less" {
   tab.press("c")
   expect text_of(tab, "#click-value, #last-click li:first-child strong") == "58|+58"
 }
+
+test "the game keeps its pace at any frame rate" {
+  tab = open_game()
+  tab.set_frame_rate(each(40, 60, 90, 140, 200, 300))
+  wait(250ms)
+  is_slow = each(false, true)
+  if is_slow { tab.click("Slow") }
+  tab.press("c")
+  wait(900ms)
+
+  // The game's clock can be a frame behind, which is less than 1% of the three seconds.
+  left = if is_slow { 85 } else { 70 }
+  expect [left, left + 1].any(percent => style_of(tab, ".countdown") == "width: {percent}%;")
+}
