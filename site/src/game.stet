@@ -110,11 +110,12 @@ pub fn leave_show() {
   @session = Practice(@session.progress(), new_seed())
 }
 
-fn advance(elapsed: Milliseconds) {
+fn advance(from: Int, to: Int) {
   if edit @performance is some(performance) {
-    performance.advance(elapsed)
+    performance.advance(to - from)
   } else if not @is_paused {
-    @session.advance(if @is_slow { elapsed / 2 } else { elapsed })
+    // Halving each gap by itself would lose its odd millisecond.
+    @session.advance(if @is_slow { to / 2 - from / 2 } else { to - from })
   }
 }
 
@@ -124,7 +125,7 @@ task keep_time {
     now = await next_frame()
 
     // A hidden tab gets no frames, so a long gap counts as a short one.
-    advance((now - last_frame).clamp(0, 250))
+    advance(last_frame.clamp(now - 250, now), now)
     last_frame = now
   }
 }
