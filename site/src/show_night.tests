@@ -77,6 +77,15 @@ test "the keys do nothing in a show, and a treat after it can't pay for a click 
   expect text_of(tab, "#click-value, #pocket") == "88|19"
 }
 
+test "a paused rehearsal is still paused after a show" {
+  tab = open_game()
+  tab.press("p")
+  tab.click("Open the show anyway")
+  tab.press("p")
+  tab.click("Back to rehearsal")
+  expect tab.is_visible("Paused.")
+}
+
 test "a show plays to its end with the sound on" {
   set_time_limit(120s)
   tab = open_with(rats.star_training())
