@@ -71,6 +71,16 @@ test "no answer erases what another tab has saved since the question was asked" 
   expect second.stored(:local, "grand-finale") == saved
 }
 
+test "no shortcut that's pressed in a show changes the rehearsal" {
+  tab = open_game()
+  if each(false, true) { tab.click("Pause") }
+  rehearsal = tab.screen()
+  tab.click("Open the show anyway")
+  tab.press(commands[each(0..commands.size)].keys)
+  tab.click("Back to rehearsal")
+  expect tab.screen() == rehearsal and tab.stored(:local, "grand-finale") is none
+}
+
 test "muting is remembered" {
   tab = open_tab("/")
   expect tab.attribute("Mute", "aria-pressed") == "false"
