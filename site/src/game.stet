@@ -93,7 +93,9 @@ pub action start_new_rat() {
   }
 }
 
-pub fn toggle_pause() { @is_paused = not @is_paused and not @is_show_night }
+pub fn toggle_pause() {
+  if not @is_show_night { @is_paused = not @is_paused }
+}
 
 pub fn toggle_slow() { @is_slow = not @is_slow }
 
