@@ -28,7 +28,8 @@ place in the routine.
 - Proved of her memory: it has each action from the moment that she begins it on stage, until eight
   seconds pass, she has eaten or a new day starts, and it has nothing else.
 - Proved of the credits: they go only to those actions. The latest gets the click's whole value
-  within 1.5 seconds, each step back gets half as much, and none is skipped until that comes to 0.
+  within 1.5 seconds, and steadily less after that. Each step back gets half as much, and none is
+  skipped until that comes to 0.
 - Proved of what she learns: each habit and skill changes by just what the listed credits call for,
   and no habit grows and no skill changes for a move that she hasn't begun. The latest try moves its
   skill at least as far as an earlier try that was no more unusual.
@@ -39,7 +40,6 @@ place in the routine.
   steps the later gains at least as much, unless it was the stronger already.
 - The latest habit doesn't always *gain* the most, since a strong one has little left to gain. A
   click on a turn at 100 that also credits a new tug just before it leaves them at 100 and 12.
-- Only tested: that a click after 1.5 seconds does give less.
 
 **Clicks without treats gradually lose their value.**
 - Proved: a click with no treat within three seconds, or before the next click or the next day,

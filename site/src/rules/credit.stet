@@ -19,9 +19,9 @@ pub spec fn is_halving(credits: [Credit]) -> Bool {
 
 // Shares out a click that's worth `value`, and returns the credits with the latest first.
 pub fn for_click(deeds: [Deed], clicked: Milliseconds, value: Percent) -> List<Credit> {
-  // Only things that she really did get credit, and only if they came shortly before the click.
+  // Only things that she really did get credit, and only from the eight seconds before the click.
   claim every credit in result { deeds.has(credit.deed) }
-  claim every credit in result { 0 < clicked - credit.deed.begins < memory_span }
+  claim every credit in result { 0 < clicked - credit.deed.begins < 8000 }
 
   // A later action always gets more than an earlier one.
   claim every later in result {
@@ -36,13 +36,17 @@ pub fn for_click(deeds: [Deed], clicked: Milliseconds, value: Percent) -> List<C
   }
 
   // A prompt click is never wasted, and no click gives more than it's worth.
-  claim if value > 0 and deeds.any(deed => 0 < clicked - deed.begins <= fresh_span) {
+  claim if value > 0 and deeds.any(deed => 0 < clicked - deed.begins <= 1500) {
     not result.is_empty() and result[0].amount == value
   }
 
   claim every credit in result { 0 < credit.amount <= value }
 
   // A later click fades evenly over the rest of the eight seconds, and no faster.
+  claim if result.first() is some(first) and clicked - first.deed.begins > 1500 {
+    first.amount * 6500 <= value * (8000 - (clicked - first.deed.begins))
+  }
+
   claim every deed in deeds {
     age = clicked - deed.begins
     if 1500 < age < 8000 {
@@ -54,7 +58,7 @@ pub fn for_click(deeds: [Deed], clicked: Milliseconds, value: Percent) -> List<C
   claim is_halving(result)
   claim if result.last() is some(faintest) and faintest.amount > 1 {
     every deed in deeds {
-      if 0 < clicked - deed.begins < memory_span { result.any(credit => credit.deed == deed) }
+      if 0 < clicked - deed.begins < 8000 { result.any(credit => credit.deed == deed) }
     }
   }
 
