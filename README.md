@@ -56,6 +56,7 @@ place in the routine.
   at a covered prop, or the quirk that she has just done. A try comes out near her skill at that
   trick, even if a click changed it on her way there, and a mastered trick never falls short. A
   move's odds are its share of the tickets.
+- Proved: a prop stays covered as time passes, through meals and into the next day.
 - Only tested: that the draws are even, so that her picks come as often as those odds.
 
 **The score counts only steps completed in order.**
@@ -63,7 +64,8 @@ place in the routine.
   stage. The score is always that of the acts seen so far: at least 1 exactly when they have a whole
   turn, at least 2 when a whole reach follows that, and 3 when a whole tug follows that. An act is
   marked "counts" exactly when it raises the score. Her acts stop when the safe opens, or after 12.
-- Only tested: that a show then comes to its end, the other marks, and the review.
+- Proved: as each act ends, she goes on to the next one or the show is over.
+- Only tested: the other marks, and the review.
 
 **Closer attempts shape a trick, and a chain grows from its end.**
 - Proved, of a whole click: a skill moves toward her latest credited try at that trick, and never

@@ -63,6 +63,11 @@ pub fn Performance.advance(edit self, elapsed: Milliseconds) {
   // No act is cut short.
   claim if @now < on_stage.ends() { identical(@beat, on_stage) }
 
+  // The show doesn't stall. When a beat ends she goes on to her next act, or it's over.
+  claim if old @phase == :playing and @now >= on_stage.ends() {
+    @phase == :over or (@started == old @started + 1 and @beat.activity is :act(_))
+  }
+
   @now += elapsed
   if @phase != :playing or @now < @beat.ends() { return }
 

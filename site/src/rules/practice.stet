@@ -124,6 +124,10 @@ pub fn Practice.advance(edit self, elapsed: Milliseconds) {
   // Time alone teaches her nothing, and undoes none of her training.
   claim identical(@training, old @training) and @clicker.value <= old @clicker.value
 
+  // Nor does it move a prop, fill the pocket or end the day. A treat waits until she has eaten it.
+  claim @situation.props == old @situation.props and @pocket == old @pocket and @day == old @day
+  claim @has_treat_waiting == (old @has_treat_waiting and not has_eaten)
+
   // A click goes unpaid once its three seconds are up, and no sooner.
   claim if old @clicker.owed_since is some(clicked) and @now - clicked > 3000 {
     @clicker.value == old @clicker.value_if_unpaid() and @clicker.owed_since is none
@@ -277,7 +281,7 @@ pub fn Practice.set_props(edit self, props: [Trick]) {
 
 // A day lasts for as long as its treats do.
 pub fn Practice.start_next_day(edit self) {
-  claim identical(@training, old @training)
+  claim identical(@training, old @training) and @situation.props == old @situation.props
 
   // Tomorrow's treat can't pay for today's click.
   claim if old @pocket == 0 {
