@@ -88,8 +88,10 @@ rules/notebook.tests. A test plays a show with the sound on, but nothing checks 
 - "In order" is strict. A reach and a tug with no turn before them score 0, though the safe opens.
   Quirks, repeats and unfinished tries between the steps cost nothing.
 - An action counts as before the click once it has begun. Walking to a prop isn't yet a try.
-- She starts again from the cue after a meal, after opening the safe, on a new day, and when you
-  change the props. A click can't credit anything from before her last meal, or from yesterday.
+- She starts again from the cue after a meal, after opening the safe and on a new day. A click can't
+  credit anything from before her last meal, or from yesterday.
+- Changing the props sends her back to the cue too, but she finishes a trick that she has set off on
+  if its prop stays out. If that one is whole, she goes on from it.
 - Habits change only with clicks, so leaving her alone does no harm. She never does one quirk twice
   running, though she may after a meal or a night's rest. The odds that the page shows are for when
   she hasn't just done one.
@@ -97,6 +99,8 @@ rules/notebook.tests. A test plays a show with the sound on, but nothing checks 
 - A day lasts for 20 treats. There's no deadline, and you can open the show as often as you like.
 - Her progress is saved in the browser and shared by its tabs. Reloading, or opening the show,
   counts a click that's still owed its treat as unpaid.
+- After a reload, a show or another tab's save, she starts from the cue with nothing fresh in her
+  mind, as she does after a meal.
 - When another tab saves, an open "New rat" question is withdrawn. If it has changed her training,
   an open show starts over and waits for its cue.
 

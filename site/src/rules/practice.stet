@@ -265,7 +265,8 @@ pub fn Practice.treat(edit self) {
   if @act_under_way() is none { @move_on() }
 }
 
-// Uncovers these props and covers the rest, which sends her back to the cue.
+// Uncovers these props and covers the rest, which sends her back to the cue. She still finishes
+// a trick that she has set off on, if its prop stays out.
 pub fn Practice.set_props(edit self, props: [Trick]) {
   claim identical(@training, old @training) and identical(@clicker, old @clicker)
   claim @remembers_same_as(old self)

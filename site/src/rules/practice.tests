@@ -128,3 +128,12 @@ test "a trick that she masters on the way to her next try doesn't fall short" {
   practice.run_until(it => it.act_under_way() is some(:attempt(_, _)))
   expect practice.act_under_way() == :attempt(:tug, 100)
 }
+
+test "after a change of props, she finishes a trick whose prop is still out and goes on from it" {
+  var practice = Practice(Progress { training: star_training() }, 3)
+  practice.run_until(it => it.beat.activity == :act(:attempt(:reach, 100)))
+  keeps_bell = each(true, false)
+  practice.set_props(if keeps_bell { [:reach] } else { [:tug] })
+  practice.advance(practice.beat.ends() - practice.now)
+  expect practice.situation.prompt == if keeps_bell { :after_reach } else { :cue }
+}
