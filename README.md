@@ -9,6 +9,16 @@ Chromium.
     stet test
     stet prove
 
+## Open questions for the owner
+
+- Is "the latest gets the most" about credit, or about points of habit? It's taken as credit. A
+  strong habit has little left to gain, so an earlier action often gains more points, and that's how
+  a trained rat picks up superstitions. Capping those gains would make superstitions rarer.
+- Should a change of props interrupt her? She now finishes her trick first. The alternative is that
+  she drops it and picks from the cue at once.
+- Should the page speak up about a save that it can't read? It now starts a new rat without a word,
+  and keeps the old text in the browser's storage as "grand-finale.unread".
+
 ## How to play
 
 Press **C** to click, **T** to give a treat and **P** to pause, or use the buttons. **Slow** halves
