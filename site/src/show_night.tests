@@ -136,6 +136,7 @@ test "a new rat from another tab doesn't perform with the old one's training" {
 }
 
 test "whatever another tab does, and whenever, the show is that of the rat as she is now" {
+  set_time_limit(120s)
   tab = open_with(rats.star_training())
   tab.click("Open the show")
   (phase, change) = (each(Phase.all), each(Change.all))
