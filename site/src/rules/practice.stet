@@ -224,6 +224,12 @@ pub fn Practice.click(edit self) {
   @clicker.click(@now)
   @exchange = :owed
   credits = credit.for_click(@deeds, @now, @clicker.value)
+
+  // A try that's under way gets the first credit, so her skill can only move toward it.
+  prove if @beat.act_under_way(@now) is some(act) and credits.first() is some(latest) {
+    latest.deed.act == act
+  }
+
   at_click = copy @training
   @training.learn(credits)
   @last_click = Click { time: @now, value: @clicker.value, credits }
