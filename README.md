@@ -9,16 +9,6 @@ Chromium.
     stet test
     stet prove
 
-## Open questions for the owner
-
-- Is "the latest gets the most" about credit, or about points of habit? It's taken as credit. A
-  strong habit has little left to gain, so an earlier action often gains more points, and that's how
-  a trained rat picks up superstitions. Capping those gains would make superstitions rarer.
-- Should a change of props interrupt her? She now finishes her trick first. The alternative is that
-  she drops it and picks from the cue at once.
-- Should the page speak up about a save that it can't read? It now starts a new rat without a word,
-  and keeps the old text in the browser's storage as "grand-finale.unread".
-
 ## How to play
 
 Press **C** to click, **T** to give a treat and **P** to pause, or use the buttons. **Slow** halves
@@ -95,6 +85,8 @@ rules/notebook.tests. A test plays a show with the sound on, but nothing checks 
 
 ## What was decided where the brief is silent
 
+- "The latest gets the most" means credit, and not points of habit. What earlier actions gain isn't
+  capped, and that's how a trained rat picks up superstitions.
 - "In order" is strict. A reach and a tug with no turn before them score 0, though the safe opens.
   Quirks, repeats and unfinished tries between the steps cost nothing.
 - An action counts as before the click once it has begun. Walking to a prop isn't yet a try.
@@ -109,6 +101,7 @@ rules/notebook.tests. A test plays a show with the sound on, but nothing checks 
 - A day lasts for 20 treats. There's no deadline, and you can open the show as often as you like.
 - Her progress is saved in the browser and shared by its tabs. Reloading, or opening the show,
   counts a click that's still owed its treat as unpaid.
+- A browser that's killed may lose its last minute of saves.
 - After a reload, a show or another tab's save, she starts from the cue with nothing fresh in her
   mind, as she does after a meal.
 - When another tab saves, an open "New rat" question is withdrawn. If it has changed her training,
