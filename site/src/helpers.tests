@@ -23,6 +23,14 @@ pub fn open_with(training: Training) -> BrowserTab {
   tab
 }
 
+// Opens the page with this text already saved.
+pub fn open_save(text: Str) -> BrowserTab {
+  tab = open_game()
+  tab.store(:local, "grand-finale", text, is_heard: false)
+  tab.reload()
+  tab
+}
+
 pub fn text_of(tab: BrowserTab, selector: Str) -> Text { tab.texts(css(selector)).join("|") }
 
 pub fn click_and_treat(tab: BrowserTab, times: Int = 1) {
