@@ -1,9 +1,11 @@
 // Saves that can and can't be read.
-import test_tabs { BrowserTab, css, role }
-import ./helpers { click_and_treat, make_change, open_game, open_save, text_of }
+import json
+import test_tabs { BrowserTab, css, role, wait }
+import ./helpers { click_and_treat, make_change, offer_of_new_rat, open_game, open_save, text_of }
 
 with test_tabs
 
+const pearl = `{"rat":"pearl","progress":{"click_value":80,"pocket":7,"day":3}}`
 const fresh_start = "Day 1 with Fig|0|20"
 
 fn figures(tab: BrowserTab) -> Text { text_of(tab, "#day, #click-value, #pocket") }
@@ -39,4 +41,117 @@ test "a save that turns unreadable is announced too, and the keyboard dismisses 
   tab.press("c")
   tab.press("t")
   expect figures(tab) == "Day 1 with Fig|30|19"
+}
+
+const damaged_saves: List<Text> = [
+  "",
+  "null",
+  "[]",
+  pearl[..40],
+  pearl + "}",
+  pearl.replace("pearl", "basil"),
+  pearl.replace("80", "101"),
+  pearl.replace("80", `"80"`),
+  pearl.replace("7", "-1"),
+  pearl.replace("3", "0"),
+  `{"progress":{"props":["hoop"]}}`,
+  `{"progress":{"training":{"skills":[20,20],"habits":[]}}}`,
+]
+
+type Screen = loading | rehearsal | pause | question | show
+
+test "any damage to the save is announced, whatever is on the screen" {
+  (text, screen) = (each(damaged_saves), each(Screen.all))
+  tab = open_save(if screen == :loading { text } else { pearl })
+  match screen {
+    :loading | :rehearsal => {}
+    :pause => tab.click("Pause")
+    :question => tab.click("New rat")
+    :show => tab.click("Open the show anyway")
+  }
+
+  expect has_notice(tab) == (screen == :loading)
+  if screen != :loading { tab.store(:local, "grand-finale", text) }
+  expect has_notice(tab) and offer_of_new_rat(tab) is none
+  if screen == :show { tab.click("Back to rehearsal") }
+  expect figures(tab) == fresh_start and has_notice(tab)
+  tab.click("drum")
+  expect tab.stored(:local, "grand-finale.unread") == text
+  tab.reload()
+  expect figures(tab) == fresh_start and not has_notice(tab)
+}
+
+type Event = treat | new_rat | damage | erase | restore | dismiss | look_away | reload
+
+test "no rat goes without a word, and the notice stays until it's put away" (events: [Event; 8]) {
+  set_time_limit(120s)
+  tab = open_save(pearl)
+  names: List<Text> = ["Fig", "Biscuit", "Pearl", "Pepper"]
+  var turn = 2, pocket = 7, is_told = false
+  for event in events {
+    stored = tab.stored(:local, "grand-finale")
+    match event {
+      :treat if pocket > 0 => {
+        tab.press("t")
+        pocket -= 1
+      }
+      :new_rat => {
+        make_change(tab, :rat)
+        (turn, pocket) = ((turn + 1) % 4, 20)
+      }
+      :damage if stored != "not json" => {
+        tab.store(:local, "grand-finale", "not json")
+        (turn, pocket, is_told) = (0, 20, true)
+      }
+      :erase if stored is not none => {
+        tab.store(:local, "grand-finale", none)
+        (turn, pocket, is_told) = (0, 20, true)
+      }
+      :restore => {
+        tab.store(:local, "grand-finale", pearl)
+        (turn, pocket) = (2, 7)
+      }
+      :dismiss if is_told => {
+        tab.click("Dismiss")
+        is_told = false
+      }
+      :look_away => {
+        tab.hide()
+        wait(1h)
+        tab.show()
+      }
+      :reload => {
+        tab.reload()
+        is_told = stored == "not json"
+      }
+      else => {}
+    }
+
+    expect text_of(tab, "#day").ends_with(names[turn]) and text_of(tab, "#pocket") == "{pocket}"
+    expect has_notice(tab) == is_told
+  }
+}
+
+test "each open tab is told, and dismisses its own notice" {
+  first = open_save(pearl)
+  second = open_game()
+  first.store(:local, "grand-finale", "not json")
+  first.click("Dismiss")
+  click_and_treat(first)
+  expect figures(second) == "Day 1 with Fig|30|19"
+  expect has_notice(second) and not has_notice(first)
+}
+
+test "the fresh start goes on when nothing can be saved over the unreadable text" {
+  tab = open_save(pearl)
+  tab.store(:local, "grand-finale", "not json")
+  tab.set_storage_full(true)
+  click_and_treat(tab)
+  expect figures(tab) == "Day 1 with Fig|30|19"
+  make_change(tab, :rat)
+  expect figures(tab) == "Day 1 with Biscuit|0|20"
+}
+
+test "whatever the page can save, it reads back" (contents: Saved) {
+  expect json.try_decode<Saved>(json.encode(contents)) == contents
 }
