@@ -99,13 +99,24 @@ rules/notebook.tests. A test plays a show with the sound on, but nothing checks 
   she hasn't just done one.
 - The click that makes one link firm can't also start the link before it. That takes another click.
 - A day lasts for 20 treats. There's no deadline, and you can open the show as often as you like.
-- Her progress is saved in the browser and shared by its tabs. Reloading, or opening the show,
-  counts a click that's still owed its treat as unpaid.
-- A browser that's killed may lose its last minute of saves.
+- Reloading, or opening the show, counts a click that's still owed its treat as unpaid.
 - After a reload, a show or another tab's save, she starts from the cue with nothing fresh in her
   mind, as she does after a meal.
 - When another tab saves, an open "New rat" question is withdrawn. If it has changed her training,
   an open show starts over and waits for its cue.
+
+## Saving
+
+Her progress is saved in the browser and shared by its tabs. These rules are only tested.
+
+- The page never drops a saved rat without saying so, and it can read whatever it saves itself.
+- If the save can't be read, as the page opens or while it's open, the page starts afresh with Fig
+  and says so. It does the same if the save is erased while it's open. At the next save, unreadable
+  text is kept in the browser's storage as "grand-finale.unread".
+- The notice is an alert for screen readers. It stays until it's dismissed or the page is reloaded,
+  and covers nothing, so training goes on. A reload brings it back if nothing has been saved over the
+  unreadable text. A first visit, a good save and "New rat" get none.
+- A browser that's killed may lose its last minute of saves, and the page can't tell.
 
 ## The code
 
@@ -113,5 +124,6 @@ In site/src, rules/ has the rules, with no vars or views. game.stet has the stat
 theater, and panels/ has the controls. rehearsal.stet and show_night.stet are the two screens.
 
 It uses Stet's look, icons, dialog and shortcuts. It leaves out toasts, since feedback on each click
-belongs in one fixed place beside the clicker, and tabs, since leaving a show ends it. The credits
-and the show's moves are short lists whose order is their meaning, so they aren't data tables.
+belongs in one fixed place beside the clicker, and the notice of a lost save mustn't float over the
+stage or the clicker. It leaves out tabs, since leaving a show ends it. The credits and the show's
+moves are short lists whose order is their meaning, so they aren't data tables.

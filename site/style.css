@@ -40,6 +40,9 @@ main > header > p { color: var(--faded) }
 .toolbar { display: flex; gap: .25rem; margin-left: auto }
 .toolbar [aria-pressed=true] { background: var(--gold); color: var(--ink) }
 
+.lost-save { display: flex; align-items: center; justify-content: space-between; gap: .5rem; margin-bottom: .75rem; padding: .25rem .25rem .25rem .75rem }
+.lost-save button { flex: none }
+
 .theater { display: grid; grid-template-columns: minmax(0, 1fr) 22rem; grid-template-rows: auto 1fr; gap: .75rem 1.25rem; align-items: start }
 .center, .theater > aside { display: grid; gap: 1rem }
 .theater > aside { grid-row: span 2 }

@@ -39,6 +39,7 @@ view Page() {
       <p id="day">"Day {game.session.day} with {game.rat.title}"</p>
       <Toolbar/>
     </header>
+    if game.has_lost_save { <LostSave/> }
     if game.performance is some(performance) {
       <ShowNight performance={performance}/>
     } else {
@@ -46,6 +47,14 @@ view Page() {
     }
     <ConfirmDialog/>
   </main>
+}
+
+// It takes up room of its own, since a toast would cover the stage or the clicker on a phone.
+view LostSave() {
+  <div class="alert warning lost-save">
+    <p role="alert">"Your saved rat couldn’t be read, so you’re starting afresh with Fig."</p>
+    <button class="ghost small" on.click={game.dismiss_lost_save()}>"Dismiss"</button>
+  </div>
 }
 
 view Toolbar() {

@@ -17,7 +17,7 @@ Saved is Json
 live saved = storage.slot("grand-finale", Saved {}, on.outside_change: follow_other_tab())
 
 pub var session = Practice(@saved.value.progress, new_seed())
-pub live rat = @saved.value.rat
+pub var rat = @saved.value.rat
 pub live is_click_due = coach.wants_click(@session)
 pub live training = @session.training
 pub live props_out = @session.situation.props
@@ -30,15 +30,40 @@ pub live is_show_night = @performance is not none
 pub var is_paused = false
 pub var is_slow = false
 
+// It stays on, whatever is saved later, until the trainer dismisses the notice.
+pub var has_lost_save = false
+
 pub live can_train = not @is_paused and not @is_show_night
 
 fn new_seed() -> Int { Random.below(1_000_000_000) }
 
-fn resume_saved() { @session = Practice(@saved.value.progress, new_seed()) }
+fn resume(contents: Saved) {
+  @rat = contents.rat
+  @session = Practice(contents.progress, new_seed())
+}
 
 fn follow_other_tab() {
-  has_new_training = @saved.value.progress.training != @training
-  resume_saved()
+  if @saved.found is some(contents) { switch_to(contents) } else { lose_save() }
+}
+
+// The slot doesn't count unreadable text as an outside change, and holds on to its last value.
+task watch_for_damage {
+  run while @saved.is_unreadable
+
+  lose_save()
+}
+
+// This saves nothing, or another tab might hear only of a good save, and not tell its trainer.
+fn lose_save() {
+  switch_to(Saved {})
+  @has_lost_save = true
+}
+
+pub fn dismiss_lost_save() { @has_lost_save = false }
+
+fn switch_to(contents: Saved) {
+  has_new_training = contents.progress.training != @training
+  resume(contents)
 
   // A show's moves are all drawn as it opens.
   if @is_show_night and has_new_training { open_show() }
@@ -49,7 +74,7 @@ fn follow_other_tab() {
 
 // Only the trainer's own actions change her progress, so it's saved after each of those.
 fn save() {
-  @saved.set(Saved { ..@saved.value, progress: @session.progress() })
+  @saved.set(Saved { rat: @rat, progress: @session.progress() })
 }
 
 pub fn click() {
@@ -88,8 +113,8 @@ pub action start_new_rat() {
     accept: "Meet {next.title}",
     is_destructive: true,
   ) {
-    @saved.set(Saved { rat: next })
-    resume_saved()
+    resume(Saved { rat: next })
+    save()
   }
 }
 

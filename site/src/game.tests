@@ -152,6 +152,19 @@ test "the fresh start goes on when nothing can be saved over the unreadable text
   expect figures(tab) == "Day 1 with Biscuit|0|20"
 }
 
+test "the notice leaves the stage and the clicker uncovered and in sight, even on a phone" {
+  tab = open_save("not json")
+  (width, height) = each((360, 640), (390, 800), (1280, 720))
+  tab.resize(width, height)
+  (notice, stage) = (tab.bounding_box(css(".lost-save")), tab.bounding_box(css(".stage")))
+  clicker = tab.bounding_box(css(".clicker"))
+  expect notice.y >= 0.0 and notice.y + notice.height <= stage.y
+  expect stage.y + stage.height <= clicker.y and clicker.y + clicker.height <= F64(height)
+  expect not tab.overflows_horizontally(css("html"))
+  click_and_treat(tab)
+  expect figures(tab) == "Day 1 with Fig|30|19" and has_notice(tab)
+}
+
 test "whatever the page can save, it reads back" (contents: Saved) {
   expect json.try_decode<Saved>(json.encode(contents)) == contents
 }
