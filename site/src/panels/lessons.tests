@@ -1,4 +1,4 @@
-import test_tabs { becomes_true, css, wait }
+import test_tabs { BrowserTab, becomes_true, css, wait }
 import ../helpers { click_and_treat, open_game, text_of }
 
 with test_tabs
@@ -32,4 +32,21 @@ test "doing just what the page says takes a new rat through every lesson" {
   expect tab.count(css(".linked")) == 2
   tab.click("Raise the curtain")
   expect tab.is_focused("Give the cue")
+}
+
+fn calls_it_a_noise(tab: BrowserTab) -> Bool { tab.has_text(css(".advice"), "noise") }
+
+fn calls_it_weak(tab: BrowserTab) -> Bool { tab.has_text(css(".advice"), "weak") }
+
+test "the coach calls the click a noise at first, and weak once it has been paid" {
+  tab = open_game()
+  expect tab.has_text(css(".advice"), "so far the click is only a noise") and not calls_it_weak(tab)
+  click_and_treat(tab)
+  expect text_of(tab, "#click-value") == "30" and calls_it_weak(tab) and not calls_it_a_noise(tab)
+  click_and_treat(tab, times: 2)
+  expect text_of(tab, "#click-value, #lesson") == "66|Shape the tug"
+  tab.press("c")
+  wait(3.3s)
+  expect text_of(tab, "#click-value, #lesson") == "58|Make the click mean food"
+  expect calls_it_weak(tab) and not calls_it_a_noise(tab)
 }
