@@ -1,5 +1,5 @@
 import test_tabs { BrowserTab, becomes_true, css, wait }
-import ../helpers { click_and_treat, open_game, text_of }
+import ../helpers { click_and_treat, open_game, open_save, text_of }
 
 with test_tabs
 
@@ -49,4 +49,28 @@ test "the coach calls the click a noise at first, and weak once it has been paid
   wait(3.3s)
   expect text_of(tab, "#click-value, #lesson") == "58|Make the click mean food"
   expect calls_it_weak(tab) and not calls_it_a_noise(tab)
+}
+
+test "at every value of the click, the coach's words fit the figure that's shown" {
+  set_time_limit(120s)
+  tab = open_game()
+  for value in 0..=100 {
+    tab.store(:local, "grand-finale", "\{\"progress\":\{\"click_value\":{value}}}")
+    expect text_of(tab, "#click-value") == "{value}"
+    expect (text_of(tab, "#lesson") == "Make the click mean food") == (value < 60)
+    expect calls_it_a_noise(tab) == (value == 0)
+    expect calls_it_weak(tab) == (1 <= value <= 59)
+    if 1 <= value <= 59 {
+      expect tab.has_text(css(".advice"), "The click means something to her, but it’s weak.")
+      expect tab.has_text(css(".advice"), "Clicks with treats will bring its value to 60.")
+    }
+  }
+}
+
+test "a click that's still owed its treat is described at the value that's shown" {
+  tab = open_save(`{"progress":{"click_value":1}}`)
+  tab.press("c")
+  expect text_of(tab, "#click-value") == "1" and calls_it_weak(tab) and not calls_it_a_noise(tab)
+  wait(3.3s)
+  expect text_of(tab, "#click-value") == "0" and calls_it_a_noise(tab) and not calls_it_weak(tab)
 }
