@@ -47,7 +47,8 @@ place in the routine.
   lower value, and the progress to be saved has it too. A treat in time raises the value unless it's
   100, and any other treat doesn't. A click worth 0 teaches nothing, and neither does a treat, a
   change of props, a new day or the passing of time.
-- Only tested: the exact amounts that the value rises and falls by.
+- Only tested: the exact amounts that the value rises and falls by, and what the coach says of it.
+  At 0 the click is "only a noise", from 1 to 59 it's weak, and from 60 the first lesson is done.
 
 **The rat picks each step from her training.** Each move holds tickets in a lottery.
 - Proved: every move that's open to her holds some, a stronger habit holds more, and a firm one holds

@@ -2,6 +2,7 @@
 import icons { Icon }
 import ../game
 import ../rules/coach { Lesson, charged_value }
+import ../rules/units { Percent }
 
 pub view Lessons() {
   live current = coach.lesson(game.session)
@@ -11,7 +12,7 @@ pub view Lessons() {
     <div class="advice" aria-live="polite" tabindex="-1">
       <small>"Lesson {Int(@current) + 1} of {Lesson.all.size}"</small>
       <h2 id="lesson">{@current.title}</h2>
-      <p>{advice(@current, game.rat.title)}</p>
+      <p>{advice(@current, game.rat.title, game.session.clicker.value)}</p>
     </div>
     <ol>
       for lesson in Lesson.all {
@@ -56,12 +57,21 @@ fn props_request(lesson: Lesson) -> Text {
   }
 }
 
-fn advice(lesson: Lesson, rat: Str) -> Text {
+fn charging_advice(click_value: Percent) -> Text {
+  if click_value == 0 {
+    "But so far the click is only a noise. Click, then treat, until its value "
+      + "reaches {charged_value}."
+  } else {
+    "The click means something to her, but it’s weak. Clicks with treats will bring its value "
+      + "to {charged_value}."
+  }
+}
+
+fn advice(lesson: Lesson, rat: Str, click_value: Percent) -> Text {
   match lesson {
     :charge =>
       "{rat}’s act is a turn on the drum, a reach for the bell and a tug that opens the safe. "
-        + "But so far the click is only a noise. Click, then treat, until its value "
-        + "reaches {charged_value}."
+        + charging_advice(click_value)
     :shape_tug => "Teach the last step first. When a tug is closer than her usual try, click and "
       + "treat. Let the others pass, since she’ll drift toward whatever you reward. "
       + "The clicker glows green when it’s time."
