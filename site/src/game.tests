@@ -1,7 +1,9 @@
 // Saves that can and can't be read.
 import json
 import test_tabs { BrowserTab, css, role, wait }
-import ./helpers { click_and_treat, make_change, offer_of_new_rat, open_game, open_save, text_of }
+import ./helpers {
+  click_and_treat, make_change, offer_of_new_rat, open_game, open_save, text_of, wait_to_see,
+}
 
 with test_tabs
 
@@ -163,6 +165,26 @@ test "the notice leaves the stage and the clicker uncovered and in sight, even o
   expect not tab.overflows_horizontally(css("html"))
   click_and_treat(tab)
   expect figures(tab) == "Day 1 with Fig|30|19" and has_notice(tab)
+}
+
+test "a save from beyond the last day is unreadable" {
+  tab = open_save(
+    each(`{"progress":{"day":9223372036854775807,"pocket":0}}`, `{"progress":{"day":1000001}}`)
+  )
+  expect figures(tab) == fresh_start and has_notice(tab)
+}
+
+test "the last day comes round again, with a full pocket" {
+  tab = open_save(`{"progress":{"day":1000000,"pocket":0}}`)
+  expect figures(tab) == "Day 1000000 with Fig|0|0" and not has_notice(tab)
+  tab.click("Start day 1000000")
+  expect figures(tab) == "Day 1000000 with Fig|0|20"
+  tab.reload()
+  expect figures(tab) == "Day 1000000 with Fig|0|20" and not has_notice(tab)
+  tab.click("Open the show anyway")
+  tab.click("Give the cue")
+  wait_to_see(tab, "Encore")
+  expect text_of(tab, "#cost") == "Trained in 1,000,000 days, on 19,999,980 treats."
 }
 
 test "whatever the page can save, it reads back" (contents: Saved) {
