@@ -187,6 +187,51 @@ test "the last day comes round again, with a full pocket" {
   expect text_of(tab, "#cost") == "Trained in 1,000,000 days, on 19,999,980 treats."
 }
 
+type Figure = day | pocket | click_value | skill | habit
+
+fn save_with(figure: Figure, n: Int) -> Text {
+  fields = match figure {
+    :day | :pocket | :click_value => "\"{figure.name}\":{n}"
+    :skill => training_with(n, 0)
+    :habit => training_with(20, n)
+  }
+
+  "\{\"progress\":\{{fields}}}"
+}
+
+fn training_with(skill: Int, habit: Int) -> Text {
+  (skills, habits) = (json.encode([skill; 3]), json.encode([[habit; 7]; 3]))
+  "\"training\":\{\"skills\":{skills},\"habits\":{habits}}"
+}
+
+table allowed(figure: Figure) -> (Int, Int) {
+  :day    => (1, 1_000_000)
+  :pocket => (0, 20)
+  else    => (0, 100)
+}
+
+test "with any figure at an extreme, a day and a show play out, and the new save can be read" {
+  figure = each(Figure.all)
+  (least, most) = allowed(figure)
+  n = each(Int.max_value(), Int.min_value(), least - 1, least, most, most + 1)
+  tab = open_save(save_with(figure, n))
+  is_announced = has_notice(tab)
+  wait(3s)
+  tab.press("c")
+  make_change(tab, :day)
+  if not is_announced {
+    tab.click(css(".open-show"))
+    tab.click("Give the cue")
+    wait_to_see(tab, "Encore")
+    tab.click("Back to rehearsal")
+  }
+
+  expect is_announced == not (least <= n <= most)
+  shown = figures(tab)
+  tab.reload()
+  expect figures(tab) == shown and not has_notice(tab)
+}
+
 test "whatever the page can save, it reads back" (contents: Saved) {
   expect json.try_decode<Saved>(json.encode(contents)) == contents
 }

@@ -109,7 +109,11 @@ pub fn Practice.progress(self) -> Progress {
   }
 }
 
-pub fn Practice.treats_given(self) -> Int { @day * pocket_size - @pocket }
+pub fn Practice.treats_given(self) -> Int {
+  claim never panics
+
+  @day * pocket_size - @pocket
+}
 
 pub fn Practice.act_under_way(self) -> Act? { @beat.act_under_way(@now) }
 

@@ -1,4 +1,7 @@
+import ./coach
 import ./helpers { reward, star_training }
+import ./performance { Performance }
+import ./review
 
 fn charged(props: List<Trick>) -> Practice { Practice(Progress { click_value: 100, props }, 3) }
 
@@ -136,4 +139,25 @@ test "after a change of props, she finishes a trick whose prop is still out and 
   practice.set_props(if keeps_bell { [:reach] } else { [:tug] })
   practice.advance(practice.beat.ends() - practice.now)
   expect practice.situation.prompt == if keeps_bell { :after_reach } else { :cue }
+}
+
+test "any progress that can be saved plays through a day and a show" (
+  progress: Progress,
+  seed: u8,
+) {
+  var practice = Practice(progress, seed)
+  while practice.pocket > 0 {
+    for _ in 0..10 { practice.advance(250) }
+    if coach.wants_click(practice) { practice.click() }
+    practice.treat()
+  }
+
+  practice.start_next_day()
+  expect practice.pocket == 20 and practice.treats_given() >= 20
+  expect json.try_decode<Progress>(json.encode(practice.progress())) == practice.progress()
+
+  var performance = Performance(practice.training, seed)
+  performance.give_cue()
+  while performance.phase != :over { performance.advance(250) }
+  expect review.write("Fig", performance.seen(), practice.training).story != ""
 }
