@@ -108,9 +108,15 @@ rules/notebook.tests. A test plays a show with the sound on, but nothing checks 
 
 ## Saving
 
-Her progress is saved in the browser and shared by its tabs. These rules are only tested.
+Her progress is saved in the browser and shared by its tabs. These rules are only tested, except
+where it says otherwise.
 
 - The page never drops a saved rat without saying so, and it can read whatever it saves itself.
+- No save breaks the page. One with a figure out of range, such as a day above 1,000,000, counts as
+  unreadable.
+- Proved: a new day adds one to the count, but keeps the number at day 1,000,000, and still fills the
+  pocket and starts her from the cue.
+- The review's count of treats goes by the day's number, so it leaves out the days that repeat.
 - If the save can't be read, as the page opens or while it's open, the page starts afresh with Fig
   and says so. It does the same if the save is erased while it's open. At the next save, unreadable
   text is kept in the browser's storage as "grand-finale.unread".

@@ -232,6 +232,17 @@ test "with any figure at an extreme, a day and a show play out, and the new save
   expect figures(tab) == shown and not has_notice(tab)
 }
 
+test "a save from before the days had a limit still opens" {
+  tab = open_save(
+    `{"rat":"biscuit","progress":{"training":{"skills":[20,38,15],"habits":[[0,22,66,0,0,0,0],`
+      + `[0,0,0,0,0,0,0],[0,0,0,0,0,0,0]]},"click_value":93,"pocket":16,"day":2,`
+      + `"props":["reach","tug"]}}`
+  )
+  expect figures(tab) == "Day 2 with Biscuit|93|16" and not has_notice(tab)
+  expect text_of(tab, ".skill, .chance") == "20%|11% likely|38%|29% likely|15%|29% likely"
+  expect ["drum", "bell", "safe"].map(prop => tab.is_checked(prop)) == [false, true, true]
+}
+
 test "whatever the page can save, it reads back" (contents: Saved) {
   expect json.try_decode<Saved>(json.encode(contents)) == contents
 }

@@ -54,7 +54,7 @@ view Stage() {
       <div class="placard paper">
         <p>"Your pocket is empty."</p>
         <button class="primary" on.click={game.start_next_day()}>
-          "Start day {session.day + 1}"
+          "Start day {session.next_day()}"
         </button>
       </div>
     } else if session.exchange != :owed {

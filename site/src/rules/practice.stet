@@ -10,9 +10,10 @@ import ./training { Training }
 import ./units { Milliseconds, Percent }
 
 pub const pocket_size = 20
+const last_day = 1_000_000
 
 pub type Treats = Int where 0 <= it <= pocket_size
-pub type Day = Int where it >= 1
+pub type Day = Int where 1 <= it <= last_day
 
 // What lasts from one session to the next.
 pub data Progress {
@@ -113,6 +114,14 @@ pub fn Practice.treats_given(self) -> Int {
   claim never panics
 
   @day * pocket_size - @pocket
+}
+
+// The count stops at the last day, so that the page can read whatever it saves.
+pub fn Practice.next_day(self) -> Day {
+  claim never panics
+  claim result == if @day == 1_000_000 { @day } else { @day + 1 }
+
+  min(@day + 1, last_day)
 }
 
 pub fn Practice.act_under_way(self) -> Act? { @beat.act_under_way(@now) }
@@ -303,14 +312,14 @@ pub fn Practice.start_next_day(edit self) {
   claim if old @pocket > 0 {
     identical(self, old self)
   } else {
-    @day == old @day + 1
+    @day == old @next_day()
       and @pocket == pocket_size
       and @deeds.is_empty()
       and @situation.prompt == :cue
   }
 
   if @pocket > 0 { return }
-  @day += 1
+  @day = @next_day()
   @pocket = pocket_size
   @clicker = Clicker(value: @clicker.value_if_unpaid())
   @start_from_cue()
