@@ -66,7 +66,11 @@ place in the routine.
   turn, at least 2 when a whole reach follows that, and 3 when a whole tug follows that. An act is
   marked "counts" exactly when it raises the score. Her acts stop when the safe opens, or after 12.
 - Proved: as each act ends, she goes on to the next one or the show is over.
-- Only tested: the other marks, and the review.
+- Proved: every act gets its true mark. A whole trick is "done already" exactly when that step has
+  scored earlier in the show, and "out of order" when a step before it has yet to score. A try that
+  falls short is "unfinished". A quirk is a "superstition" exactly when its habit is 15 or more at
+  her place in the routine, which is the cue or her latest whole trick, and otherwise "distracted".
+- Only tested: the words that the page prints for those marks, and the review.
 
 **Closer attempts shape a trick, and a chain grows from its end.**
 - Proved, of a whole click: a skill moves toward her latest credited try at that trick, and never

@@ -1,3 +1,4 @@
+import json
 import test_tabs { BrowserTab, css, wait }
 import ./helpers {
   Change, click_and_treat, make_change, open_game, open_with, text_of, wait_to_see,
@@ -158,4 +159,37 @@ test "whatever another tab does, and whenever, the show is that of the rat as sh
   if needs_cue { tab.click("Give the cue") }
   wait_to_see(tab, "Encore")
   expect text_of(tab, "li b").contains("100%") == (change != :rat)
+}
+
+test "each listed move has its true mark, in words" {
+  set_time_limit(120s)
+
+  // She often loses her way, her tug can fall short, and only her twirl after the reach is a ritual.
+  tab = open_with(json.decode<Training>(
+    `{"skills":[100,100,90],"habits":[[50,30,0,14,0,0,0],[0,70,0,14,0,0,0],[60,0,0,60,14,0,0]]}`
+  ))
+  routine: List<Text> = ["Turn 100%", "Reach 100%", "Tug 100%"]
+  var labels = Set<Text>()
+  for _ in 0..5 {
+    watch_show(tab)
+    var steps = 0, is_after_reach = false, expected = List<Text>()
+    for move in tab.texts(css("li b")) {
+      label = match routine.find(move) {
+        some(step) if step == steps => "counts"
+        some(step) => if step < steps { "done already" } else { "out of order" }
+        none if move.ends_with("%") => "unfinished"
+        none => if move == "Twirl" and is_after_reach { "superstition" } else { "distracted" }
+      }
+
+      if label == "counts" { steps += 1 }
+      if routine.has(move) { is_after_reach = move == "Reach 100%" }
+      expected.push(label)
+      labels.add(label)
+    }
+
+    expect tab.texts(css("li span")) == expected
+    tab.click("Back to rehearsal")
+  }
+
+  expect labels.size == 6
 }

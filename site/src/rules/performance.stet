@@ -29,6 +29,7 @@ spec fn acts_of(marks: [Mark]) -> [Act] { marks.map(mark => mark.act) }
 
 pub fn Performance.new(training: Training, seed: Int) -> Performance {
   claim show.are_her_draws(acts_of(result.marks), training, random.new(seed))
+  claim show.are_true(result.marks, training)
   claim result.phase == :waiting and result.seen().is_empty()
 
   var rng = random.new(seed)
@@ -82,6 +83,7 @@ pub fn Performance.advance(edit self, elapsed: Milliseconds) {
 
 // What the house has seen so far.
 pub fn Performance.seen(self) -> List<Mark> {
+  claim result == @marks[..result.size]
   claim if @phase == :waiting { result.is_empty() }
   claim if @phase == :over { result == @marks }
 

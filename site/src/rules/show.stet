@@ -121,17 +121,49 @@ spec fn has_whole_routine(acts: [Act], end: Int) -> Bool {
   }
 }
 
+// Whether each mark is true of its act, given the acts before it.
+pub spec fn are_true(marks: [Mark], training: Training) -> Bool {
+  acts = marks.map(mark => mark.act)
+  every i in 0..marks.size { is_true(marks[i], acts[..i], training) }
+}
+
+spec fn is_true(mark: Mark, earlier: [Act], training: Training) -> Bool {
+  match mark.verdict {
+    :counts => mark.act is :attempt(trick, 100) and Int(trick) == score(earlier)
+    :encore => mark.act is :attempt(trick, 100) and Int(trick) < score(earlier)
+    :out_of_order => mark.act is :attempt(trick, 100) and Int(trick) > score(earlier)
+    :unfinished => mark.act is :attempt(_, 0..=99)
+    :superstition =>
+      mark.act is :fidget(quirk) and training.habit(prompt_after(earlier), :quirk(quirk)) >= 15
+    :distraction =>
+      mark.act is :fidget(quirk) and training.habit(prompt_after(earlier), :quirk(quirk)) < 15
+  }
+}
+
 // Says of each act why it did or didn't score.
 pub fn marks(acts: [Act], training: Training) -> List<Mark> {
   claim result.map(mark => mark.act) == acts
+  claim are_true(result, training)
 
   // An act is said to count exactly when it raises the score.
   claim every i in 0..acts.size {
     (result[i].verdict == :counts) == (score(acts[..i + 1]) > score(acts[..i]))
   }
 
+  // It's said to be done already exactly when the same act has counted earlier in the show.
+  claim every i in 0..acts.size {
+    (result[i].verdict == :encore)
+      == any j in 0..i { acts[j] == acts[i] and result[j].verdict == :counts }
+  }
+
   var marked = List<Mark>(), prompt = Prompt.cue
   for at, act in acts {
+    invariant prompt == prompt_after(acts[..at])
+    invariant marked.size == at
+    invariant every i in 0..at {
+      marked[i].act == acts[i] and is_true(marked[i], acts[..i], training)
+    }
+
     marked.push(Mark { act, verdict: verdict(act, score(acts[..at]), prompt, training) })
     prompt = prompt.after(act)
   }

@@ -25,6 +25,15 @@ test "each act is marked with the reason, and a quirk is a superstition only whe
     == [:distraction, :out_of_order, :counts, :superstition, :encore, :unfinished, :counts, :counts]
 }
 
+test "a ritual after the reach is marked there alone, and any step that has scored is done already" {
+  var training = star_training()
+  reward(edit training, :after_reach, twirl)
+  acts = [turn, twirl, reach, twirl, turn, tug]
+  expect marks(acts, training).map(mark => mark.verdict.label)
+    == ["counts", "distracted", "counts", "superstition", "done already", "counts"]
+  expect score(acts) == 3
+}
+
 test "the marks that count add up to the score" (tries: List<(Trick, Bool)>) {
   acts = tries.map(((trick, is_whole)) => Act.attempt(trick, if is_whole { 100 } else { 99 }))
   expect marks(acts, Training()).count(mark => mark.verdict == :counts) == score(acts)

@@ -55,6 +55,8 @@ fn Training.can_learn(self, prompt: Prompt, move: Move) -> Bool {
 }
 
 pub fn Training.superstitions(self, prompt: Prompt) -> List<Quirk> {
+  claim every quirk: Quirk { result.has(quirk) == (@habit(prompt, :quirk(quirk)) >= 15) }
+
   Quirk.all.filter(quirk => @habit(prompt, :quirk(quirk)) >= superstitious_habit)
 }
 
