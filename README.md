@@ -103,6 +103,7 @@ rules/notebook.tests. A test plays a show with the sound on, but nothing checks 
   running, though she may after a meal or a night's rest. The odds that the page shows are for when
   she hasn't just done one.
 - The click that makes one link firm can't also start the link before it. That takes another click.
+- A show plays at its own pace, whether or not the rehearsal is paused or slow.
 - A day lasts for 20 treats. There's no deadline, and you can open the show as often as you like.
 - Reloading, or opening the show, counts a click that's still owed its treat as unpaid.
 - After a reload, a show or another tab's save, she starts from the cue with nothing fresh in her

@@ -87,6 +87,44 @@ test "a paused rehearsal is still paused after a show" {
   expect tab.is_visible("Paused.")
 }
 
+// When each act of a clean run comes to its height, in milliseconds from the cue, and when it's
+// over. She sits for 1300, walks for 666, 726 and 641, and each trick peaks 525 into its 1500.
+const clean_run: List<(Int, Text)> = [
+  (2491, "1 of 3 steps in order"),
+  (4717, "2 of 3 steps in order"),
+  (6858, "3 of 3 steps in order"),
+  (7833, "Encore"),
+]
+
+// At 50 frames a second, each of her four beats can end up to 20 milliseconds late.
+fn expect_clean_run_on_time(tab: BrowserTab) {
+  var played = 0
+  for (due, sight) in clean_run {
+    wait(Duration.from_ms(due - 40 - played))
+    expect not tab.is_visible(sight)
+    wait(140ms)
+    expect tab.is_visible(sight)
+    played = due + 100
+  }
+}
+
+fn open_star_show(is_paused: Bool, is_slow: Bool) -> BrowserTab {
+  tab = open_with(rats.star_training())
+  tab.set_frame_rate(50)
+  if is_paused { tab.click("Pause") }
+  if is_slow { tab.click("Slow") }
+  tab.click("Open the show")
+  wait(1s)
+  tab
+}
+
+test "a show plays at its own pace, whether or not the rehearsal is paused or slow" {
+  (is_paused, is_slow) = (each(false, true), each(false, true))
+  tab = open_star_show(is_paused, is_slow)
+  tab.click("Give the cue")
+  expect_clean_run_on_time(tab)
+}
+
 test "a show plays to its end with the sound on" {
   set_time_limit(120s)
   tab = open_with(rats.star_training())
@@ -164,10 +202,13 @@ test "whatever another tab does, and whenever, the show is that of the rat as sh
 test "each listed move has its true mark, in words" {
   set_time_limit(120s)
 
-  // She often loses her way, her tug can fall short, and only her twirl after the reach is a ritual.
-  tab = open_with(json.decode<Training>(
-    `{"skills":[100,100,90],"habits":[[50,30,0,14,0,0,0],[0,70,0,14,0,0,0],[60,0,0,60,14,0,0]]}`
-  ))
+  // She often loses her way, her tug can fall short, and only her twirl after the reach is a
+  // ritual.
+  tab = open_with(
+    json.decode<Training>(
+      `{"skills":[100,100,90],"habits":[[50,30,0,14,0,0,0],[0,70,0,14,0,0,0],[60,0,0,60,14,0,0]]}`
+    )
+  )
   routine: List<Text> = ["Turn 100%", "Reach 100%", "Tug 100%"]
   var labels = Set<Text>()
   for _ in 0..5 {
