@@ -83,10 +83,11 @@ time. "On stage" means the beat that the page is given to draw. It's only tested
 that beat, shows the rules' figures, and hands them her training, the time and your presses. The
 compiler checks that the page can call `Training.learn` only by way of a click.
 
-The coach, the drawing, saving and the controls are only tested. Simulated trainers play whole
-games, which show that following the coach makes a star, and that careless or late clicks cost over
-twice the treats. Random sessions are compared, click by click, with a separate model of the rules in
-rules/notebook.tests. A test plays a show with the sound on, but nothing checks how it sounds.
+The coach, the drawing, saving, the controls and the pace of time are only tested. Simulated trainers
+play whole games, which show that following the coach makes a star, and that careless or late clicks
+cost over twice the treats. Random sessions are compared, click by click, with a separate model of
+the rules in rules/notebook.tests. A test plays a show with the sound on, but nothing checks how it
+sounds. The notice of a lost save hasn't been tried with a real screen reader.
 
 ## What was decided where the brief is silent
 
@@ -104,6 +105,7 @@ rules/notebook.tests. A test plays a show with the sound on, but nothing checks 
   she hasn't just done one.
 - The click that makes one link firm can't also start the link before it. That takes another click.
 - A show plays at its own pace, whether or not the rehearsal is paused or slow.
+- Time in a hidden tab doesn't count beyond a quarter of a second, in rehearsal or in a show.
 - A day lasts for 20 treats. There's no deadline, and you can open the show as often as you like.
 - Reloading, or opening the show, counts a click that's still owed its treat as unpaid.
 - After a reload, a show or another tab's save, she starts from the cue with nothing fresh in her

@@ -2,7 +2,7 @@
 import json
 import test_tabs { BrowserTab, css, role, wait }
 import ./helpers {
-  click_and_treat, make_change, offer_of_new_rat, open_game, open_save, text_of, wait_to_see,
+  click_and_treat, look_away, make_change, offer_of_new_rat, open_game, open_save, text_of, wait_to_see,
 }
 
 with test_tabs
@@ -117,11 +117,7 @@ test "no rat goes without a word, and the notice stays until it's put away" (eve
         tab.click("Dismiss")
         is_told = false
       }
-      :look_away => {
-        tab.hide()
-        wait(1h)
-        tab.show()
-      }
+      :look_away => look_away(tab, 1h)
       :reload => {
         tab.reload()
         is_told = stored == "not json"

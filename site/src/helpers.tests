@@ -1,6 +1,6 @@
 // Steps that the page tests share.
 import json
-import test_tabs { BrowserTab, becomes_true, css, open_tab }
+import test_tabs { BrowserTab, becomes_true, css, open_tab, wait }
 import ./game { Saved }
 import ./rules/practice { Progress }
 import ./rules/training { Training }
@@ -42,6 +42,12 @@ pub fn click_and_treat(tab: BrowserTab, times: Int = 1) {
 
 pub fn wait_to_see(tab: BrowserTab, text: Str) {
   expect becomes_true(2m, () => tab.is_visible(text))
+}
+
+pub fn look_away(tab: BrowserTab, time: Duration) {
+  tab.hide()
+  wait(time)
+  tab.show()
 }
 
 // Each way that a trainer can change what's saved.

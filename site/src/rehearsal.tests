@@ -1,5 +1,5 @@
 import test_tabs { BrowserTab, css, wait }
-import ./helpers { click_and_treat, open_game, text_of, wait_to_see }
+import ./helpers { click_and_treat, look_away, open_game, text_of, wait_to_see }
 
 with test_tabs
 
@@ -149,4 +149,34 @@ test "the game keeps its pace at any frame rate" {
   // The game's clock can be a frame behind, which is less than 1% of the three seconds.
   left = if is_slow { 85 } else { 70 }
   expect [left, left + 1].any(percent => style_of(tab, ".countdown") == "width: {percent}%;")
+}
+
+test "a glance at another tab doesn't cost a click" {
+  tab = open_game()
+  click_and_treat(tab, times: 3)
+  expect text_of(tab, "#click-value, #pocket") == "66|17"
+  tab.press("c")
+  look_away(tab, 1m)
+  wait(900ms)
+  tab.press("t")
+  expect text_of(tab, "#click-value, #pocket") == "77|16"
+}
+
+test "however long the tab is hidden, each absence counts as a quarter of a second" {
+  tab = open_game()
+  tab.set_frame_rate(100)
+  wait(250ms)
+  (absence, times, is_slow) = (each(400ms, 2s, 1m, 24h), each(1, 3), each(false, true))
+  if is_slow { tab.click("Slow") }
+  tab.press("c")
+  for _ in 0..times {
+    look_away(tab, absence)
+    wait(100ms)
+  }
+
+  left = (if is_slow { 6s } else { 3s }) - (250ms + 100ms) * times
+  wait(left - 50ms)
+  expect tab.is_visible("Now the treat!")
+  wait(100ms)
+  expect not tab.is_visible("Now the treat!")
 }

@@ -1,7 +1,7 @@
 import json
 import test_tabs { BrowserTab, css, wait }
 import ./helpers {
-  Change, click_and_treat, make_change, open_game, open_with, text_of, wait_to_see,
+  Change, click_and_treat, look_away, make_change, open_game, open_with, text_of, wait_to_see,
 }
 import ./rules/helpers as rats
 import ./rules/moves { Prompt }
@@ -97,8 +97,8 @@ const clean_run: List<(Int, Text)> = [
 ]
 
 // At 50 frames a second, each of her four beats can end up to 20 milliseconds late.
-fn expect_clean_run_on_time(tab: BrowserTab) {
-  var played = 0
+fn expect_clean_run_on_time(tab: BrowserTab, already_played: Int = 0) {
+  var played = already_played
   for (due, sight) in clean_run {
     wait(Duration.from_ms(due - 40 - played))
     expect not tab.is_visible(sight)
@@ -123,6 +123,13 @@ test "a show plays at its own pace, whether or not the rehearsal is paused or sl
   tab = open_star_show(is_paused, is_slow)
   tab.click("Give the cue")
   expect_clean_run_on_time(tab)
+}
+
+test "a show waits while its tab is hidden, all but a quarter of a second" {
+  tab = open_star_show(false, false)
+  tab.click("Give the cue")
+  look_away(tab, each(2s, 1m))
+  expect_clean_run_on_time(tab, already_played: 250)
 }
 
 test "a show plays to its end with the sound on" {
