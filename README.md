@@ -130,7 +130,9 @@ where it says otherwise.
 - The notice is an alert for screen readers. It stays until it's dismissed or the page is reloaded,
   and covers nothing, so training goes on. A reload brings it back if nothing has been saved over the
   unreadable text. A first visit, a good save and "New rat" get none.
-- A browser that's killed may lose its last minute of saves, and the page can't tell.
+
+There's one limit, which no test tries: a browser that's killed may lose its last minute of saves,
+and the page can't tell.
 
 ## The code
 
