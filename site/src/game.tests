@@ -2,7 +2,8 @@
 import json
 import test_tabs { BrowserTab, css, role, wait }
 import ./helpers {
-  click_and_treat, look_away, make_change, offer_of_new_rat, open_game, open_save, text_of, wait_to_see,
+  click_and_treat, look_away, make_change, offer_of_new_rat, open_game, open_save, text_of,
+  wait_to_see,
 }
 
 with test_tabs
