@@ -89,6 +89,36 @@ cost over twice the treats. Random sessions are compared, click by click, with a
 the rules in rules/notebook.tests. A test plays a show with the sound on, but nothing checks how it
 sounds. The notice of a lost save hasn't been tried with a real screen reader.
 
+## The tour
+
+Once she has mastered all three tricks and both links are firm, the rehearsal offers **Go on tour**.
+
+| Town | Its bill |
+|-|-|
+| Skirting Green | reach, tug |
+| Pantry Cross | turn, tug |
+| Upper Attic | reach, turn, tug |
+| Wainscot Royal | turn, reach, tug |
+
+- **The bill** replaces the home routine in the cards, the coach, the score, the marks and the
+  review. She keeps her habits. A link to a trick can grow only if it's on the bill and, before the
+  click, she had mastered it and knew the bill's way from it to the safe. A whole trick that the bill
+  lacks is marked "not on the bill".
+- **One day in each town.** Arriving starts a new day with exactly 12 treats, which aren't refilled.
+  Travel teaches her nothing, and the review counts only treats that she was given. The coach says
+  what to teach and which props to set out, but nothing signals the moment to click.
+- **Three shows in each town,** and only then can she travel on. A show pays 5 coins for the bill and
+  nothing else, 3 if her other moves are all "distracted", 1 if she completes it with any other mark,
+  and 0 if she doesn't complete it.
+- **A show counts from its cue,** exactly once, and pays for the moves that she makes in it. Its
+  coins are saved then, and its own tab reveals them once it's over or has been left. Tabs share one
+  tour.
+- **The scrapbook** takes a tour at its twelfth cue, and keeps the best five. The earlier tour wins a
+  tie. "Go home" ends a tour early, after asking, and records nothing. Coming home starts a new day
+  with 20 treats. "New rat" ends a tour too, but keeps the scrapbook.
+- At home she learns and scores exactly as she did before there was a tour, and a save from then
+  opens at home with an empty scrapbook.
+
 ## What was decided where the brief is silent
 
 - "The latest gets the most" means credit, and not points of habit. What earlier actions gain isn't
@@ -106,12 +136,12 @@ sounds. The notice of a lost save hasn't been tried with a real screen reader.
 - The click that makes one link firm can't also start the link before it. That takes another click.
 - A show plays at its own pace, whether or not the rehearsal is paused or slow.
 - Time in a hidden tab doesn't count beyond a quarter of a second, in rehearsal or in a show.
-- A day lasts for 20 treats. There's no deadline, and you can open the show as often as you like.
+- A day at home lasts for 20 treats. There's no deadline, and shows there are free and pay nothing.
 - Reloading, or opening the show, counts a click that's still owed its treat as unpaid.
 - After a reload, a show or another tab's save, she starts from the cue with nothing fresh in her
   mind, as she does after a meal.
 - When another tab saves, an open "New rat" question is withdrawn. If it has changed her training,
-  an open show starts over and waits for its cue.
+  an open show starts over and waits for its cue, unless it has been cued on tour.
 
 ## Saving
 
