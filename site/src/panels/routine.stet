@@ -1,5 +1,6 @@
 // What she knows of each step of the routine, with a switch for that step's prop.
 import ../game
+import ../rules/bill { home_routine }
 import ../rules/choice { Situation, chance }
 import ../rules/moves { Move, Trick, all_moves }
 
@@ -26,7 +27,7 @@ view Step(trick: Trick) {
 
   <li
     class="panel step-{trick.name}"
-    class.linked={trick != :turn and game.training.is_linked_to(trick)}
+    class.linked={trick != :turn and game.training.is_linked_to(trick, home_routine)}
   >
     <header>
       <h2>"{Int(trick) + 1}. {trick.title}"</h2>
@@ -46,7 +47,7 @@ view Step(trick: Trick) {
     </p>
     <div class="bar"><span style.width="{skill}%"></span></div>
     <Odds trick={trick}/>
-    if trick != :turn and not game.training.knows_ending_from(trick) {
+    if trick != :turn and not game.training.knows_ending_from(trick, home_routine) {
       <small class="blocked">
         if skill < 100 {
           "It can’t link until it’s mastered."
@@ -55,7 +56,7 @@ view Step(trick: Trick) {
         }
       </small>
     }
-    for quirk in game.training.superstitions(trick.prompt()) {
+    for quirk in game.training.superstitions(home_routine.prompt_for(trick)) {
       <small class="superstition">"Superstition: {quirk.name}s first"</small>
     }
   </li>
@@ -63,7 +64,7 @@ view Step(trick: Trick) {
 
 // What she's likely to do at the moment when this trick is due.
 view Odds(trick: Trick) {
-  situation = Situation { prompt: trick.prompt() }
+  situation = Situation { prompt: home_routine.prompt_for(trick) }
 
   <p>
     {situation.prompt.title}

@@ -1,4 +1,5 @@
 // The lesson plan. The coach only gives advice, and the rat learns the same way without it.
+import ./bill { home_routine }
 import ./moves { Act, Trick }
 import ./practice { Practice }
 import ./training { Training, firm_habit }
@@ -26,10 +27,10 @@ pub fn Lesson.is_done(self, practice: Practice) -> Bool {
   match self {
     :charge => practice.clicker.value >= charged_value
     :shape_tug => training.has_mastered(:tug)
-    :shape_reach => opens_with(training, :reach) or training.knows_ending_from(:reach)
-    :link_reach => training.knows_ending_from(:reach)
+    :shape_reach => opens_with(training, :reach) or training.knows_ending_from(:reach, home_routine)
+    :link_reach => training.knows_ending_from(:reach, home_routine)
     :shape_turn => opens_with(training, :turn)
-    :link_turn => training.knows_ending_from(:turn)
+    :link_turn => training.knows_ending_from(:turn, home_routine)
     :show => false
   }
 }

@@ -85,7 +85,7 @@ test "rewarding only closer attempts, and promptly, is what pays" {
 
 test "the coach can rescue a rat from any muddle" (muddle: List<(Prompt, Act)>, seed: u8) {
   var training = Training()
-  for (prompt, act) in muddle { training.learn([credit_for(prompt, act)]) }
+  for (prompt, act) in muddle { training.learn([credit_for(prompt, act)], home_routine) }
   var practice = Practice(Progress { training }, seed)
   train_until(edit practice, :show, 600, wants_click)
   expect lesson(practice) == :show

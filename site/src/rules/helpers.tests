@@ -1,6 +1,8 @@
 // Rats at known points in their training, for tests to start from.
+import json
+import ./bill { home_routine }
 import ./credit { Credit, Deed }
-import ./moves { Act, Prompt, Trick }
+import ./moves { Act, Move, Prompt, Trick }
 import ./training { Training }
 import ./units { Percent }
 
@@ -10,15 +12,23 @@ pub fn credit_for(prompt: Prompt, act: Act, amount: Percent = 100) -> Credit {
 
 // Gives an act the whole of a click that's at its full value.
 pub fn reward(edit training: Training, prompt: Prompt, act: Act, times: Int = 1) {
-  for _ in 0..times { training.learn([credit_for(prompt, act)]) }
+  for _ in 0..times { training.learn([credit_for(prompt, act)], home_routine) }
 }
 
 // She knows the whole routine, and has no superstitions.
 pub fn star_training() -> Training {
   var training = Training()
   for trick in reverse Trick.all {
-    reward(edit training, trick.prompt(), :attempt(trick, 100), times: 12)
+    reward(edit training, home_routine.prompt_for(trick), :attempt(trick, 100), times: 12)
   }
 
   training
+}
+
+// She has mastered every trick, and has just these habits.
+pub fn master_with(habits: [(Prompt, Move, Percent)]) -> Training {
+  var strengths = [[0; 7]; 3]
+  for (prompt, move, strength) in habits { strengths[Int(prompt)][move.index()] = strength }
+  json.try_decode<Training>("\{\"skills\":[100,100,100],\"habits\":{json.encode(strengths)}}")
+    else panic("every figure is in range")
 }

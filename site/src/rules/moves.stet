@@ -2,7 +2,7 @@
 import json { Json }
 import ./units { Percent }
 
-// The steps of the routine, in their order.
+// The tricks, in the order of the home routine.
 pub table Trick | title: Str | prop: Str {
   turn          | "Turn"     | "drum"
   reach         | "Reach"    | "bell"
@@ -63,9 +63,6 @@ pub table Prompt | title: Str {
   after_turn     | "After the turn"
   after_reach    | "After the reach"
 }
-
-// The prompt that should lead to this trick in the finished routine.
-pub fn Trick.prompt(self) -> Prompt { Prompt.all[Int(self)] }
 
 // Quirks and half-done tricks don't make her lose her place. Opening the safe ends the routine, so
 // she starts over.

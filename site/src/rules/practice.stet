@@ -2,6 +2,7 @@
 import json { Json }
 import random { Rng }
 import ./beat { Beat, sitting_at_home }
+import ./bill { home_routine }
 import ./choice { Situation }
 import ./clicker { Clicker }
 import ./credit { Credit, Deed }
@@ -223,12 +224,13 @@ pub fn Practice.click(edit self) {
     and click.credits == credit.for_click(old @deeds, @now, value)
 
   // She learns just what the page lists.
-  claim @last_click is some(click) and @training.has_learned(click.credits, old @training)
+  claim @last_click is some(click)
+    and @training.has_learned(click.credits, old @training, home_routine)
 
   // No link grows toward an ending that she didn't know.
   claim every prompt: Prompt {
     every move: Move {
-      if old @training.is_dead_end(prompt, move) {
+      if old @training.is_dead_end(prompt, move, home_routine) {
         @training.habit(prompt, move) <= old @training.habit(prompt, move)
       }
     }
@@ -244,7 +246,7 @@ pub fn Practice.click(edit self) {
   }
 
   at_click = copy @training
-  @training.learn(credits)
+  @training.learn(credits, home_routine)
   @last_click = Click { time: @now, value: @clicker.value, credits }
 
   // A try that she has yet to begin was drawn from her old skill, so it's drawn again.

@@ -1,4 +1,5 @@
 // What the morning paper says of a show.
+import ./bill { home_routine }
 import ./moves { Trick }
 import ./show { Mark, Score }
 import ./training { Training }
@@ -30,8 +31,8 @@ fn headline(rat: Str, marks: [Mark], score: Score) -> Text {
 fn excuse(missed: Trick, training: Training) -> Text {
   if not training.has_mastered(missed) {
     "It came apart at the {missed.name}, which needs more shaping."
-  } else if not training.is_linked_to(missed) {
-    "She knows the {missed.name}, but not that it comes {missed.prompt().title.lower_ascii()}."
+  } else if not training.is_linked_to(missed, home_routine) {
+    "She knows the {missed.name}, but not that it comes {home_routine.prompt_for(missed).title.lower_ascii()}."
   } else {
     "She knows when the {missed.name} comes, but missed it tonight. More whole runs will help."
   }

@@ -1,5 +1,6 @@
 // What the rat has learned, and how a click's credit changes it.
 import json { Json }
+import ./bill { Bill, home_routine }
 import ./credit { Credit, Deed, is_halving }
 import ./moves { Move, Prompt, Quirk, Trick, all_moves }
 import ./units { Percent, toward }
@@ -27,31 +28,44 @@ pub fn Training.habit(self, prompt: Prompt, move: Move) -> Percent {
 
 pub fn Training.has_mastered(self, trick: Trick) -> Bool { @skill(trick) == 100 }
 
-// Whether she firmly goes on to this trick from the step before it.
-pub fn Training.is_linked_to(self, trick: Trick) -> Bool {
-  @habit(trick.prompt(), :trick(trick)) >= firm_habit
+// Whether she firmly goes on to this step of the bill from the one before it, or from the cue.
+pub fn Training.is_linked_to(self, step: Trick, bill: Bill) -> Bool {
+  @habit(bill.prompt_for(step), :trick(step)) >= firm_habit
 }
 
-// Whether she knows this trick, and all the way from it to the open safe.
-pub fn Training.knows_ending_from(self, trick: Trick) -> Bool {
-  claim result == every step: Trick {
-    (Int(step) < Int(trick) or @skill(step) == 100)
-      and (Int(step) <= Int(trick) or @habit(step.prompt(), :trick(step)) >= 50)
+// Whether this trick is on the bill, and she knows it and the bill's way from it to the open safe.
+pub fn Training.knows_ending_from(self, trick: Trick, bill: Bill) -> Bool {
+  claim result == match (bill, trick) {
+    (_, :tug) => @skill(:tug) == 100
+    (:reach_tug, :turn) | (:turn_tug, :reach) => false
+    (:turn_reach_tug | :reach_tug, :reach) => @has_link(:reach, :tug)
+    (:turn_tug | :reach_turn_tug, :turn) => @has_link(:turn, :tug)
+    (:turn_reach_tug, :turn) => @has_link(:turn, :reach) and @has_link(:reach, :tug)
+    (:reach_turn_tug, :reach) => @has_link(:reach, :turn) and @has_link(:turn, :tug)
   }
 
-  from_tug = @has_mastered(:tug)
-  from_reach = @has_mastered(:reach) and @is_linked_to(:tug) and from_tug
-  match trick {
-    :tug => from_tug
-    :reach => from_reach
-    :turn => @has_mastered(:turn) and @is_linked_to(:reach) and from_reach
+  // At home, the steps are all three tricks in their own order.
+  claim if bill == home_routine {
+    result == every step: Trick {
+      (Int(step) < Int(trick) or @skill(step) == 100)
+        and (Int(step) <= Int(trick) or @habit(Prompt.all[Int(step)], :trick(step)) >= 50)
+    }
   }
+
+  at = bill.steps.find(trick) else return false
+  @has_mastered(trick)
+    and bill.steps[at + 1..].all(step => @has_mastered(step) and @is_linked_to(step, bill))
+}
+
+spec fn Training.has_link(self, from: Trick, to: Trick) -> Bool {
+  place: Prompt = if from == :turn { :after_turn } else { :after_reach }
+  @skill(from) == 100 and @skill(to) == 100 and @habit(place, :trick(to)) >= 50
 }
 
 // Whether this move can become more of a habit here. Only a link between tricks has to wait.
-fn Training.can_learn(self, prompt: Prompt, move: Move) -> Bool {
+fn Training.can_learn(self, prompt: Prompt, move: Move, bill: Bill) -> Bool {
   :trick(next) = move else return true
-  prompt == :cue or @knows_ending_from(next)
+  prompt == :cue or @knows_ending_from(next, bill)
 }
 
 pub fn Training.superstitions(self, prompt: Prompt) -> List<Quirk> {
@@ -60,9 +74,9 @@ pub fn Training.superstitions(self, prompt: Prompt) -> List<Quirk> {
   Quirk.all.filter(quirk => @habit(prompt, :quirk(quirk)) >= superstitious_habit)
 }
 
-// Whether this is a link to a trick from which she doesn't yet know the way to the safe.
-pub spec fn Training.is_dead_end(self, prompt: Prompt, move: Move) -> Bool {
-  prompt != :cue and move is :trick(next) and not @knows_ending_from(next)
+// Whether this is a link to a trick from which she doesn't know the bill's way to the safe.
+pub spec fn Training.is_dead_end(self, prompt: Prompt, move: Move, bill: Bill) -> Bool {
+  prompt != :cue and move is :trick(next) and not @knows_ending_from(next, bill)
 }
 
 // What one credit makes of the habit of `move`, where `rewarded` came after the same prompt.
@@ -77,13 +91,23 @@ spec fn nudged(habit: Percent, move: Move, rewarded: Move, amount: Percent) -> P
 }
 
 // What a click should make of a habit. Its credits take effect in turn, ending with the latest.
-pub spec fn Training.habit_after(self, credits: [Credit], prompt: Prompt, move: Move) -> Percent {
+pub spec fn Training.habit_after(
+  self,
+  credits: [Credit],
+  prompt: Prompt,
+  move: Move,
+  bill: Bill,
+) -> Percent {
   latest = credits.first() else return @habit(prompt, move)
-  so_far = @habit_after(credits[1..], prompt, move)
+  so_far = @habit_after(credits[1..], prompt, move, bill)
   rewarded = latest.deed.act.move()
   if latest.deed.prompt != prompt { return so_far }
   start = if move == rewarded { max(so_far, @habit(prompt, move)) } else { so_far }
-  if @is_dead_end(prompt, rewarded) { start } else { nudged(start, move, rewarded, latest.amount) }
+  if @is_dead_end(prompt, rewarded, bill) {
+    start
+  } else {
+    nudged(start, move, rewarded, latest.amount)
+  }
 }
 
 // What a click should make of a skill. It goes toward her latest try, as far as that try's credit.
@@ -97,10 +121,10 @@ pub spec fn Training.skill_after(self, credits: [Credit], trick: Trick) -> Perce
   }
 }
 
-pub spec fn Training.has_learned(self, credits: [Credit], at_click: Training) -> Bool {
+pub spec fn Training.has_learned(self, credits: [Credit], at_click: Training, bill: Bill) -> Bool {
   habits_match = every prompt: Prompt {
     every move: Move {
-      @habit(prompt, move) == at_click.habit_after(credits, prompt, move)
+      @habit(prompt, move) == at_click.habit_after(credits, prompt, move, bill)
     }
   }
 
@@ -108,7 +132,7 @@ pub spec fn Training.has_learned(self, credits: [Credit], at_click: Training) ->
 }
 
 // Learns from one click, whose credits have the latest first.
-pub fn Training.learn(edit self, credits: [Credit]) {
+pub fn Training.learn(edit self, credits: [Credit], bill: Bill) {
   // She never grows fonder of a move, or changes a skill, without credit for it.
   claim every prompt: Prompt {
     every move: Move {
@@ -125,9 +149,16 @@ pub fn Training.learn(edit self, credits: [Credit]) {
   // A chain grows only from its end: one trick links to another only if she knew the rest.
   claim every prompt: Prompt {
     every next: Trick {
-      if prompt != :cue and not old @knows_ending_from(next) {
+      if prompt != :cue and not old @knows_ending_from(next, bill) {
         @habit(prompt, :trick(next)) <= old @habit(prompt, :trick(next))
       }
+    }
+  }
+
+  // No link grows toward a trick that the bill lacks.
+  claim every next: Trick {
+    bill.steps.has(next) or every prompt: Prompt {
+      prompt == :cue or @habit(prompt, :trick(next)) <= old @habit(prompt, :trick(next))
     }
   }
 
@@ -136,12 +167,12 @@ pub fn Training.learn(edit self, credits: [Credit]) {
   claim if credits.first() is some(latest) {
     (prompt, move) = (latest.deed.prompt, latest.deed.act.move())
     strength = old @habit(prompt, move)
-    can_grow = latest.amount >= 3 and strength < 100 and not old @is_dead_end(prompt, move)
+    can_grow = latest.amount >= 3 and strength < 100 and not old @is_dead_end(prompt, move, bill)
     if can_grow { @habit(prompt, move) > strength } else { @habit(prompt, move) >= strength }
   }
 
   // Every credit has its effect, and nothing else has any.
-  claim @has_learned(credits, old self)
+  claim @has_learned(credits, old self, bill)
 
   // Links go by what she knew at the click, so that one credit can't open the way for another.
   at_click = copy self
@@ -149,7 +180,7 @@ pub fn Training.learn(edit self, credits: [Credit]) {
     invariant @skills == at_click.skills
     invariant every prompt: Prompt {
       every move: Move {
-        @habit(prompt, move) == at_click.habit_after(credits[at..], prompt, move)
+        @habit(prompt, move) == at_click.habit_after(credits[at..], prompt, move, bill)
       }
     }
 
@@ -159,7 +190,7 @@ pub fn Training.learn(edit self, credits: [Credit]) {
     // its own.
     edit habit = @habits[Int(prompt)][move.index()]
     habit = max(habit, at_click.habit(prompt, move))
-    if at_click.can_learn(prompt, move) { @reinforce(prompt, move, credit.amount) }
+    if at_click.can_learn(prompt, move, bill) { @reinforce(prompt, move, credit.amount) }
   }
 
   // Only her latest try at a trick shapes it. Otherwise, the poor try that a trainer rightly let
