@@ -3,6 +3,7 @@ import json { Json }
 import storage
 import widgets/dialog
 import ./rules/beat { Beat }
+import ./rules/bill { home_routine }
 import ./rules/coach
 import ./rules/moves { Trick }
 import ./rules/performance { Performance }
@@ -124,7 +125,9 @@ pub fn toggle_pause() {
 
 pub fn toggle_slow() { @is_slow = not @is_slow }
 
-pub fn open_show() { @performance = Performance(@training, new_seed()) }
+pub fn open_show() {
+  @performance = Performance(@training, home_routine, new_seed())
+}
 
 pub fn give_cue() {
   if edit @performance is some(performance) { performance.give_cue() }
@@ -178,7 +181,7 @@ task sound_tricks {
 task sound_triumph {
   run while @performance is some(performance)
     and performance.phase == :over
-    and performance.score() == 3
+    and performance.has_full_marks()
 
   sound.fanfare()
 }

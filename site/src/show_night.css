@@ -29,5 +29,5 @@ ol { margin: 0; padding: 0 }
 li { display: flex; justify-content: space-between; padding-block: .15rem; border-top: 1px dotted #b9a27c; color: #75604f }
 li span { font-style: italic }
 .counts { color: #226644 }
-.out_of_order { color: #a3222f }
+.out_of_order, .off_bill { color: #a3222f }
 .superstition { color: #7440b3 }

@@ -1,6 +1,7 @@
 // The screen where she performs. There's no clicker here, only the cue.
 import icons { Icon }
 import ./game
+import ./rules/bill { Bill }
 import ./rules/moves { Trick }
 import ./rules/performance { Performance, Phase }
 import ./rules/review
@@ -10,6 +11,7 @@ import ./stage/scene { Scene }
 
 pub view ShowNight(performance: Performance) {
   live score = performance.score()
+  live is_triumph = performance.has_full_marks()
   live seen = performance.seen()
 
   <div class="theater">
@@ -20,21 +22,21 @@ pub view ShowNight(performance: Performance) {
           now={performance.now}
           props={Trick.all}
           is_in_costume={true}
-          has_confetti={@score == 3}
+          has_confetti={@is_triumph}
           is_safe_open={performance.is_safe_open()}
         >
-          <Spotlight feet={performance.beat.place(performance.now)} are_lights_up={@score == 3}/>
+          <Spotlight feet={performance.beat.place(performance.now)} are_lights_up={@is_triumph}/>
           <Curtain/>
         </Scene>
-        <Audience is_cheering={@score == 3}/>
+        <Audience is_cheering={@is_triumph}/>
       </div>
       <Controls phase={performance.phase}/>
     </div>
     <aside>
       <article class="paper">
         <p class="masthead">"The Wainscot Gazette"</p>
-        <Story phase={performance.phase} marks={@seen}/>
-        <Scoreboard score={@score}/>
+        <Story phase={performance.phase} marks={@seen} bill={performance.bill}/>
+        <Scoreboard score={@score} bill={performance.bill}/>
         <Moves marks={@seen}/>
       </article>
     </aside>
@@ -52,10 +54,10 @@ view Controls(phase: Phase) {
   </div>
 }
 
-view Story(phase: Phase, marks: [Mark]) {
+view Story(phase: Phase, marks: [Mark], bill: Bill) {
   <div class="story" aria-live="polite">
     if phase == :over {
-      notice = review.write(game.rat.title, marks, game.training)
+      notice = review.write(game.rat.title, marks, game.training, bill)
       <h2>{notice.headline}</h2>
       <p>{notice.story}</p>
       <small id="cost">
@@ -72,13 +74,13 @@ view Story(phase: Phase, marks: [Mark]) {
   </div>
 }
 
-view Scoreboard(score: Score) {
+view Scoreboard(score: Score, bill: Bill) {
   <div class="stars">
-    for i, trick in Trick.all key i {
+    for i, trick in bill.steps key i {
       <span class.won={i < score}><Icon name={icons.star}/>{trick.title}</span>
     }
   </div>
-  <p id="score" role="status">"{score} of 3 steps in order"</p>
+  <p id="score" role="status">"{score} of {bill.steps.size} steps in order"</p>
 }
 
 view Moves(marks: [Mark]) {

@@ -35,7 +35,7 @@ fn train_until(
 fn full_marks_in_100_shows(training: Training) -> Int {
   var rng = random.new(5), count = 0
   for _ in 0..100 {
-    if show.score(show.perform(training, edit rng)) == 3 { count += 1 }
+    if show.score(show.perform(training, edit rng), home_routine) == 3 { count += 1 }
   }
 
   count

@@ -1,6 +1,7 @@
 // A show as it unfolds in time. The cue is the only thing that the trainer can do in it.
 import random { Rng }
 import ./beat { Beat, sitting_at_home }
+import ./bill { Bill }
 import ./moves { Act }
 import ./show { Mark, Score }
 import ./training { Training }
@@ -10,6 +11,7 @@ pub type Phase = waiting | playing | over
 
 // `started` counts the marks that she has set off on.
 pub type Performance {
+  pub readonly bill: Bill,
   pub readonly phase: Phase = :waiting,
   pub readonly now: Milliseconds = 0,
   pub readonly beat: Beat = sitting_at_home(0),
@@ -27,19 +29,19 @@ pub type Performance {
 
 spec fn acts_of(marks: [Mark]) -> [Act] { marks.map(mark => mark.act) }
 
-pub fn Performance.new(training: Training, seed: Int) -> Performance {
+pub fn Performance.new(training: Training, bill: Bill, seed: Int) -> Performance {
   claim show.are_her_draws(acts_of(result.marks), training, random.new(seed))
-  claim show.are_true(result.marks, training)
+  claim show.are_true(result.marks, training, bill) and result.bill == bill
   claim result.phase == :waiting and result.seen().is_empty()
 
   var rng = random.new(seed)
   acts = show.perform(training, edit rng)
-  Performance { marks: show.marks(acts, training), rng }
+  Performance { bill, marks: show.marks(acts, training, bill), rng }
 }
 
 pub fn Performance.give_cue(edit self) {
   claim if old @phase != :waiting { identical(self, old self) } else { @phase == :playing }
-  claim @marks == old @marks and @seen() == old @seen()
+  claim @marks == old @marks and @bill == old @bill and @seen() == old @seen()
 
   if @phase == :waiting {
     @phase = :playing
@@ -48,7 +50,7 @@ pub fn Performance.give_cue(edit self) {
 }
 
 pub fn Performance.advance(edit self, elapsed: Milliseconds) {
-  claim @marks == old @marks and @now == old @now + elapsed
+  claim @marks == old @marks and @bill == old @bill and @now == old @now + elapsed
   claim (@phase == :waiting) == (old @phase == :waiting)
 
   // The house sees an act once, as it comes to its height on stage, and sees nothing else.
@@ -92,13 +94,15 @@ pub fn Performance.seen(self) -> List<Mark> {
 }
 
 pub fn Performance.score(self) -> Score {
-  claim result == show.score(acts_of(@seen()))
+  claim result == show.score(acts_of(@seen()), @bill)
 
   // Full marks never go up before the house has seen the safe open.
-  claim if result == 3 { @is_safe_open() }
+  claim if result == @bill.steps.size { @is_safe_open() }
 
-  show.score(@seen().map(mark => mark.act))
+  show.score(@seen().map(mark => mark.act), @bill)
 }
+
+pub fn Performance.has_full_marks(self) -> Bool { @score() == @bill.steps.size }
 
 pub fn Performance.is_safe_open(self) -> Bool {
   claim result == acts_of(@seen()).has(:attempt(:tug, 100))

@@ -156,8 +156,8 @@ test "any progress that can be saved plays through a day and a show" (
   expect practice.pocket == 20 and practice.treats_given() >= 20
   expect json.try_decode<Progress>(json.encode(practice.progress())) == practice.progress()
 
-  var performance = Performance(practice.training, seed)
+  var performance = Performance(practice.training, home_routine, seed)
   performance.give_cue()
   while performance.phase != :over { performance.advance(250) }
-  expect review.write("Fig", performance.seen(), practice.training).story != ""
+  expect review.write("Fig", performance.seen(), practice.training, home_routine).story != ""
 }

@@ -1,3 +1,4 @@
+import ./bill { home_routine }
 import ./helpers { reward, star_training }
 import ./moves { Act }
 
@@ -5,8 +6,8 @@ const turn = Act.attempt(:turn, 100)
 const reach = Act.attempt(:reach, 100)
 const tug = Act.attempt(:tug, 100)
 
-fn review_of(acts: [Act], training: Training) -> Review {
-  write("Fig", show.marks(acts, training), training)
+fn review_of(acts: [Act], training: Training, bill: Bill = home_routine) -> Review {
+  write("Fig", show.marks(acts, training, bill), training, bill)
 }
 
 test "the headline goes by the score, and by whether the safe was opened" {
@@ -40,4 +41,27 @@ test "the story mentions a superstition, but not a chance fidget" {
 test "the review covers a long show to its last move" {
   acts = List.filled(show.most_moves - 3, reach) + [turn, reach, tug]
   expect review_of(acts, star_training()).headline == "Fig brings the house down!"
+}
+
+test "the review goes by the bill" {
+  star = star_training()
+  expect review_of([reach, tug], star, bill: :reach_tug) == Review {
+    headline: "Flawless Fig cracks the safe!",
+    story: "She rang, and the safe swung wide.",
+  }
+
+  expect review_of([turn, reach, tug], star, bill: :turn_tug) == Review {
+    headline: "Fig brings the house down!",
+    story: "She turned, and the safe swung wide.",
+  }
+
+  expect review_of([reach, turn, tug], star, bill: :reach_turn_tug).story
+    == "She rang, she turned, and the safe swung wide."
+  expect review_of([turn, reach, tug], star, bill: :reach_turn_tug) == Review {
+    headline: "Fig skips to the cheese",
+    story: "She knows the turn, but not that it comes after the reach.",
+  }
+
+  expect review_of([tug], star, bill: :reach_tug).story
+    == "She knows the reach, but not that it comes on the cue."
 }

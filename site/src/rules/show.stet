@@ -1,5 +1,6 @@
 // Show night: what she does after the one cue, and what the judges make of it.
 import random { Rng }
+import ./bill { Bill }
 import ./choice { Situation }
 import ./moves { Act, Prompt, Quirk, Trick }
 import ./training { Training }
@@ -13,6 +14,7 @@ pub table Verdict | label: Str {
   counts          | "counts"
   out_of_order    | "out of order"
   encore          | "done already"
+  off_bill        | "not on the bill"
   unfinished      | "unfinished"
   superstition    | "superstition"
   distraction     | "distracted"
@@ -93,45 +95,54 @@ spec fn prompt_after(acts: [Act]) -> Prompt {
   }
 }
 
-// A step scores only if she completes it, and has completed the steps before it in their order.
-pub fn score(acts: [Act]) -> Score {
-  claim (result >= 1) == has_turn(acts, acts.size)
-  claim (result >= 2) == has_turn_then_reach(acts, acts.size)
-  claim (result == 3) == has_whole_routine(acts, acts.size)
+// A step of the bill scores only if she completes it, and has completed the steps before it in
+// their order.
+pub fn score(acts: [Act], bill: Bill) -> Score {
+  claim result <= bill.steps.size
+  claim (result >= 1) == has_first_step(acts, acts.size, bill)
+  claim (result >= 2) == has_two_steps(acts, acts.size, bill)
+  claim (result == 3) == has_three_steps(acts, acts.size, bill)
 
   var steps: Score = 0
   for act in acts {
-    if act.completed() is some(trick) and Int(trick) == steps { steps += 1 }
+    if act.completed() is some(trick) and bill.steps.get(steps) == trick { steps += 1 }
   }
 
   steps
 }
 
-spec fn has_turn(acts: [Act], end: Int) -> Bool {
-  any i in 0..end { acts.get(i) == :attempt(:turn, 100) }
+spec fn is_step(act: Act?, step: Int, bill: Bill) -> Bool {
+  act is some(:attempt(trick, 100)) and bill.steps.get(step) == trick
 }
 
-spec fn has_turn_then_reach(acts: [Act], end: Int) -> Bool {
-  any i in 0..end { acts.get(i) == :attempt(:reach, 100) and has_turn(acts, i) }
+spec fn has_first_step(acts: [Act], end: Int, bill: Bill) -> Bool {
+  any i in 0..end { is_step(acts.get(i), 0, bill) }
 }
 
-spec fn has_whole_routine(acts: [Act], end: Int) -> Bool {
+spec fn has_two_steps(acts: [Act], end: Int, bill: Bill) -> Bool {
   any i in 0..end {
-    acts.get(i) == :attempt(:tug, 100) and has_turn_then_reach(acts, i)
+    is_step(acts.get(i), 1, bill) and has_first_step(acts, i, bill)
+  }
+}
+
+spec fn has_three_steps(acts: [Act], end: Int, bill: Bill) -> Bool {
+  any i in 0..end {
+    is_step(acts.get(i), 2, bill) and has_two_steps(acts, i, bill)
   }
 }
 
 // Whether each mark is true of its act, given the acts before it.
-pub spec fn are_true(marks: [Mark], training: Training) -> Bool {
+pub spec fn are_true(marks: [Mark], training: Training, bill: Bill) -> Bool {
   acts = marks.map(mark => mark.act)
-  every i in 0..marks.size { is_true(marks[i], acts[..i], training) }
+  every i in 0..marks.size { is_true(marks[i], acts[..i], training, bill) }
 }
 
-spec fn is_true(mark: Mark, earlier: [Act], training: Training) -> Bool {
+spec fn is_true(mark: Mark, earlier: [Act], training: Training, bill: Bill) -> Bool {
   match mark.verdict {
-    :counts => mark.act is :attempt(trick, 100) and Int(trick) == score(earlier)
-    :encore => mark.act is :attempt(trick, 100) and Int(trick) < score(earlier)
-    :out_of_order => mark.act is :attempt(trick, 100) and Int(trick) > score(earlier)
+    :counts => step_of(mark.act, bill) is some(step) and step == score(earlier, bill)
+    :encore => step_of(mark.act, bill) is some(step) and step < score(earlier, bill)
+    :out_of_order => step_of(mark.act, bill) is some(step) and step > score(earlier, bill)
+    :off_bill => mark.act is :attempt(trick, 100) and not bill.steps.has(trick)
     :unfinished => mark.act is :attempt(_, 0..=99)
     :superstition =>
       mark.act is :fidget(quirk) and training.habit(prompt_after(earlier), :quirk(quirk)) >= 15
@@ -140,14 +151,18 @@ spec fn is_true(mark: Mark, earlier: [Act], training: Training) -> Bool {
   }
 }
 
+spec fn step_of(act: Act, bill: Bill) -> Int? {
+  if act is :attempt(trick, 100) { bill.steps.find(trick) } else { none }
+}
+
 // Says of each act why it did or didn't score.
-pub fn marks(acts: [Act], training: Training) -> List<Mark> {
+pub fn marks(acts: [Act], training: Training, bill: Bill) -> List<Mark> {
   claim result.map(mark => mark.act) == acts
-  claim are_true(result, training)
+  claim are_true(result, training, bill)
 
   // An act is said to count exactly when it raises the score.
   claim every i in 0..acts.size {
-    (result[i].verdict == :counts) == (score(acts[..i + 1]) > score(acts[..i]))
+    (result[i].verdict == :counts) == (score(acts[..i + 1], bill) > score(acts[..i], bill))
   }
 
   // It's said to be done already exactly when the same act has counted earlier in the show.
@@ -161,21 +176,28 @@ pub fn marks(acts: [Act], training: Training) -> List<Mark> {
     invariant prompt == prompt_after(acts[..at])
     invariant marked.size == at
     invariant every i in 0..at {
-      marked[i].act == acts[i] and is_true(marked[i], acts[..i], training)
+      marked[i].act == acts[i] and is_true(marked[i], acts[..i], training, bill)
     }
 
-    marked.push(Mark { act, verdict: verdict(act, score(acts[..at]), prompt, training) })
+    marked.push(Mark {
+      act,
+      verdict: verdict(act, score(acts[..at], bill), prompt, training, bill),
+    })
+
     prompt = prompt.after(act)
   }
 
   marked
 }
 
-fn verdict(act: Act, steps_done: Score, prompt: Prompt, training: Training) -> Verdict {
+fn verdict(act: Act, steps_done: Score, prompt: Prompt, training: Training, bill: Bill) -> Verdict {
   match act {
-    :attempt(trick, 100) if Int(trick) == steps_done => :counts
-    :attempt(trick, 100) if Int(trick) < steps_done => :encore
-    :attempt(_, 100) => :out_of_order
+    :attempt(trick, 100) => match bill.steps.find(trick) {
+      none => :off_bill
+      some(step) if step == steps_done => :counts
+      some(step) if step < steps_done => :encore
+      some(_) => :out_of_order
+    }
     :attempt(_, _) => :unfinished
     :fidget(quirk) if training.superstitions(prompt).has(quirk) => :superstition
     :fidget(_) => :distraction
