@@ -3,6 +3,8 @@ import json
 import ./bill { home_routine }
 import ./credit { Credit, Deed }
 import ./moves { Act, Move, Prompt, Trick }
+import ./pay { Coins }
+import ./tour { Tour, Town }
 import ./training { Training }
 import ./units { Percent }
 
@@ -31,4 +33,18 @@ pub fn master_with(habits: [(Prompt, Move, Percent)]) -> Training {
   for (prompt, move, strength) in habits { strengths[Int(prompt)][move.index()] = strength }
   json.try_decode<Training>("\{\"skills\":[100,100,100],\"habits\":{json.encode(strengths)}}")
     else panic("every figure is in range")
+}
+
+// A tour that has got as far as this town, where any shows beyond `takings` paid nothing.
+pub fn tour_in(town: Town, takings: [Coins] = []) -> Tour {
+  var tour = Tour()
+  while tour.town != town or tour.takings.size < takings.size {
+    if tour.next_show() is none {
+      tour = tour.onward() else panic("the takings are too many")
+    } else {
+      tour.count_show(takings.get(tour.takings.size) else 0)
+    }
+  }
+
+  tour
 }

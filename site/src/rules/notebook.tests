@@ -1,16 +1,20 @@
 // An onlooker watches a session and works out in a notebook what it should teach her. The notebook
 // has its own copy of each rule and number on purpose, so that one slip can't change both.
 import random
-import ./helpers { star_training }
+import ./helpers { master_with, star_training, tour_in }
 import ./moves { Act, Move, Prompt, Trick, all_moves }
 import ./practice { Practice, Progress }
+import ./tour { Town }
 import ./training { Training }
+import ./units { Percent }
 
 data Sighting { act: Act, prompt: Prompt, began: Int }
 
 data Notebook {
   habits: Map<(Prompt, Move), Int>,
   skills: List<Int>,
+  routine: List<Trick>,
+  is_touring: Bool,
   value: Int = 100,
   unpaid_click: Int? = none,
   prompt: Prompt = :cue,
@@ -28,6 +32,8 @@ fn habits_of(training: Training) -> Map<(Prompt, Move), Int> {
 }
 
 fn skills_of(training: Training) -> List<Int> { Trick.all.map(it => Int(training.skill(it))) }
+
+fn place_after(trick: Trick) -> Prompt { Prompt.all[(Int(trick) + 1) % 3] }
 
 fn share(whole: Int, percent: Int) -> Int { (whole * percent).ceil_div(100) }
 
@@ -49,10 +55,11 @@ fn Notebook.credits(self, now: Int) -> List<(Sighting, Int)> {
 
 fn Notebook.learn(edit self, credits: [(Sighting, Int)]) {
   var endings = List<Trick>()
-  for trick in reverse Trick.all {
+  for at in reverse 0..@routine.size {
+    trick = @routine[at]
     if @skills[Int(trick)] < 100 { break }
     endings.push(trick)
-    if @habits[(Prompt.all[Int(trick)], :trick(trick))] < 50 { break }
+    if at == 0 or @habits[(place_after(@routine[at - 1]), :trick(trick))] < 50 { break }
   }
 
   usual = copy @skills
@@ -87,7 +94,7 @@ fn Notebook.watch(edit self, edit practice: Practice, elapsed: Int) {
   if practice.now >= beat.ends() {
     match beat.activity {
       :eat => @start_over()
-      :act(:attempt(trick, 100)) => @prompt = Prompt.all[(Int(trick) + 1) % 3]
+      :act(:attempt(trick, 100)) => @prompt = place_after(trick)
       else => {}
     }
   } else if not was_acting and practice.act_under_way() is some(act) {
@@ -119,7 +126,7 @@ fn Notebook.treat(edit self, edit practice: Practice) {
 }
 
 fn Notebook.start_next_day(edit self, edit practice: Practice) {
-  if practice.pocket == 0 {
+  if practice.pocket == 0 and not @is_touring {
     @write_off_click()
     @start_over()
   }
@@ -129,8 +136,35 @@ fn Notebook.start_next_day(edit self, edit practice: Practice) {
 
 test "whatever a trainer does, she learns what an onlooker works out" (seed: u16, is_star: Bool) {
   training = if is_star { star_training() } else { Training() }
-  var practice = Practice(Progress { training, click_value: 100, pocket: 5 }, seed)
-  var notebook = Notebook { habits: habits_of(training), skills: skills_of(training) }
+  follow_session(Progress { training, click_value: 100, pocket: 5 }, [:turn, :reach, :tug], seed)
+}
+
+table routine_in(town: Town) -> List<Trick> {
+  :skirting_green => [:reach, :tug]
+  :pantry_cross   => [:turn, :tug]
+  :upper_attic    => [:reach, :turn, :tug]
+  :wainscot_royal => [:turn, :reach, :tug]
+}
+
+test "on tour too, she learns what an onlooker works out" (
+  seed: u16,
+  town: Town,
+  habits: List<(Prompt, Move, Percent)>,
+) {
+  training = if habits.is_empty() { star_training() } else { master_with(habits) }
+  progress = Progress { training, click_value: 100, pocket: 12, tour: tour_in(town) }
+  follow_session(progress, routine_in(town), seed)
+}
+
+fn follow_session(progress: Progress, routine: List<Trick>, seed: u16) {
+  var practice = Practice(progress, seed)
+  var notebook = Notebook {
+    habits: habits_of(progress.training),
+    skills: skills_of(progress.training),
+    routine,
+    is_touring: progress.tour is not none,
+  }
+
   var whim = random.stream(seed, 1)
   for _ in 0..2000 {
     beat = practice.beat

@@ -2,30 +2,54 @@
 import json { Json }
 import random { Rng }
 import ./beat { Beat, sitting_at_home }
-import ./bill { home_routine }
+import ./bill { Bill, home_routine }
 import ./choice { Situation }
 import ./clicker { Clicker }
 import ./credit { Credit, Deed }
 import ./moves { Act, Move, Prompt, Trick }
+import ./tour { Tour }
 import ./training { Training }
 import ./units { Milliseconds, Percent }
 
 pub const pocket_size = 20
+const tour_pocket_size = 12
 const last_day = 1_000_000
 
 pub type Treats = Int where 0 <= it <= pocket_size
 pub type Day = Int where 1 <= it <= last_day
 
-// What lasts from one session to the next.
+pub fn full_pocket(tour: Tour?) -> Treats {
+  if tour is none { pocket_size } else { tour_pocket_size }
+}
+
+// What lasts from one session to the next. `treats_unused` is how far the days before this one fell
+// short of 20 treats each.
 pub data Progress {
   training: Training = Training(),
   click_value: Percent = 0,
   pocket: Treats = pocket_size,
   day: Day = 1,
   props: List<Trick> = [:turn, :reach, :tug],
-}
+  tour: Tour? = none,
+  treats_unused: Size = 0,
+} where pocket <= full_pocket(tour) and treats_unused <= (day - 1) * pocket_size
 
 Progress is Json
+
+pub fn Progress.treats_given(self) -> Int {
+  claim never panics
+  claim result >= 0
+
+  (@day - 1) * pocket_size - @treats_unused + full_pocket(@tour) - @pocket
+}
+
+// The count stops at the last day, so that the page can read whatever it saves.
+pub fn Progress.next_day(self) -> Day {
+  claim never panics
+  claim result == if @day == 1_000_000 { @day } else { @day + 1 }
+
+  min(@day + 1, last_day)
+}
 
 pub data Click { time: Milliseconds, value: Percent, credits: List<Credit> }
 
@@ -37,6 +61,8 @@ pub type Practice {
   pub readonly clicker: Clicker,
   pub readonly pocket: Treats,
   pub readonly day: Day,
+  pub readonly tour: Tour?,
+  treats_unused: Size,
   pub readonly situation: Situation,
   pub readonly now: Milliseconds = 0,
   pub readonly beat: Beat = sitting_at_home(0),
@@ -46,6 +72,11 @@ pub type Practice {
   pub readonly has_treat_waiting: Bool = false,
   rng: Rng,
 }
+  claim @pocket <= full_pocket(@tour) and @treats_unused <= (@day - 1) * pocket_size
+  // Nothing in a rehearsal changes the tour, or puts a treat back in the pocket during one.
+  claim every method {
+    @tour == old @tour and (@tour is none or @pocket <= old @pocket)
+  }
   // Her record ends with the act that she has set off on, timed just as the stage begins it.
   claim if @beat.activity is :act(act) {
     @deeds.last() is some(deed) and deed.act == act and deed.begins == @beat.begins()
@@ -93,6 +124,8 @@ pub fn Practice.new(progress: Progress, seed: Int) -> Practice {
     clicker: Clicker(value: progress.click_value),
     pocket: progress.pocket,
     day: progress.day,
+    tour: progress.tour,
+    treats_unused: progress.treats_unused,
     situation: Situation { props: progress.props },
     rng: random.new(seed),
   }
@@ -108,21 +141,24 @@ pub fn Practice.progress(self) -> Progress {
     pocket: @pocket,
     day: @day,
     props: @situation.props,
+    tour: @tour,
+    treats_unused: @treats_unused,
   }
 }
+
+pub fn Practice.bill(self) -> Bill { @tour?.town.bill else home_routine }
 
 pub fn Practice.treats_given(self) -> Int {
   claim never panics
 
-  @day * pocket_size - @pocket
+  @progress().treats_given()
 }
 
-// The count stops at the last day, so that the page can read whatever it saves.
 pub fn Practice.next_day(self) -> Day {
   claim never panics
   claim result == if @day == 1_000_000 { @day } else { @day + 1 }
 
-  min(@day + 1, last_day)
+  @progress().next_day()
 }
 
 pub fn Practice.act_under_way(self) -> Act? { @beat.act_under_way(@now) }
@@ -224,13 +260,12 @@ pub fn Practice.click(edit self) {
     and click.credits == credit.for_click(old @deeds, @now, value)
 
   // She learns just what the page lists.
-  claim @last_click is some(click)
-    and @training.has_learned(click.credits, old @training, home_routine)
+  claim @last_click is some(click) and @training.has_learned(click.credits, old @training, @bill())
 
   // No link grows toward an ending that she didn't know.
   claim every prompt: Prompt {
     every move: Move {
-      if old @training.is_dead_end(prompt, move, home_routine) {
+      if old @training.is_dead_end(prompt, move, @bill()) {
         @training.habit(prompt, move) <= old @training.habit(prompt, move)
       }
     }
@@ -246,7 +281,7 @@ pub fn Practice.click(edit self) {
   }
 
   at_click = copy @training
-  @training.learn(credits, home_routine)
+  @training.learn(credits, @bill())
   @last_click = Click { time: @now, value: @clicker.value, credits }
 
   // A try that she has yet to begin was drawn from her old skill, so it's drawn again.
@@ -265,7 +300,9 @@ pub fn Practice.treat(edit self) {
   claim @remembers_same_as(old self)
   claim @situation == old @situation
   claim identical(@beat, old @beat) or @has_set_off(old @rng)
-  claim if old @pocket > 0 { @has_treat_waiting }
+  claim if old @pocket > 0 {
+    @has_treat_waiting and @treats_given() == old @treats_given() + 1
+  }
 
   // Only a treat from the pocket, within three seconds of a click, makes the click worth more.
   spec pays =
@@ -301,17 +338,18 @@ pub fn Practice.set_props(edit self, props: [Trick]) {
   if @beat.activity is :act(:attempt(trick, _)) and not props.has(trick) { @move_on() }
 }
 
-// A day lasts for as long as its treats do.
+// A day at home lasts for as long as its treats do. On tour, only travel ends it.
 pub fn Practice.start_next_day(edit self) {
+  spec is_due = old @pocket == 0 and old @tour is none
   claim identical(@training, old @training) and @situation.props == old @situation.props
 
   // Tomorrow's treat can't pay for today's click.
-  claim if old @pocket == 0 {
+  claim if is_due {
     @clicker.value == old @clicker.value_if_unpaid() and @clicker.owed_since is none
   }
 
   // She starts from the cue, with nothing of yesterday's for a click to credit.
-  claim if old @pocket > 0 {
+  claim if not is_due {
     identical(self, old self)
   } else {
     @day == old @next_day()
@@ -320,7 +358,7 @@ pub fn Practice.start_next_day(edit self) {
       and @situation.prompt == :cue
   }
 
-  if @pocket > 0 { return }
+  if @pocket > 0 or @tour is not none { return }
   @day = @next_day()
   @pocket = pocket_size
   @clicker = Clicker(value: @clicker.value_if_unpaid())

@@ -153,11 +153,19 @@ test "any progress that can be saved plays through a day and a show" (
   }
 
   practice.start_next_day()
-  expect practice.pocket == 20 and practice.treats_given() >= 20
+  expect practice.pocket == if progress.tour is none { 20 } else { 0 }
+  if progress.day < 1_000_000 {
+    expect practice.treats_given() >= if progress.tour is none { 20 } else { 12 }
+    expect practice.treats_given() == progress.treats_given() + progress.pocket
+  } else {
+    expect practice.treats_given()
+      == 19_999_980 - progress.treats_unused + if progress.tour is none { 0 } else { 12 }
+  }
+
   expect json.try_decode<Progress>(json.encode(practice.progress())) == practice.progress()
 
-  var performance = Performance(practice.training, home_routine, seed)
+  var performance = Performance(practice.training, practice.bill(), seed)
   performance.give_cue()
   while performance.phase != :over { performance.advance(250) }
-  expect review.write("Fig", performance.seen(), practice.training, home_routine).story != ""
+  expect review.write("Fig", performance.seen(), practice.training, practice.bill()).story != ""
 }

@@ -1,0 +1,76 @@
+import json
+import ./helpers { master_with, star_training, tour_in }
+import ./practice { Practice }
+import ./tour { Town }
+import ./units { Percent }
+
+fn with_links(first: Percent, last: Percent) -> Progress {
+  Progress {
+    training: master_with([
+      (:after_turn, :trick(:reach), first),
+      (:after_reach, :trick(:tug), last),
+    ]),
+  }
+}
+
+test "she can set out only from home, with every trick mastered and both links firm" {
+  expect not can_set_out(Progress {})
+  expect not can_set_out(with_links(50, 49)) and not can_set_out(with_links(49, 50))
+  expect can_set_out(with_links(50, 50))
+  expect not can_set_out(set_out(with_links(50, 50)))
+  expect set_out(with_links(50, 49)) == with_links(50, 49)
+}
+
+test "a town has 12 treats that aren't refilled, and only those that she's given are counted" {
+  var practice = Practice(set_out(Progress { training: star_training(), day: 2, pocket: 9 }), 1)
+  expect (practice.day, practice.pocket, practice.treats_given()) == (3, 12, 31)
+  for _ in 0..15 { practice.treat() }
+  practice.start_next_day()
+  expect (practice.day, practice.pocket, practice.treats_given()) == (3, 0, 43)
+
+  practice = Practice(go_home(practice.progress()), 1)
+  expect (practice.day, practice.pocket, practice.treats_given()) == (4, 20, 43)
+  for _ in 0..20 { practice.treat() }
+  practice.start_next_day()
+  expect (practice.day, practice.pocket, practice.treats_given()) == (5, 20, 63)
+}
+
+test "she goes on only after a town's third show, through the four towns and then home" {
+  var progress = set_out(with_links(50, 50)), visited = List<Text>()
+  while progress.tour is some(arrived) {
+    visited.push("{arrived.town.title}: {arrived.town.bill.steps.map(step => step.name).join(" ")}")
+    var tour = copy arrived
+    for number in 1..=3 {
+      expect tour.next_show() == number and go_on(progress) == progress
+      tour.count_show(3)
+      progress = Progress { ..progress, tour }
+    }
+
+    progress = go_on(progress)
+  }
+
+  expect visited == [
+    "Skirting Green: reach tug",
+    "Pantry Cross: turn tug",
+    "Upper Attic: reach turn tug",
+    "Wainscot Royal: turn reach tug",
+  ]
+  expect (progress.day, progress.pocket, progress.treats_given()) == (6, 20, 0)
+}
+
+test "a journey on the last day keeps its number, and can be saved" {
+  var progress = Progress { training: star_training(), day: 999_999, pocket: 9 }
+  for _ in 0..3 {
+    progress = set_out(progress)
+    expect (progress.day, progress.pocket, progress.treats_given()) == (1_000_000, 12, 19_999_971)
+    expect json.try_decode<Progress>(json.encode(progress)) == progress
+    progress = go_home(progress)
+    expect (progress.day, progress.pocket, progress.treats_given()) == (1_000_000, 20, 19_999_971)
+  }
+}
+
+test "each town's takings are its own three shows" {
+  tour = tour_in(:upper_attic, takings: [5, 3, 1, 0, 5, 5, 3])
+  expect Town.all.map(town => tour.takings_in(town)) == [[5, 3, 1], [0, 5, 5], [3], []]
+  expect tour.total() == 22 and tour.next_show() == 2
+}
