@@ -3,6 +3,7 @@ import random { Rng }
 import ./beat { Beat, sitting_at_home }
 import ./bill { Bill }
 import ./moves { Act }
+import ./pay { Pay }
 import ./show { Mark, Score }
 import ./training { Training }
 import ./units { Milliseconds }
@@ -20,6 +21,8 @@ pub type Performance {
   rng: Rng,
 }
   claim @started <= @marks.size and @beat.sets_off <= @now
+  // Nothing that happens in a show changes what it's worth.
+  claim every method { @pay() == old @pay() }
   // The act on stage is the latest one that she has set off on.
   claim if @beat.activity is :act(act) {
     @phase == :playing and @started > 0 and @marks[@started - 1].act == act
@@ -100,6 +103,13 @@ pub fn Performance.score(self) -> Score {
   claim if result == @bill.steps.size { @is_safe_open() }
 
   show.score(@seen().map(mark => mark.act), @bill)
+}
+
+// What the whole show earns on tour. Her moves are all drawn as it opens, so it's known from then.
+pub fn Performance.pay(self) -> Pay {
+  claim if @phase == :over { result == pay.for_show(@seen(), @bill) }
+
+  pay.for_show(@marks, @bill)
 }
 
 pub fn Performance.has_full_marks(self) -> Bool { @score() == @bill.steps.size }

@@ -53,6 +53,8 @@ pub fn Tour.takings_in(self, town: Town) -> List<Coins> {
   @takings[first..min(first + shows_per_town, @takings.size)]
 }
 
+pub fn Tour.coins_in(self, town: Town) -> Int { @takings_in(town).sum(coins => Int(coins)) }
+
 pub fn Tour.total(self) -> Int { @takings.sum(coins => Int(coins)) }
 
 pub fn Tour.count_show(edit self, coins: Coins) {
