@@ -73,8 +73,17 @@ fn switch_to(contents: Saved) {
   start_new_rat.stop()
 }
 
+// A tab can be slow to hear of another's save, and saving over that could undo a show. So each
+// change asks this first, and is dropped if the page turns out to have been behind.
+fn catch_up() -> Bool {
+  known = (copy @saved.found, @saved.is_unreadable)
+  @saved.read_again()
+  (@saved.found, @saved.is_unreadable) != known
+}
+
 // Only the trainer's own actions change her progress, so it's saved after each of those.
 fn save() {
+  if catch_up() { return }
   @saved.set(Saved { rat: @rat, progress: @session.progress() })
 }
 

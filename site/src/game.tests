@@ -243,3 +243,23 @@ test "a save from before the days had a limit still opens" {
 test "whatever the page can save, it reads back" (contents: Saved) {
   expect json.try_decode<Saved>(json.encode(contents)) == contents
 }
+
+test "a tab that has missed a save catches up with it, and doesn't save over it" {
+  tab = open_save(`{"progress":{"click_value":80,"pocket":0}}`)
+  control = each("Click", "drum", "Start day 2", "Meet Biscuit")
+  if control == "Meet Biscuit" { tab.click("New rat") }
+  tab.store(:local, "grand-finale", pearl, is_heard: false)
+  tab.click(control)
+  expect tab.stored(:local, "grand-finale") == pearl
+  expect figures(tab) == "Day 3 with Pearl|80|7" and tab.is_checked("drum") and not has_notice(tab)
+  tab.press("t")
+  tab.reload()
+  expect figures(tab) == "Day 3 with Pearl|80|6"
+}
+
+test "a tab that has missed the loss of its save says so at the next press" {
+  tab = open_save(pearl)
+  tab.store(:local, "grand-finale", each(none, some("not json")), is_heard: false)
+  tab.press("t")
+  expect figures(tab) == fresh_start and has_notice(tab)
+}
