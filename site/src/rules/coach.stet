@@ -42,8 +42,11 @@ fn opens_with(training: Training, trick: Trick) -> Bool {
 
 pub fn Lesson.suits(self, props: [Trick]) -> Bool { self == :charge or @props == props }
 
-// Whether the lesson calls for a click at this moment.
+// Whether the lesson calls for a click at this moment. On tour, the trainer has to judge that.
 pub fn wants_click(practice: Practice) -> Bool {
+  claim if result { practice.tour is none }
+
+  if practice.tour is not none { return false }
   :attempt(trick, closeness) = (practice.act_under_way() else return false) else return false
   if practice.pocket == 0 or practice.has_clicked_this_beat() { return false }
 

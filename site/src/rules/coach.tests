@@ -1,36 +1,9 @@
 // Whole games, played by simulated trainers.
 import random
-import ./helpers { credit_for, star_training }
+import ./helpers { credit_for, star_training, train_until }
 import ./moves { Prompt }
 import ./practice { Progress }
 import ./show
-
-const frame = 50
-
-fn pass_time(edit practice: Practice, time: Int) {
-  for _ in 0..time / frame { practice.advance(frame) }
-}
-
-// Clicks `reaction` milliseconds after each sight that `is_worthy` likes, and then gives a treat.
-fn train_until(
-  edit practice: Practice,
-  goal: Lesson,
-  reaction: Int,
-  is_worthy: fn(Practice) -> Bool,
-) {
-  while lesson(practice) != goal and practice.now < 30m.ms() {
-    practice.advance(frame)
-    if lesson(practice) != :charge and not is_worthy(practice) { continue }
-    pass_time(edit practice, reaction)
-    practice.click()
-    pass_time(edit practice, 500)
-    practice.treat()
-    practice.start_next_day()
-    if not lesson(practice).suits(practice.situation.props) {
-      practice.set_props(lesson(practice).props)
-    }
-  }
-}
 
 fn full_marks_in_100_shows(training: Training) -> Int {
   var rng = random.new(5), count = 0

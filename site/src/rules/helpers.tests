@@ -1,9 +1,11 @@
-// Rats at known points in their training, for tests to start from.
+// Rats at known points in their training, for tests to start from, and a trainer to take them on.
 import json
 import ./bill { home_routine }
+import ./coach { Lesson, lesson }
 import ./credit { Credit, Deed }
 import ./moves { Act, Move, Prompt, Trick }
 import ./pay { Coins }
+import ./practice { Practice }
 import ./tour { Tour, Town }
 import ./training { Training }
 import ./units { Percent }
@@ -48,3 +50,31 @@ pub fn tour_in(town: Town, takings: [Coins] = []) -> Tour {
 
   tour
 }
+
+const frame = 50
+
+fn pass_time(edit practice: Practice, time: Int) {
+  for _ in 0..time / frame { practice.advance(frame) }
+}
+
+// Clicks `reaction` milliseconds after each sight that `is_worthy` likes, and then gives a treat.
+pub fn train_until(
+  edit practice: Practice,
+  goal: Lesson,
+  reaction: Int,
+  is_worthy: fn(Practice) -> Bool,
+) {
+  while lesson(practice) != goal and practice.now < 30m.ms() {
+    practice.advance(frame)
+    if lesson(practice) != :charge and not is_worthy(practice) { continue }
+    pass_time(edit practice, reaction)
+    practice.click()
+    pass_time(edit practice, 500)
+    practice.treat()
+    practice.start_next_day()
+    if not lesson(practice).suits(practice.situation.props) {
+      practice.set_props(lesson(practice).props)
+    }
+  }
+}
+

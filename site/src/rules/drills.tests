@@ -1,0 +1,96 @@
+// Whole tours, played by simulated trainers.
+import ./coach
+import ./helpers { master_with, tour_in, train_until }
+import ./moves { Act, Move, Prompt }
+import ./practice { Practice, Progress }
+import ./tour { Town }
+import ./travel
+import ./units { Percent }
+
+const frame = 50
+
+// What the coach's words say to click, given the moves that have been seen since the cue.
+fn is_right(drill: Drill, seen: [Act], bill: Bill) -> Bool {
+  tricks = seen.filter_map(act => act.completed())
+  trick = seen.last()?.completed() else return false
+  match drill {
+    :opening(first) => tricks == [first]
+    :link(from, to) => trick == to and tricks.size >= 2 and tricks[tricks.size - 2] == from
+    :show => seen == bill.steps.map(step => Act.attempt(step, 100))
+  }
+}
+
+// The trainer goes only by what's on stage, and treats each click half a second after it.
+fn follow_coach(edit practice: Practice, is_enough: fn(Practice) -> Bool) {
+  var seen = List<Act>()
+  while practice.pocket > 0 and not is_enough(practice) {
+    expect practice.now < 1h.ms()
+    drill = current(practice.training, practice.bill())
+    if drill.props() != practice.situation.props {
+      practice.set_props(drill.props())
+      seen.clear()
+    }
+
+    was_acting = practice.act_under_way() is not none
+    practice.advance(frame)
+    expect not coach.wants_click(practice)
+    if practice.beat.activity == :eat { seen.clear() }
+    if was_acting or practice.has_treat_waiting { continue }
+    seen.push(practice.act_under_way() else continue)
+    if is_right(drill, seen, practice.bill()) {
+      practice.advance(600)
+      practice.click()
+      practice.advance(300)
+      practice.treat()
+    }
+
+    if seen.last()?.completed() == :tug { seen.clear() }
+  }
+}
+
+fn is_firm(practice: Practice) -> Bool {
+  var place = Prompt.cue
+  for step in practice.bill().steps {
+    if practice.training.habit(place, :trick(step)) < 50 { return false }
+    place = place.after(:attempt(step, 100))
+  }
+
+  true
+}
+
+test "straight from the lessons at home, following the coach makes each town's bill firm" {
+  (seed, spends_all) = (each(0..40), each(false, true))
+  var practice = Practice(Progress {}, seed)
+  train_until(edit practice, :show, 600, coach.wants_click)
+  var progress = travel.set_out(practice.progress())
+  for town in Town.all {
+    practice = Practice(progress, seed)
+    follow_coach(edit practice, is_firm)
+    expect practice.tour?.town == town and is_firm(practice)
+    expect practice.now < 5m.ms()
+    if spends_all { follow_coach(edit practice, _ => false) }
+    expect is_firm(practice)
+    played = tour_in(town, takings: List.filled(Int(town) * 3 + 3, 0))
+    progress = travel.go_on(Progress { ..practice.progress(), tour: played })
+  }
+}
+
+type GoodClick = Int where 60 <= it <= 100
+
+test "whatever her old habits, 12 treats and a good click make the bill firm" (
+  habits: List<(Prompt, Move, Percent)>,
+  town: Town,
+  click_value: GoodClick,
+  seed: u8,
+) {
+  progress = Progress {
+    training: master_with(habits),
+    click_value,
+    pocket: 12,
+    tour: tour_in(town),
+  }
+
+  var practice = Practice(progress, seed)
+  follow_coach(edit practice, is_firm)
+  expect is_firm(practice)
+}
