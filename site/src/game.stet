@@ -3,11 +3,11 @@ import json { Json }
 import storage
 import widgets/dialog
 import ./rules/beat { Beat }
-import ./rules/bill { home_routine }
 import ./rules/coach
 import ./rules/moves { Trick }
 import ./rules/performance { Performance }
 import ./rules/practice { Practice, Progress }
+import ./rules/travel
 import ./rules/units { Milliseconds }
 import ./sound
 import ./troupe { Performer }
@@ -22,6 +22,9 @@ pub var rat = @saved.value.rat
 pub live is_click_due = coach.wants_click(@session)
 pub live training = @session.training
 pub live props_out = @session.situation.props
+pub live bill = @session.bill()
+pub live tour = @session.tour
+pub live can_go_on_tour = travel.can_set_out(@session.progress())
 
 // While there's a show, the practice session stands still.
 pub var performance: Performance? = none
@@ -64,13 +67,19 @@ pub fn dismiss_lost_save() { @has_lost_save = false }
 
 fn switch_to(contents: Saved) {
   has_new_training = contents.progress.training != @training
+  has_tour_moved_on = contents.progress.tour != @tour
   resume(contents)
 
-  // A show's moves are all drawn as it opens.
-  if @is_show_night and has_new_training { open_show() }
+  // A show's moves are all drawn as it opens, and it's for the place where she was then.
+  if has_tour_moved_on {
+    @performance = none
+  } else if @is_show_night and has_new_training {
+    open_show()
+  }
 
   // An open question was about the rat as she was, and a yes would erase the other tab's work.
   start_new_rat.stop()
+  go_home.stop()
 }
 
 // A tab can be slow to hear of another's save, and saving over that could undo a show. So each
@@ -111,6 +120,28 @@ pub fn start_next_day() {
   save()
 }
 
+pub fn go_on_tour() { arrive(travel.set_out(@session.progress())) }
+
+pub action go_home() {
+  skip if running
+
+  if await dialog.confirm(
+    "Go home now?",
+    detail: "The tour will end here, and it won’t go in the scrapbook.",
+    accept: "End the tour",
+    is_destructive: true,
+  ) {
+    arrive(travel.go_home(@session.progress()))
+  }
+}
+
+// The button that was pressed has gone, and on a phone it was far below the stage.
+fn arrive(progress: Progress) {
+  @session = Practice(progress, new_seed())
+  Window.focus("stage")
+  save()
+}
+
 pub action start_new_rat() {
   skip if running
 
@@ -134,9 +165,7 @@ pub fn toggle_pause() {
 
 pub fn toggle_slow() { @is_slow = not @is_slow }
 
-pub fn open_show() {
-  @performance = Performance(@training, home_routine, new_seed())
-}
+pub fn open_show() { @performance = Performance(@training, @bill, new_seed()) }
 
 pub fn give_cue() {
   if edit @performance is some(performance) { performance.give_cue() }

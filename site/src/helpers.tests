@@ -2,7 +2,10 @@
 import json
 import test_tabs { BrowserTab, becomes_true, css, open_tab, wait }
 import ./game { Saved }
+import ./rules/helpers as rats
+import ./rules/pay { Coins }
 import ./rules/practice { Progress }
+import ./rules/tour { Town }
 import ./rules/training { Training }
 
 // It's muted, since a test that makes a sound has to run in Chromium, which is slower.
@@ -21,6 +24,22 @@ pub fn open_with(training: Training) -> BrowserTab {
   }))
 
   tab
+}
+
+// Pearl on day 5, with a full pocket. Any shows before this town that `takings` lacks paid nothing.
+pub fn save_in(
+  town: Town,
+  takings: [Coins] = [],
+  training: Training = rats.star_training(),
+) -> Saved {
+  tour = rats.tour_in(town, takings: takings)
+  Saved { rat: :pearl, progress: Progress { training, click_value: 100, pocket: 12, day: 5, tour } }
+}
+
+pub fn open_saved(contents: Saved) -> BrowserTab { open_save(json.encode(contents)) }
+
+pub fn read_save(tab: BrowserTab) -> Saved {
+  json.try_decode<Saved>(tab.stored(:local, "grand-finale") else "") else panic("it's unreadable")
 }
 
 // Opens the page with this text already saved.

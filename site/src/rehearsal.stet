@@ -4,6 +4,8 @@ import ./panels/hands { Hands }
 import ./panels/last_click { LastClick }
 import ./panels/lessons { Lessons, Stagehand }
 import ./panels/routine { Routine }
+import ./panels/tour_card { TourCard }
+import ./panels/tour_coach { TourCoach, TourStagehand }
 import ./stage/caption { Caption }
 import ./stage/flourishes { ClickRing }
 import ./stage/scene { Scene }
@@ -15,7 +17,12 @@ pub view Rehearsal() {
       <Hands/>
     </div>
     <aside>
-      <Lessons/>
+      if game.tour is some(tour) {
+        <TourCoach/>
+        <TourCard tour={tour}/>
+      } else {
+        <Lessons/>
+      }
       <LastClick/>
     </aside>
     <Routine/>
@@ -25,7 +32,7 @@ pub view Rehearsal() {
 view Stage() {
   session = game.session
 
-  <div class="stage" tabindex="-1">
+  <div id="stage" class="stage" tabindex="-1">
     <Scene
       beat={session.beat}
       now={session.now}
@@ -42,6 +49,7 @@ view Stage() {
         feet={session.beat.to}
         training={session.training}
         is_click_due={game.is_click_due}
+        is_plain={session.tour is not none}
         is_clicked={session.has_clicked_this_beat()}
       />
     }
@@ -50,6 +58,8 @@ view Stage() {
         <p>"Paused."</p>
         <button class="primary" on.click={game.toggle_pause()}>"Carry on"</button>
       </div>
+    } else if session.tour is not none {
+      <TourStagehand/>
     } else if session.pocket == 0 {
       <div class="placard paper">
         <p>"Your pocket is empty."</p>

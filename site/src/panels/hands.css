@@ -20,7 +20,7 @@ button:active { translate: 0 3px; box-shadow: 0 1px 0 var(--rim) }
 kbd { border: 1px solid; background: none; color: inherit; font-size: .7rem }
 .countdown { position: absolute; bottom: 0; left: 0; height: .5rem; background: #2f7a55 }
 
-.crumbs { display: grid; grid-template-columns: repeat(20, 1fr); gap: 1px }
+.crumbs { display: grid; grid-auto-columns: 1fr; grid-auto-flow: column; gap: 1px }
 .crumbs span { height: .65rem; background: #f7c33f; clip-path: polygon(0 100%, 75% 0, 100% 35%, 100% 100%) }
 .crumbs .eaten { background: var(--edge) }
 

@@ -2,7 +2,7 @@
 import ../game
 import ../rules/clicker { treat_window }
 import ../rules/coach
-import ../rules/practice { Exchange, pocket_size }
+import ../rules/practice { Exchange, full_pocket }
 
 pub view Hands() {
   live value = game.session.clicker.value
@@ -40,7 +40,7 @@ pub view Hands() {
       <div>
         <p>"In your pocket " <strong id="pocket">"{@pocket}"</strong></p>
         <div class="crumbs">
-          for crumb in 0..pocket_size { <span class.eaten={crumb >= @pocket}></span> }
+          for crumb in 0..full_pocket(game.tour) { <span class.eaten={crumb >= @pocket}></span> }
         </div>
       </div>
     </div>

@@ -10,7 +10,7 @@ li span { display: grid; place-items: center; width: 1.4rem; height: 1.4rem; bor
 .current { color: var(--ink); font-weight: 700 }
 .current span { border-color: transparent; background: #a3222f; color: white }
 
-.open-show { width: 100%; margin-top: .9rem }
+.open-show, .set-out { width: 100%; margin-top: .9rem }
 .open-show:not(.primary) { border: 1px solid #b9a27c; background: none; color: #75604f }
 
 @media (max-width: 62rem) {

@@ -2,31 +2,47 @@
 import icons { Icon }
 import ../game
 import ../rules/coach { Lesson, charged_value }
+import ../rules/moves { Trick }
 import ../rules/units { Percent }
 
 pub view Lessons() {
   live current = coach.lesson(game.session)
-  live done = Lesson.all.filter(lesson => lesson.is_done(game.session))
+  live done = Lesson.all.map(lesson => lesson.is_done(game.session))
 
-  <section class="paper">
-    <div class="advice" aria-live="polite" tabindex="-1">
-      <small>"Lesson {Int(@current) + 1} of {Lesson.all.size}"</small>
-      <h2 id="lesson">{@current.title}</h2>
-      <p>{advice(@current, game.rat.title, game.session.clicker.value)}</p>
-    </div>
-    <ol>
-      for lesson in Lesson.all {
-        <li class.done={@done.has(lesson)} class.current={lesson == @current}>
-          <span>
-            if @done.has(lesson) { <Icon name={icons.check}/> } else { "{Int(lesson) + 1}" }
-          </span>
-          {lesson.title}
-        </li>
-      }
-    </ol>
+  <CoachCard
+    titles={Lesson.all.map(lesson => "{lesson.title}")}
+    done={@done}
+    current={Int(@current)}
+    advice={advice(@current, game.rat.title, game.session.clicker.value)}
+  >
     <button class="open-show" class.primary={@current == :show} on.click={game.open_show()}>
       if @current == :show { "Open the show" } else { "Open the show anyway" }
     </button>
+    if game.can_go_on_tour {
+      <button class="set-out primary" on.click={game.go_on_tour()}>"Go on tour"</button>
+    }
+  </CoachCard>
+}
+
+// `done` has a flag for each of the lessons in `titles`, and `current` is a position among them.
+pub view CoachCard(titles: [Text], done: [Bool], current: Int, advice: Str, children: view()) {
+  <section class="paper">
+    <div class="advice" aria-live="polite" tabindex="-1">
+      <small>"Lesson {current + 1} of {titles.size}"</small>
+      <h2 id="lesson">{titles[current]}</h2>
+      <p>{advice}</p>
+    </div>
+    <ol>
+      for i, title in titles key i {
+        <li class.done={done[i]} class.current={i == current}>
+          <span>
+            if done[i] { <Icon name={icons.check}/> } else { "{i + 1}" }
+          </span>
+          {title}
+        </li>
+      }
+    </ol>
+    children()
   </section>
 }
 
@@ -38,7 +54,7 @@ pub view Stagehand() {
     <div class="placard paper">
       <p class="wide-only">"Next: " <b>{@current.title}</b></p>
       <button class="primary" on.click={game.set_props(@current.props)}>
-        {props_request(@current)}
+        {props_request(@current.props)}
       </button>
     </div>
   } else if @current == :show {
@@ -49,8 +65,8 @@ pub view Stagehand() {
   }
 }
 
-fn props_request(lesson: Lesson) -> Text {
-  match lesson.props {
+pub fn props_request(props: [Trick]) -> Text {
+  match props {
     [only] => "Set out just the {only.prop}"
     [first, second] => "Set out the {first.prop} and the {second.prop}"
     else => "Set out every prop"

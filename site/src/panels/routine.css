@@ -17,6 +17,8 @@ li + li::before {
   border-radius: 1rem;
 }
 li.linked::before { border: 3px solid var(--gold); box-shadow: 0 0 .7rem #edc063aa }
+li.left-out { border-style: dashed; background: none }
+li.left-out::before { content: none }
 
 .odds { display: flex; height: .65rem; overflow: hidden; border-radius: 1rem }
 .odds span { transition: flex-grow .3s }

@@ -1,13 +1,15 @@
 // What she knows of each step of the routine, with a switch for that step's prop.
 import ../game
-import ../rules/bill { home_routine }
 import ../rules/choice { Situation, chance }
 import ../rules/moves { Move, Trick, all_moves }
 
 pub view Routine() {
   <section aria-label="Her routine">
     <ol>
-      for trick in Trick.all { <Step trick={trick}/> }
+      for at, trick in game.bill.steps key trick { <Step at={at} trick={trick}/> }
+      for trick in Trick.all {
+        if not game.bill.steps.has(trick) { <LeftOut trick={trick}/> }
+      }
     </ol>
     <p class="legend">
       "What she’d pick with every prop out:"
@@ -22,24 +24,39 @@ fn set_prop(trick: Trick, is_out: Bool) {
   game.set_props(Trick.all.filter(it => if it == trick { is_out } else { game.props_out.has(it) }))
 }
 
-view Step(trick: Trick) {
+view PropSwitch(trick: Trick) {
+  <label>
+    <input
+      type="checkbox"
+      role="switch"
+      checked={game.props_out.has(trick)}
+      on.change={set_prop(trick, checked)}
+    />
+    {trick.prop}
+  </label>
+}
+
+// A trick that the bill lacks is no step, but its prop still needs a switch.
+view LeftOut(trick: Trick) {
+  <li class="panel left-out">
+    <header>
+      <p>"The {trick.name} isn’t on this bill."</p>
+      <PropSwitch trick={trick}/>
+    </header>
+    <small>"Its prop is still out in a show."</small>
+  </li>
+}
+
+view Step(at: Int, trick: Trick) {
   skill = game.training.skill(trick)
 
   <li
     class="panel step-{trick.name}"
-    class.linked={trick != :turn and game.training.is_linked_to(trick, home_routine)}
+    class.linked={at > 0 and game.training.is_linked_to(trick, game.bill)}
   >
     <header>
-      <h2>"{Int(trick) + 1}. {trick.title}"</h2>
-      <label>
-        <input
-          type="checkbox"
-          role="switch"
-          checked={game.props_out.has(trick)}
-          on.change={set_prop(trick, checked)}
-        />
-        {trick.prop}
-      </label>
+      <h2>"{at + 1}. {trick.title}"</h2>
+      <PropSwitch trick={trick}/>
     </header>
     <p>
       if skill == 100 { "Mastered" } else { "Her usual try" }
@@ -47,7 +64,7 @@ view Step(trick: Trick) {
     </p>
     <div class="bar"><span style.width="{skill}%"></span></div>
     <Odds trick={trick}/>
-    if trick != :turn and not game.training.knows_ending_from(trick, home_routine) {
+    if at > 0 and not game.training.knows_ending_from(trick, game.bill) {
       <small class="blocked">
         if skill < 100 {
           "It can’t link until it’s mastered."
@@ -56,7 +73,7 @@ view Step(trick: Trick) {
         }
       </small>
     }
-    for quirk in game.training.superstitions(home_routine.prompt_for(trick)) {
+    for quirk in game.training.superstitions(game.bill.prompt_for(trick)) {
       <small class="superstition">"Superstition: {quirk.name}s first"</small>
     }
   </li>
@@ -64,7 +81,7 @@ view Step(trick: Trick) {
 
 // What she's likely to do at the moment when this trick is due.
 view Odds(trick: Trick) {
-  situation = Situation { prompt: home_routine.prompt_for(trick) }
+  situation = Situation { prompt: game.bill.prompt_for(trick) }
 
   <p>
     {situation.prompt.title}

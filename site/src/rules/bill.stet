@@ -15,6 +15,8 @@ claim every bill: Bill {
   bill.steps.last() == :tug and every trick: Trick { bill.steps.count(it => it == trick) <= 1 }
 }
 
+pub fn Bill.text(self) -> Text { @steps.map(step => step.name).join(", ") }
+
 // The prompt that should lead to one of the bill's steps.
 pub fn Bill.prompt_for(self, step: Trick) -> Prompt {
   require @steps.has(step)

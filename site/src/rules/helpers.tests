@@ -77,4 +77,3 @@ pub fn train_until(
     }
   }
 }
-

@@ -38,7 +38,7 @@ test "a town has 12 treats that aren't refilled, and only those that she's given
 test "she goes on only after a town's third show, through the four towns and then home" {
   var progress = set_out(with_links(50, 50)), visited = List<Text>()
   while progress.tour is some(arrived) {
-    visited.push("{arrived.town.title}: {arrived.town.bill.steps.map(step => step.name).join(" ")}")
+    visited.push("{arrived.town.title}: {arrived.town.bill.text()}")
     var tour = copy arrived
     for number in 1..=3 {
       expect tour.next_show() == number and go_on(progress) == progress
@@ -50,10 +50,10 @@ test "she goes on only after a town's third show, through the four towns and the
   }
 
   expect visited == [
-    "Skirting Green: reach tug",
-    "Pantry Cross: turn tug",
-    "Upper Attic: reach turn tug",
-    "Wainscot Royal: turn reach tug",
+    "Skirting Green: reach, tug",
+    "Pantry Cross: turn, tug",
+    "Upper Attic: reach, turn, tug",
+    "Wainscot Royal: turn, reach, tug",
   ]
   expect (progress.day, progress.pocket, progress.treats_given()) == (6, 20, 0)
 }

@@ -15,18 +15,26 @@ fn compare(closeness: Percent, usual: Percent) -> Comparison {
   if closeness == 100 { :whole } else if closeness > usual { :closer } else { :no_closer }
 }
 
-pub view Caption(act: Act, feet: Place, training: Training, is_click_due: Bool, is_clicked: Bool) {
+// A plain one doesn't praise the move or light up, which could be taken as a signal to click.
+pub view Caption(
+  act: Act,
+  feet: Place,
+  training: Training,
+  is_click_due: Bool,
+  is_plain: Bool,
+  is_clicked: Bool,
+) {
   headroom = if act is :attempt(:turn | :reach, _) { 190.0 } else { 135.0 }
 
   <div
     class="caption"
     class.due={is_click_due}
-    class.clicked={is_clicked}
+    class.clicked={is_clicked and not is_plain}
     style.left="{(feet.x + 25.0) / width * 100.0}%"
     style.top="{(feet.y - headroom) / height * 100.0}%"
   >
     <strong>{act.title()}</strong>
-    if act is :attempt(trick, closeness) {
+    if not is_plain and act is :attempt(trick, closeness) {
       comparison = compare(closeness, training.skill(trick))
       <div class="bar {comparison.name}">
         <span style.width="{closeness}%"></span>

@@ -1,0 +1,76 @@
+// The coach on tour, who says what to teach but never when to click.
+import ../game
+import ../rules/bill { Bill }
+import ../rules/coach { charged_value }
+import ../rules/drills { Drill }
+import ../rules/units { Percent }
+import ./lessons { CoachCard, props_request }
+
+pub view TourCoach() {
+  live plan = drills.plan(game.bill)
+  live current = drills.current(game.training, game.bill)
+  live words = advice(@current, game.bill, game.session.pocket, game.session.clicker.value)
+
+  <CoachCard
+    titles={@plan.map(title)}
+    done={@plan.map(drill => drill.is_done(game.training, game.bill))}
+    current={@plan.find(@current) else panic("it comes from the plan")}
+    advice={@words}
+  ></CoachCard>
+}
+
+// Offers whatever comes next in this town. It's on the stage, where the trainer is looking.
+pub view TourStagehand() {
+  live current = drills.current(game.training, game.bill)
+
+  if game.session.pocket == 0 {
+    <div class="placard paper">
+      <p>"Your pocket is empty."</p>
+    </div>
+  } else if game.session.exchange != :owed and @current.props() != game.props_out {
+    <div class="placard paper">
+      <p class="wide-only">"Next: " <b>{title(@current)}</b></p>
+      <button class="primary" on.click={game.set_props(@current.props())}>
+        {props_request(@current.props())}
+      </button>
+    </div>
+  }
+}
+
+fn title(drill: Drill) -> Text {
+  match drill {
+    :opening(trick) => "Open with the {trick.name}"
+    :link(from, to) => "Link {from.name} to {to.name}"
+    :show => "The bill is firm"
+  }
+}
+
+fn advice(drill: Drill, bill: Bill, pocket: Int, click_value: Percent) -> Text {
+  if pocket == 0 {
+    return "There are no more treats in this town, so rest the clicker. She’ll perform with what "
+      + "she knows."
+  }
+
+  "{props_request(drill.props())}. {what_to_click(drill, bill)} Treat every click.{on_click(click_value)}"
+}
+
+fn what_to_click(drill: Drill, bill: Bill) -> Text {
+  match drill {
+    :opening(trick) => "Click a {trick.name} only when it’s her first trick since the cue, and let "
+      + "everything else pass. She’s back at the cue after a treat, or once she opens the safe."
+    :link(from, to) => "Click a {to.name} only when her last trick was a {from.name}, and let "
+      + "everything else pass."
+    :show => "She’s ready, and spare treats will make her surer. Click only the tug that ends a "
+      + "clean run from the cue: {bill.text()}."
+  }
+}
+
+// There are too few treats to spend any on the click alone, and those for right moves charge it
+// too.
+fn on_click(value: Percent) -> Str {
+  match value {
+    0 => " So far the click is only a noise."
+    _ if value < charged_value => " The click is weak, and treats will build it up."
+    else => ""
+  }
+}
