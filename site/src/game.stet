@@ -3,22 +3,30 @@ import json { Json }
 import storage
 import widgets/dialog
 import ./rules/beat { Beat }
+import ./rules/box_office
 import ./rules/coach
 import ./rules/moves { Trick }
 import ./rules/performance { Performance }
 import ./rules/practice { Practice, Progress }
+import ./rules/scrapbook { Scrapbook }
 import ./rules/travel
 import ./rules/units { Milliseconds }
 import ./sound
 import ./troupe { Performer }
 
-pub data Saved { rat: Performer = :fig, progress: Progress = Progress {} }
+pub data Saved {
+  rat: Performer = :fig,
+  progress: Progress = Progress {},
+  scrapbook: Scrapbook = Scrapbook(),
+}
+
 Saved is Json
 
 live saved = storage.slot("grand-finale", Saved {}, on.outside_change: follow_other_tab())
 
 pub var session = Practice(@saved.value.progress, new_seed())
 pub var rat = @saved.value.rat
+pub var scrapbook = @saved.value.scrapbook
 pub live is_click_due = coach.wants_click(@session)
 pub live training = @session.training
 pub live props_out = @session.situation.props
@@ -29,6 +37,17 @@ pub live can_go_on_tour = travel.can_set_out(@session.progress())
 // While there's a show, the practice session stands still.
 pub var performance: Performance? = none
 pub live is_show_night = @performance is not none
+
+// From the cue of a show on tour until it's left, this follows the save, and the vars above stay as
+// they were before the cue. So the show plays on whatever is saved, and doesn't give its coins
+// away.
+var after_show: Saved? = none
+
+pub live revealed_tour = if @performance?.phase == :over and @after_show is some(contents) {
+  contents.progress.tour
+} else {
+  @tour
+}
 
 // These are for practice. A show always plays at its own pace.
 pub var is_paused = false
@@ -43,6 +62,7 @@ fn new_seed() -> Int { Random.below(1_000_000_000) }
 
 fn resume(contents: Saved) {
   @rat = contents.rat
+  @scrapbook = contents.scrapbook
   @session = Practice(contents.progress, new_seed())
 }
 
@@ -66,6 +86,11 @@ fn lose_save() {
 pub fn dismiss_lost_save() { @has_lost_save = false }
 
 fn switch_to(contents: Saved) {
+  if @after_show is not none {
+    @after_show = contents
+    return
+  }
+
   has_new_training = contents.progress.training != @training
   has_tour_moved_on = contents.progress.tour != @tour
   resume(contents)
@@ -90,10 +115,13 @@ fn catch_up() -> Bool {
   (@saved.found, @saved.is_unreadable) != known
 }
 
+fn to_save() -> Saved {
+  Saved { rat: @rat, progress: @session.progress(), scrapbook: @scrapbook }
+}
+
 // Only the trainer's own actions change her progress, so it's saved after each of those.
 fn save() {
-  if catch_up() { return }
-  @saved.set(Saved { rat: @rat, progress: @session.progress() })
+  if not catch_up() { @saved.set(to_save()) }
 }
 
 pub fn click() {
@@ -122,6 +150,8 @@ pub fn start_next_day() {
 
 pub fn go_on_tour() { arrive(travel.set_out(@session.progress())) }
 
+pub fn travel_on() { arrive(travel.go_on(@session.progress())) }
+
 pub action go_home() {
   skip if running
 
@@ -146,15 +176,15 @@ pub action start_new_rat() {
   skip if running
 
   next = @rat.understudy()
-  detail =
-    "{@rat.title} will retire with all that she has learned, and {next.title} knows nothing yet."
+  detail = "{@rat.title} will retire with all that she has learned, and {next.title} knows nothing yet."
+    + if @tour is none { "" } else { " The tour will end, but the scrapbook stays." }
   if await dialog.confirm(
     "Train a new rat?",
     detail: detail,
     accept: "Meet {next.title}",
     is_destructive: true,
   ) {
-    resume(Saved { rat: next })
+    resume(Saved { rat: next, scrapbook: @scrapbook })
     save()
   }
 }
@@ -168,14 +198,27 @@ pub fn toggle_slow() { @is_slow = not @is_slow }
 pub fn open_show() { @performance = Performance(@training, @bill, new_seed()) }
 
 pub fn give_cue() {
-  if edit @performance is some(performance) { performance.give_cue() }
+  if @tour is not none and catch_up() { return }
+  edit show = @performance else return
+  if @tour is none {
+    show.give_cue()
+  } else {
+    var contents = to_save()
+    if not box_office.cue(edit show, edit contents.progress, edit contents.scrapbook, @rat) {
+      return
+    }
+
+    @saved.set(contents)
+    @after_show = contents
+  }
+
   sound.cue()
 }
 
 // The session starts afresh, so that no click or treat reaches back to before the show.
 pub fn leave_show() {
   @performance = none
-  @session = Practice(@session.progress(), new_seed())
+  resume(@after_show.take() else to_save())
 }
 
 fn advance(from: Int, to: Int) {

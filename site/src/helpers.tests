@@ -63,6 +63,20 @@ pub fn wait_to_see(tab: BrowserTab, text: Str) {
   expect becomes_true(2m, () => tab.is_visible(text))
 }
 
+pub fn cue_show(tab: BrowserTab) {
+  tab.click(css(".open-show"))
+  tab.click("Give the cue")
+}
+
+pub fn wait_for_review(tab: BrowserTab) {
+  expect becomes_true(2m, () => tab.count(css("#cost")) == 1)
+}
+
+// Each of the twelve shows' coins, and the total.
+pub fn ledger(tab: BrowserTab) -> Text {
+  "{tab.texts(css(".takings td:not(:first-child)")).join(" ")} = {text_of(tab, "#total")}"
+}
+
 pub fn look_away(tab: BrowserTab, time: Duration) {
   tab.hide()
   wait(time)

@@ -4,7 +4,7 @@ import ./panels/hands { Hands }
 import ./panels/last_click { LastClick }
 import ./panels/lessons { Lessons, Stagehand }
 import ./panels/routine { Routine }
-import ./panels/tour_card { TourCard }
+import ./panels/tour_card { GoHome, TourCard }
 import ./panels/tour_coach { TourCoach, TourStagehand }
 import ./stage/caption { Caption }
 import ./stage/flourishes { ClickRing }
@@ -18,8 +18,8 @@ pub view Rehearsal() {
     </div>
     <aside>
       if game.tour is some(tour) {
-        <TourCoach/>
-        <TourCard tour={tour}/>
+        <TourCoach tour={tour}/>
+        <TourCard tour={tour}><GoHome tour={tour}/></TourCard>
       } else {
         <Lessons/>
       }
@@ -58,8 +58,8 @@ view Stage() {
         <p>"Paused."</p>
         <button class="primary" on.click={game.toggle_pause()}>"Carry on"</button>
       </div>
-    } else if session.tour is not none {
-      <TourStagehand/>
+    } else if session.tour is some(tour) {
+      <TourStagehand tour={tour}/>
     } else if session.pocket == 0 {
       <div class="placard paper">
         <p>"Your pocket is empty."</p>

@@ -1,5 +1,6 @@
 .controls { display: grid; grid-template-rows: 3.4rem auto; gap: .6rem; place-items: center; outline: none }
 .controls p { color: var(--faded); font: italic 1.2rem var(--font-heading) }
+.controls #stakes { color: var(--gold); font: 1rem var(--font-sans); text-align: center }
 .grand {
   height: 3.4rem;
   padding-inline: 3rem;

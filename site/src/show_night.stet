@@ -1,11 +1,14 @@
 // The screen where she performs. There's no clicker here, only the cue.
 import icons { Icon }
 import ./game
+import ./panels/tour_card { TourCard }
 import ./rules/bill { Bill }
 import ./rules/moves { Trick }
+import ./rules/pay { Pay }
 import ./rules/performance { Performance, Phase }
 import ./rules/review
 import ./rules/show { Mark, Score, most_moves }
+import ./rules/tour { shows_per_town }
 import ./stage/house { Audience, Confetti, Curtain, Spotlight }
 import ./stage/scene { Scene }
 
@@ -13,6 +16,11 @@ pub view ShowNight(performance: Performance) {
   live score = performance.score()
   live is_triumph = performance.has_full_marks()
   live seen = performance.seen()
+  live pay = if performance.phase == :over and game.tour is not none {
+    some(performance.pay())
+  } else {
+    none
+  }
 
   <div class="theater">
     <div class="center">
@@ -30,36 +38,50 @@ pub view ShowNight(performance: Performance) {
         </Scene>
         <Audience is_cheering={@is_triumph}/>
       </div>
-      <Controls phase={performance.phase}/>
+      <Controls phase={performance.phase} pay={@pay}/>
     </div>
     <aside>
       <article class="paper">
         <p class="masthead">"The Wainscot Gazette"</p>
-        <Story phase={performance.phase} marks={@seen} bill={performance.bill}/>
+        <Story phase={performance.phase} marks={@seen} bill={performance.bill} pay={@pay}/>
         <Scoreboard score={@score} bill={performance.bill}/>
         <Moves marks={@seen}/>
       </article>
+      if game.revealed_tour is some(tour) { <TourCard tour={tour}></TourCard> }
     </aside>
   </div>
 }
 
-view Controls(phase: Phase) {
+// A show on tour has no encore, where a second press would land on the cue of one that counts.
+view Controls(phase: Phase, pay: Pay?) {
   <div class="controls" tabindex="-1">
     match phase {
       :waiting => <button class="grand" autofocus on.click={game.give_cue()}>"Give the cue"</button>
       :playing => <p>"It’s all up to {game.rat.title} now."</p>
+      :over if pay is some(earned) => <p>"{game.rat.title} takes {coins_of(earned)}."</p>
       :over => <button class="grand" on.click={game.open_show()}>"Encore"</button>
+    }
+    if game.tour is some(tour) and tour.next_show() is some(number) {
+      <p id="stakes">
+        "Show {number} of {shows_per_town} in {tour.town.title}."
+        if phase == :waiting { " It counts from your cue." }
+      </p>
     }
     <button class="ghost" on.click={game.leave_show()}>"Back to rehearsal"</button>
   </div>
 }
 
-view Story(phase: Phase, marks: [Mark], bill: Bill) {
+fn coins_of(pay: Pay) -> Text { Int(pay.coins).with_noun("coin", "coins") }
+
+view Story(phase: Phase, marks: [Mark], bill: Bill, pay: Pay?) {
   <div class="story" aria-live="polite">
     if phase == :over {
       notice = review.write(game.rat.title, marks, game.training, bill)
       <h2>{notice.headline}</h2>
       <p>{notice.story}</p>
+      if pay is some(earned) {
+        <p id="pay"><b>"{coins_of(earned)}."</b> " {earned.reason}"</p>
+      }
       <small id="cost">
         "Trained in {game.session.day.with_noun("day", "days")}, "
         "on {game.session.treats_given().with_noun("treat", "treats")}."

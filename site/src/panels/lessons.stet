@@ -15,13 +15,17 @@ pub view Lessons() {
     current={Int(@current)}
     advice={advice(@current, game.rat.title, game.session.clicker.value)}
   >
-    <button class="open-show" class.primary={@current == :show} on.click={game.open_show()}>
-      if @current == :show { "Open the show" } else { "Open the show anyway" }
-    </button>
+    <OpenShow is_ready={@current == :show}/>
     if game.can_go_on_tour {
       <button class="set-out primary" on.click={game.go_on_tour()}>"Go on tour"</button>
     }
   </CoachCard>
+}
+
+pub view OpenShow(is_ready: Bool) {
+  <button class="open-show" class.primary={is_ready} on.click={game.open_show()}>
+    if is_ready { "Open the show" } else { "Open the show anyway" }
+  </button>
 }
 
 // `done` has a flag for each of the lessons in `titles`, and `current` is a position among them.

@@ -3,10 +3,11 @@ import ../game
 import ../rules/bill { Bill }
 import ../rules/coach { charged_value }
 import ../rules/drills { Drill }
+import ../rules/tour { Tour, shows_per_town }
 import ../rules/units { Percent }
-import ./lessons { CoachCard, props_request }
+import ./lessons { CoachCard, OpenShow, props_request }
 
-pub view TourCoach() {
+pub view TourCoach(tour: Tour) {
   live plan = drills.plan(game.bill)
   live current = drills.current(game.training, game.bill)
   live words = advice(@current, game.bill, game.session.pocket, game.session.clicker.value)
@@ -16,16 +17,32 @@ pub view TourCoach() {
     done={@plan.map(drill => drill.is_done(game.training, game.bill))}
     current={@plan.find(@current) else panic("it comes from the plan")}
     advice={@words}
-  ></CoachCard>
+  >
+    if tour.next_show() is some(number) {
+      <p id="next-show">"Show {number} of {shows_per_town} is next, and it counts."</p>
+      <OpenShow is_ready={@current == :show or game.session.pocket == 0}/>
+    } else {
+      <p id="next-show">"She has given all {shows_per_town} shows here."</p>
+      <button class="travel primary" on.click={game.travel_on()}>
+        if tour.next_town() is some(town) { "Travel to {town.title}" } else { "Travel home" }
+      </button>
+    }
+  </CoachCard>
 }
 
 // Offers whatever comes next in this town. It's on the stage, where the trainer is looking.
-pub view TourStagehand() {
+pub view TourStagehand(tour: Tour) {
   live current = drills.current(game.training, game.bill)
 
-  if game.session.pocket == 0 {
+  if tour.next_show() is none {
+    <div class="placard paper">
+      <p>"That was her last show here."</p>
+      <button class="primary" on.click={game.travel_on()}>"Move on"</button>
+    </div>
+  } else if game.session.pocket == 0 {
     <div class="placard paper">
       <p>"Your pocket is empty."</p>
+      <button class="primary" on.click={game.open_show()}>"Raise the curtain"</button>
     </div>
   } else if game.session.exchange != :owed and @current.props() != game.props_out {
     <div class="placard paper">
