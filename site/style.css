@@ -44,11 +44,16 @@ main > header > p { color: var(--faded) }
 .lost-save button { flex: none }
 
 .theater { display: grid; grid-template-columns: minmax(0, 1fr) 22rem; grid-template-rows: auto 1fr; gap: .75rem 1.25rem; align-items: start }
-.center, .theater > aside { display: grid; gap: 1rem }
+.center, .theater > aside { display: grid; grid-template-columns: minmax(0, 1fr); gap: 1rem }
 .theater > aside { grid-row: span 2 }
 
 .panel { padding: .8rem 1rem; border: 1px solid var(--edge); border-radius: .75rem; background: var(--panel) }
 .panel h2 { margin-bottom: .5rem; color: var(--gold); font-size: 1.05rem }
+
+/* The tables of coins are small enough to fit a phone whole, if their headings wrap. */
+.tally { --background: var(--panel); --row-background: var(--panel) }
+.tally :is(th, td) { height: auto; padding: .25rem .2rem; background: none }
+.tally th, .tally th * { color: var(--faded); font-size: .75rem; white-space: normal }
 
 dialog { border: 1px solid var(--edge); background: var(--panel) }
 

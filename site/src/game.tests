@@ -2,9 +2,11 @@
 import json
 import test_tabs { BrowserTab, css, role, wait }
 import ./helpers {
-  click_and_treat, look_away, make_change, offer_of_new_rat, open_game, open_save, text_of,
+  click_and_treat, look_away, make_change, offer_of_new_rat, open_game, open_save, save_in, text_of,
   wait_to_see,
 }
+import ./rules/pay { Coins }
+import ./rules/tour { Town }
 
 with test_tabs
 
@@ -184,6 +186,30 @@ test "the last day comes round again, with a full pocket" {
   expect text_of(tab, "#cost") == "Trained in 1,000,000 days, on 19,999,980 treats."
 }
 
+const touring = `{"progress":{"pocket":12,"day":3,"treats_unused":40,`
+  + `"tour":{"town":"pantry_cross","takings":[5,3,1,0]}},`
+  + `"scrapbook":{"entries":[{"rat":"fig","towns":[15,9,9,9]},{"rat":"pearl","towns":[8,8,8,8]}]}}`
+
+test "a tour or a scrapbook that breaks the rules is unreadable" {
+  entry = `{"rat":"pearl","towns":[8,8,8,8]}`
+  (right, wrong) = each(
+    ("12", "12"),
+    ("12", "13"),
+    ("40", "41"),
+    ("40", "-1"),
+    ("pantry_cross", "cellar"),
+    ("[5,3,1,0]", "[5,3]"),
+    ("[5,3,1,0]", "[5,3,1,0,0,0,0]"),
+    ("[5,3,1,0]", "[5,3,1,4]"),
+    ("[15,9,9,9]", "[16,9,9,9]"),
+    ("[15,9,9,9]", "[0,9,9,9]"),
+    (entry, [entry; 5].join(",")),
+  )
+  tab = open_save(touring.replace(right, wrong))
+  expect has_notice(tab) == (right != wrong)
+  expect text_of(tab, "#total") == if right == wrong { "9 of 60" } else { "" }
+}
+
 type Figure = day | pocket | click_value | skill | habit
 
 fn save_with(figure: Figure, n: Int) -> Text {
@@ -241,6 +267,11 @@ test "a save from before the days had a limit still opens" {
 }
 
 test "whatever the page can save, it reads back" (contents: Saved) {
+  expect json.try_decode<Saved>(json.encode(contents)) == contents
+}
+
+test "it reads back a tour at any stage" (town: Town, coins: [Coins; 12], played: u8) {
+  contents = save_in(town, takings: coins[..Int(town) * 3 + played % 4])
   expect json.try_decode<Saved>(json.encode(contents)) == contents
 }
 

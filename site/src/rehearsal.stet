@@ -1,5 +1,6 @@
 // The screen where the rat is trained.
 import ./game
+import ./panels/best_tours { BestTours }
 import ./panels/hands { Hands }
 import ./panels/last_click { LastClick }
 import ./panels/lessons { Lessons, Stagehand }
@@ -19,13 +20,16 @@ pub view Rehearsal() {
     <aside>
       if game.tour is some(tour) {
         <TourCoach tour={tour}/>
-        <TourCard tour={tour}><GoHome tour={tour}/></TourCard>
       } else {
         <Lessons/>
       }
       <LastClick/>
+      if game.tour is some(tour) { <TourCard tour={tour}><GoHome tour={tour}/></TourCard> }
     </aside>
-    <Routine/>
+    <div class="center">
+      <Routine/>
+      <BestTours/>
+    </div>
   </div>
 }
 

@@ -39,12 +39,12 @@ view Takings(tour: Tour) {
   live table =
     data_table.table(Town.all.map(town => line_for(tour, town)), line => line.town, @columns)
 
-  <data_table.Table table={@table} label="Each show’s coins" cards={false} class="takings"/>
+  <data_table.Table table={@table} label="Each show’s coins" cards={false} class="tally takings"/>
 }
 
 // It only asks if the tour would be cut short. A finished one goes home by the coach's card.
 pub view GoHome(tour: Tour) {
   if not tour.is_finished() {
-    <button class="ghost small" on.click={game.go_home()}>"Go home"</button>
+    <button class="small" on.click={game.go_home()}>"Go home"</button>
   }
 }
