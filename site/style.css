@@ -63,6 +63,7 @@ dialog { border: 1px solid var(--edge); background: var(--panel) }
   position: absolute;
   top: 4%;
   left: 50%;
+  width: max-content;
   display: flex;
   align-items: center;
   gap: 1rem;

@@ -41,6 +41,7 @@ view Stage() {
       beat={session.beat}
       now={session.now}
       props={session.situation.props}
+      town={session.tour?.town}
       has_treat={session.has_treat_waiting}
     >
       if session.last_click is some(click) {

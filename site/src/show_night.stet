@@ -29,6 +29,7 @@ pub view ShowNight(performance: Performance) {
           beat={performance.beat}
           now={performance.now}
           props={Trick.all}
+          town={game.tour?.town}
           is_in_costume={true}
           has_confetti={@is_triumph}
           is_safe_open={performance.is_safe_open()}

@@ -4,6 +4,7 @@ import ../helpers {
   click_and_treat, make_change, open_game, open_save, open_saved, read_save, save_in, text_of,
 }
 import ../rules/helpers as rats
+import ../rules/tour { Town }
 
 with test_tabs
 
@@ -94,4 +95,21 @@ test "tabs share the tour, and another's save withdraws the question about going
   expect first.is_visible("End the tour")
   click_and_treat(second)
   expect not first.is_visible("End the tour") and text_of(first, "#pocket") == "11"
+}
+
+test "each town has its own backdrop and poster, in rehearsal and in a show" {
+  (town, poster) = each(
+    (Town.skirting_green, "Skirting|Green|1. Reach|2. Tug"),
+    (Town.pantry_cross, "Pantry|Cross|1. Turn|2. Tug"),
+    (Town.upper_attic, "Upper|Attic|1. Reach|2. Turn|3. Tug"),
+    (Town.wainscot_royal, "Wainscot|Royal|1. Turn|2. Reach|3. Tug"),
+  )
+  tab = open_saved(save_in(town))
+  for press in [css(".open-show"), "Back to rehearsal"] {
+    tab.click(press)
+    expect text_of(tab, ".poster text") == poster and tab.count(css(".cloth.{town.name}")) == 1
+  }
+
+  for label in ["Go home", "End the tour"] { tab.click(label) }
+  expect tab.count(css(".poster, .cloth")) == 0
 }

@@ -1,19 +1,22 @@
 // The whole picture at one moment: the theater, the props and the rat.
 import ../rules/beat { Beat }
 import ../rules/moves { Trick }
+import ../rules/tour { Town }
 import ../rules/units { Milliseconds }
 import ./flourishes { Flourish }
 import ./house { Confetti }
 import ./pose
 import ./props { Bell, Dish, Drum, Safe, Shadow, Sheet }
 import ./rat { Rat }
-import ./scenery { Backdrop, Proscenium, height, width }
+import ./scenery { Boards, NightSky, Proscenium, height, width }
+import ./towns { TownCloth }
 
 // `children` are drawn over the rat, but behind the drapes.
 pub view Scene(
   beat: Beat,
   now: Milliseconds,
   props: [Trick],
+  town: Town?,
   has_treat: Bool = false,
   is_in_costume: Bool = false,
   has_confetti: Bool = false,
@@ -24,8 +27,9 @@ pub view Scene(
   ground = beat.place(now)
   tugged = effort_at(:tug, beat, now)
 
-  <svg viewBox="0 0 {width} {height}" role="img" aria-label="A rat on the stage of a toy theater">
-    <Backdrop/>
+  <svg viewBox="0 0 {width} {height}" role="img" aria-label={describe(town)}>
+    if town is some(visited) { <TownCloth town={visited}/> } else { <NightSky/> }
+    <Boards/>
     if has_confetti { <Confetti/> }
     if props.has(:turn) {
       <Drum turned={effort_at(:turn, beat, now)}/>
@@ -48,6 +52,11 @@ pub view Scene(
     children()
     <Proscenium/>
   </svg>
+}
+
+fn describe(town: Town?) -> Text {
+  visited = town else return "A rat on the stage of a toy theater"
+  "A rat on the stage in {visited.title}, with a poster of its bill: {visited.bill.text()}"
 }
 
 fn effort_at(trick: Trick, beat: Beat, now: Milliseconds) -> F64 {

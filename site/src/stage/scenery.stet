@@ -3,16 +3,12 @@
 pub const width = 960.0
 pub const height = 500.0
 
-pub view Backdrop() {
+pub view NightSky() {
   <defs>
     <radialGradient id="sky" cx="50%" cy="100%" r="85%">
       <stop offset="0" stop-color="#3c8583"/>
       <stop offset="1" stop-color="#143b48"/>
     </radialGradient>
-    <linearGradient id="boards" x2="0" y2="1">
-      <stop offset="0" stop-color="#7c4a2b"/>
-      <stop offset="1" stop-color="#b87b45"/>
-    </linearGradient>
   </defs>
   <rect width={width} height="370" fill="url(#sky)"/>
   for ray in -5..=5 {
@@ -29,6 +25,15 @@ pub view Backdrop() {
   }
   <path d="M800 0V112" stroke="#e9d9a6" opacity=".35"/>
   <path d="M802 108a30 30 0 1 0 22 44a25 25 0 0 1-22-44z" fill="#f7e7b4"/>
+}
+
+pub view Boards() {
+  <defs>
+    <linearGradient id="boards" x2="0" y2="1">
+      <stop offset="0" stop-color="#7c4a2b"/>
+      <stop offset="1" stop-color="#b87b45"/>
+    </linearGradient>
+  </defs>
   <rect y="366" width={width} height="134" fill="url(#boards)"/>
   <rect y="360" width={width} height="8" fill="#4d2a1c"/>
   for board in -8..=8 {
