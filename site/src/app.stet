@@ -4,13 +4,20 @@ import widgets/dialog { ConfirmDialog }
 import widgets/shortcuts { Command }
 import ./game
 import ./rehearsal { Rehearsal }
+import ./rules/box_office
 import ./rules/practice { Practice }
+import ./rules/scrapbook { Scrapbook }
+import ./rules/tour { Tour }
 import ./rules/training { Training }
 import ./show_night { ShowNight }
 import ./sound
 
 // No handler, action or task can teach her anything but by a click.
 claim never uses Training.learn except [Practice.click]
+
+// Nor can one add to the takings or the scrapbook, except by a cue.
+claim never uses Tour.count_show except [box_office.cue]
+claim never uses Scrapbook.add except [box_office.cue]
 
 type Shortcut = click | treat | pause
 

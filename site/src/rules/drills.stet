@@ -8,13 +8,17 @@ pub type Drill = opening(Trick) | link(from: Trick, to: Trick) | show
 
 // It works back from the safe, as at home. She learns to offer each step before it's linked onward.
 pub fn plan(bill: Bill) -> List<Drill> {
-  var drills = List<Drill>()
-  for at in reverse 1..bill.steps.size {
-    drills.push(:opening(bill.steps[at - 1]))
-    drills.push(:link(bill.steps[at - 1], bill.steps[at]))
+  match bill.steps {
+    [first, last] => [:opening(first), :link(first, last), :show]
+    [first, middle, last] => [
+      :opening(middle),
+      :link(middle, last),
+      :opening(first),
+      :link(first, middle),
+      :show,
+    ]
+    else => panic("every bill has two steps or three")
   }
-
-  drills + [:show]
 }
 
 pub fn current(training: Training, bill: Bill) -> Drill {

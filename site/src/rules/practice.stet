@@ -77,6 +77,8 @@ pub type Practice {
   claim every method {
     @tour == old @tour and (@tour is none or @pocket <= old @pocket)
   }
+  // Only a treat adds to the count of them.
+  claim every method except [treat, start_next_day] { @treats_given() == old @treats_given() }
   // Her record ends with the act that she has set off on, timed just as the stage begins it.
   claim if @beat.activity is :act(act) {
     @deeds.last() is some(deed) and deed.act == act and deed.begins == @beat.begins()
@@ -146,7 +148,11 @@ pub fn Practice.progress(self) -> Progress {
   }
 }
 
-pub fn Practice.bill(self) -> Bill { @tour?.town.bill else home_routine }
+pub fn Practice.bill(self) -> Bill {
+  claim if @tour is some(tour) { result == tour.town.bill } else { result.steps == Trick.all }
+
+  @tour?.town.bill else home_routine
+}
 
 pub fn Practice.treats_given(self) -> Int {
   claim never panics
@@ -342,6 +348,9 @@ pub fn Practice.set_props(edit self, props: [Trick]) {
 pub fn Practice.start_next_day(edit self) {
   spec is_due = old @pocket == 0 and old @tour is none
   claim identical(@training, old @training) and @situation.props == old @situation.props
+
+  claim @treats_given() == old @treats_given()
+    or (old @day == 1_000_000 and @treats_given() < old @treats_given())
 
   // Tomorrow's treat can't pay for today's click.
   claim if is_due {

@@ -179,6 +179,17 @@ pub fn marks(acts: [Act], training: Training, bill: Bill) -> List<Mark> {
       marked[i].act == acts[i] and is_true(marked[i], acts[..i], training, bill)
     }
 
+    invariant every step in 0..score(acts[..at], bill) {
+      any j in 0..at {
+        is_step(acts[j], step, bill) and marked[j].verdict == :counts
+      }
+    }
+
+    invariant every i in 0..at {
+      marked[i].verdict != :encore
+        or any j in 0..i { acts[j] == acts[i] and marked[j].verdict == :counts }
+    }
+
     marked.push(Mark {
       act,
       verdict: verdict(act, score(acts[..at], bill), prompt, training, bill),

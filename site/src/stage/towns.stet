@@ -29,7 +29,9 @@ view Meadow() {
 
 view Shelves() {
   <rect width={width} height="370" fill="#54352a"/>
-  for plank in 0..12 { <path d="M{plank * 80 + 40} 0V370" stroke="#432a21" stroke-width="3"/> }
+  for plank in 0..12 {
+    <path d="M{plank * 80 + 40} 0V370" stroke="#432a21" stroke-width="3"/>
+  }
   for y in [170, 275] {
     for jar in 0..9 {
       tall = 44 + (jar * 7 + y) % 3 * 9
