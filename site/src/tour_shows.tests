@@ -203,6 +203,35 @@ test "the tour goes on in the tab when nothing can be saved" {
   expect tab.is_visible("Travel to Pantry Cross") and not tab.is_visible("Open the show")
 }
 
+test "a whole tour can be played by keyboard, and its entry agrees with each show's coins" {
+  set_time_limit(120s)
+  tab = open_saved(Saved { progress: Progress { training: rats.star_training() } })
+  tab.press_in("Go on tour", "enter")
+  var coins = List<Int>()
+  for road in ["to Pantry Cross", "to Upper Attic", "to Wainscot Royal", "home"] {
+    for _ in 0..3 {
+      expect not tab.is_visible("Travel {road}") and tab.count(css("#scrapbook td")) == 0
+      tab.press_in(css(".open-show"), "enter")
+      tab.press("enter")
+      wait_for_review(tab)
+      coins.push(worth_of_listed_moves(tab, if coins.size < 6 { 2 } else { 3 }))
+      expect text_of(tab, "#total") == "{coins.sum()} of 60"
+      tab.press_in("Back to rehearsal", "enter")
+    }
+
+    tab.press_in("Travel {road}", "enter")
+  }
+
+  towns = coins.chunks(3).map(town => "{town.sum()}").join("|")
+  expect text_of(tab, "#day, #pocket, #scrapbook td")
+    == "Day 6 with Fig|20|1. Fig|{towns}|{coins.sum()}"
+}
+
+test "pressing things at random on tour breaks nothing" {
+  set_time_limit(120s)
+  open_saved(save_in(:wainscot_royal)).run_random_steps(60)
+}
+
 type Step = cue | open | leave | reload | treat | travel | watch
 
 test "whatever two tabs do, each cue adds one result, and none ever changes" {

@@ -1,4 +1,4 @@
-// Where she is on tour, what each show has paid, and the way on.
+// Where she is on tour, what each show has paid, and the way home.
 import fields
 import extra/data_table
 import ../game
