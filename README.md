@@ -18,11 +18,13 @@ the speed. A coach leads you through it in several minutes, and you're free to i
 2. Set out one prop, and click each try that's closer than her usual one.
 3. Start with the tug and work backward, linking each new trick to the ending that she knows.
 4. Open the show, give one cue, and watch. Any twirls that your clicks happened to credit come too.
+5. Take her on tour, where each town asks for its own act and every show counts.
 
 ## The rules, and what's proved
 
 A *skill* is how close her usual try at a trick comes. A *habit* is how much she favors a move at one
-place in the routine.
+place in the routine. The *bill* is the act that she's asked for: turn, reach and tug at home, and
+each town's own on tour. What's proved here holds for every bill.
 
 **A click credits only actions that came before it, with the latest getting the most.**
 - Proved of her memory: it has each action from the moment that she begins it on stage, until eight
@@ -62,26 +64,50 @@ place in the routine.
 
 **The score counts only steps completed in order.**
 - Proved: the house sees nothing before the cue, and then each act once, as it comes to its height on
-  stage. The score is always that of the acts seen so far: at least 1 exactly when they have a whole
-  turn, at least 2 when a whole reach follows that, and 3 when a whole tug follows that. An act is
-  marked "counts" exactly when it raises the score. Her acts stop when the safe opens, or after 12.
+  stage. The score is always that of the acts seen so far: at least 1 exactly when they have the
+  bill's first step whole, at least 2 when its second follows that, and 3 when a third follows that.
+  An act is marked "counts" exactly when it raises the score. Her acts stop when the safe opens, or
+  after 12.
 - Proved: as each act ends, she goes on to the next one or the show is over.
 - Proved: every act gets its true mark. A whole trick is "done already" exactly when that step has
-  scored earlier in the show, and "out of order" when a step before it has yet to score. A try that
-  falls short is "unfinished". A quirk is a "superstition" exactly when its habit is 15 or more at
-  her place in the routine, which is the cue or her latest whole trick, and otherwise "distracted".
+  scored earlier in the show, "out of order" when a step before it has yet to score, and "not on the
+  bill" when the bill lacks it. A try that falls short is "unfinished". A quirk is a "superstition"
+  exactly when its habit is 15 or more at her place in the routine, which is the cue or her latest
+  whole trick, and otherwise "distracted".
 - Only tested: the words that the page prints for those marks, and the review.
 
 **Closer attempts shape a trick, and a chain grows from its end.**
 - Proved, of a whole click: a skill moves toward her latest credited try at that trick, and never
-  past it. A link to a trick is blocked, and can't grow, unless before the click she had mastered
-  that trick and knew the way from it to the safe.
+  past it. A link to a trick is blocked, and can't grow, unless it's on the bill and, before the
+  click, she had mastered that trick and knew the bill's way from it to the safe.
+- Proved: at home the bill is turn, reach and tug, and the rule for links is the one that there was
+  before the tour.
+
+**Each show on tour counts exactly once, and pays for the moves that she makes in it.**
+- Proved: a cue is taken exactly when the show is waiting, is for this town's bill, and the town has
+  had fewer than three. It adds that show's coins to the takings, and changes none of the earlier
+  ones. A cue that's refused changes nothing.
+- Proved: nothing after the cue changes what the show is worth, and once it's over, that's the worth
+  of the moves that the house saw. It's 5, 3, 1 or 0 just as "The tour" below says.
+- Proved: nothing in a rehearsal changes the tour or refills a town's pocket. She can set out exactly
+  when she's at home with every trick mastered and both links firm, and go on exactly when the town
+  has had three shows. Arriving starts a new day with 12 treats, or 20 at home, and teaches her
+  nothing. Only a treat adds to the count of treats, and before the last day, none is lost from it.
+- Proved: the twelfth cue, and no other, offers the tour to the scrapbook, with the rat and each
+  town's coins. It goes in once, after every tour that did as well, and only the best five are kept.
+- Proved: on tour the coach never asks for a click, and calls the bill firm exactly when it is.
+- Only tested: all that has to do with reloads and tabs, which is that the cue is saved at once and
+  never saved over, and that its own tab hides the coins. So are the four bills, "New rat" keeping
+  the scrapbook, and the clicker and caption staying dark.
+- Only tested: that the coach's advice makes each bill firm on 12 treats. It's tried on rats fresh
+  from the lessons at home, and on rats with random habits and a click worth 60 or more.
 
 **Where the proofs stop.** They cover site/src/rules, for calls that return, and suppose that the
 game's clock doesn't overflow. Guards, such as those on the ranges of numbers, are checked at run
 time. "On stage" means the beat that the page is given to draw. It's only tested that the page draws
 that beat, shows the rules' figures, and hands them her training, the time and your presses. The
-compiler checks that the page can call `Training.learn` only by way of a click.
+compiler checks that the page can call `Training.learn` only by way of a click, and can add to the
+takings or the scrapbook only by way of a cue.
 
 The coach, the drawing, saving, the controls and the pace of time are only tested. Simulated trainers
 play whole games, which show that following the coach makes a star, and that careless or late clicks
@@ -143,14 +169,31 @@ Once she has mastered all three tricks and both links are firm, the rehearsal of
 - When another tab saves, an open "New rat" question is withdrawn. If it has changed her training,
   an open show starts over and waits for its cue, unless it has been cued on tour.
 
+On tour:
+
+- A show that has been cued plays on, with the rat and the review that it began with, whatever
+  another tab does, even "New rat". Any other open show closes if another tab cues, travels or ends
+  the tour, so that nobody cues a different show from the one that they opened.
+- Any save by another tab withdraws an open "Go home" question. After the twelfth cue there's only
+  "Travel home", which doesn't ask.
+- A show has no "Encore", so that a double click can't cue the next one.
+- The caption only names her move, and says "Clicked" afterward. It has no praise or glow.
+- The coach has no lesson for the click alone, since treats for right moves build it up too.
+- A trick that the bill lacks can still become her habit on the cue, which isn't a link. A try at it
+  that falls short is "unfinished".
+- The props stay as they were when she travels. She comes home with the habits that the tour gave
+  her, and needs both links firm to set out again.
+
 ## Saving
 
 Her progress is saved in the browser and shared by its tabs. These rules are only tested, except
 where it says otherwise.
 
 - The page never drops a saved rat without saying so, and it can read whatever it saves itself.
-- No save breaks the page. One with a figure out of range, such as a day above 1,000,000, counts as
-  unreadable.
+- No save breaks the page. One with a figure out of range, such as a day above 1,000,000 or a fourth
+  show in a town, counts as unreadable. The scrapbook is part of the save, and is lost with it.
+- A tab reads the save again before it writes. If it had missed another tab's save, it catches up,
+  and that one press is dropped.
 - Proved: a new day adds one to the count, but keeps the number at day 1,000,000, and still fills the
   pocket and starts her from the cue.
 - The review's count of treats goes by the day's number, so it leaves out the days that repeat.
@@ -161,15 +204,20 @@ where it says otherwise.
   and covers nothing, so training goes on. A reload brings it back if nothing has been saved over the
   unreadable text. A first visit, a good save and "New rat" get none.
 
-There's one limit, which no test tries: a browser that's killed may lose its last minute of saves,
-and the page can't tell.
+If the browser refuses to save, the page says so and play goes on, on tour too. A reload then goes
+back to the last save, and so undoes any show since.
+
+There are two limits, which no test tries. A browser that's killed may lose its last minute of saves,
+and the page can't tell. And a browser has no lock on its storage, so of two tabs that save within a
+few milliseconds of each other, one may be lost.
 
 ## The code
 
 In site/src, rules/ has the rules, with no vars or views. game.stet has the state, stage/ draws the
 theater, and panels/ has the controls. rehearsal.stet and show_night.stet are the two screens.
 
-It uses Stet's look, icons, dialog and shortcuts. It leaves out toasts, since feedback on each click
-belongs in one fixed place beside the clicker, and the notice of a lost save mustn't float over the
-stage or the clicker. It leaves out tabs, since leaving a show ends it. The credits and the show's
-moves are short lists whose order is their meaning, so they aren't data tables.
+It uses Stet's look, icons, dialog and shortcuts, and its data table for the takings and the
+scrapbook, with sorting turned off since their order is fixed. It leaves out toasts, since feedback
+on each click belongs in one fixed place beside the clicker, and the notice of a lost save mustn't
+float over the stage or the clicker. It leaves out tabs, since leaving a show ends it. The credits
+and the show's moves are short lists whose order is their meaning, so they aren't data tables.

@@ -20,6 +20,10 @@ pub fn Bill.text(self) -> Text { @steps.map(step => step.name).join(", ") }
 // The prompt that should lead to one of the bill's steps.
 pub fn Bill.prompt_for(self, step: Trick) -> Prompt {
   require @steps.has(step)
+  claim (result == :cue) == (step == @steps[0])
+  claim every at in 1..@steps.size {
+    if @steps[at] == step { (result == :after_turn) == (@steps[at - 1] == :turn) }
+  }
 
   match @steps.find(step) {
     some(at) if at > 0 => Prompt.cue.after(:attempt(@steps[at - 1], 100))

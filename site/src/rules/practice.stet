@@ -136,6 +136,7 @@ pub fn Practice.new(progress: Progress, seed: Int) -> Practice {
 // A click that's still owed its treat is counted as unpaid, so that leaving doesn't excuse it.
 pub fn Practice.progress(self) -> Progress {
   claim identical(result.training, @training) and result.click_value == @clicker.value_if_unpaid()
+  claim result.tour == @tour and result.pocket == @pocket
 
   Progress {
     training: @training,
