@@ -211,6 +211,31 @@ There are two limits, which no test tries. A browser that's killed may lose its 
 and the page can't tell. And a browser has no lock on its storage, so of two tabs that save within a
 few milliseconds of each other, one may be lost.
 
+## Her file
+
+The rehearsal has **Save to a file** and **Load a rat**, below the stage and the clicker. A show has
+neither.
+
+- **A file holds** her name, her three skills, all her habits, the click's value, the day, the treats
+  in her pocket, the props that are out and the count of treats that she has been given. It's JSON,
+  with a name such as `pearl-day-2.json`. It holds no scrapbook and no tour.
+- **Saving** asks nothing and changes nothing in the game.
+- **Loading** asks first, naming the rat who'll be replaced and the file's rat and day. Another tab's
+  save withdraws the question. After a yes she starts from the cue with nothing fresh in her mind.
+  She's the saved rat in every tab, the scrapbook stays, and this tab's notice of a lost save goes.
+  A file can be loaded any number of times.
+- **Any other file,** or one that's cut short or has a figure out of range, gets "That isn't a rat
+  that I can load." as an alert, and no question. Cancelling the choice of a file says nothing.
+
+Decided here, since the request for files didn't say:
+
+- **A loaded rat is always at home.** If a file brought a tour back, loading it could undo a show,
+  play one again, or put one tour in the scrapbook twice, and each show has to count exactly once. So
+  a rat who was saved on tour loads at home, with the same day, pocket and count of treats. Loading
+  ends any tour in this browser and records nothing, as "New rat" does. The question says so.
+- A click that's still owed its treat is unpaid in the file, as it is after a reload. In the game it
+  can still be paid.
+
 ## The code
 
 In site/src, rules/ has the rules, with no vars or views. game.stet has the state, stage/ draws the
