@@ -294,3 +294,9 @@ test "a tab that has missed the loss of its save says so at the next press" {
   tab.press("t")
   expect figures(tab) == fresh_start and has_notice(tab)
 }
+
+test "a day at home can be 8 treats short, but only with a pocket that a town could have left" {
+  (pocket, unused, is_good) = each((12, 28, true), (12, 29, false), (13, 20, true), (13, 21, false))
+  tab = open_save(json.fill(`{"progress":{"day":2,"pocket":?,"treats_unused":?}}`, pocket, unused))
+  expect has_notice(tab) == not is_good
+}

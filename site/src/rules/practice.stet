@@ -22,8 +22,15 @@ pub fn full_pocket(tour: Tour?) -> Treats {
   if tour is none { pocket_size } else { tour_pocket_size }
 }
 
+// Every treat of the earlier days may have gone unused. A day at home may also have begun in a
+// town, whose pocket is smaller.
+pub fn most_unused(day: Day, pocket: Treats, tour: Tour?) -> Int {
+  may_be_from_town = tour is none and pocket <= tour_pocket_size
+  (day - 1) * pocket_size + if may_be_from_town { pocket_size - tour_pocket_size } else { 0 }
+}
+
 // What lasts from one session to the next. `treats_unused` is how far the days before this one fell
-// short of 20 treats each.
+// short of 20 treats each, along with today's shortfall if she left a town by way of a file.
 pub data Progress {
   training: Training = Training(),
   click_value: Percent = 0,
@@ -32,7 +39,7 @@ pub data Progress {
   props: List<Trick> = [:turn, :reach, :tug],
   tour: Tour? = none,
   treats_unused: Size = 0,
-} where pocket <= full_pocket(tour) and treats_unused <= (day - 1) * pocket_size
+} where pocket <= full_pocket(tour) and treats_unused <= most_unused(day, pocket, tour)
 
 Progress is Json
 
@@ -49,6 +56,16 @@ pub fn Progress.next_day(self) -> Day {
   claim result == if @day == 1_000_000 { @day } else { @day + 1 }
 
   min(@day + 1, last_day)
+}
+
+// What `treats_unused` is on the next day. A last day that comes round again is left out of the
+// count of treats, which may leave none.
+pub fn Progress.next_treats_unused(self) -> Size {
+  if @day == last_day {
+    min(@treats_unused, (@day - 1) * pocket_size)
+  } else {
+    @day * pocket_size - @treats_given()
+  }
 }
 
 pub data Click { time: Milliseconds, value: Percent, credits: List<Credit> }
@@ -72,7 +89,7 @@ pub type Practice {
   pub readonly has_treat_waiting: Bool = false,
   rng: Rng,
 }
-  claim @pocket <= full_pocket(@tour) and @treats_unused <= (@day - 1) * pocket_size
+  claim @pocket <= full_pocket(@tour) and @treats_unused <= most_unused(@day, @pocket, @tour)
   // Nothing in a rehearsal changes the tour, or puts a treat back in the pocket during one.
   claim every method {
     @tour == old @tour and (@tour is none or @pocket <= old @pocket)
@@ -369,7 +386,9 @@ pub fn Practice.start_next_day(edit self) {
   }
 
   if @pocket > 0 or @tour is not none { return }
-  @day = @next_day()
+  today = @progress()
+  @day = today.next_day()
+  @treats_unused = today.next_treats_unused()
   @pocket = pocket_size
   @clicker = Clicker(value: @clicker.value_if_unpaid())
   @start_from_cue()

@@ -155,11 +155,12 @@ test "any progress that can be saved plays through a day and a show" (
   practice.start_next_day()
   expect practice.pocket == if progress.tour is none { 20 } else { 0 }
   if progress.day < 1_000_000 {
-    expect practice.treats_given() >= if progress.tour is none { 20 } else { 12 }
+    began_at_home = progress.tour is none and progress.treats_unused <= (progress.day - 1) * 20
+    expect practice.treats_given() >= if began_at_home { 20 } else { 12 }
     expect practice.treats_given() == progress.treats_given() + progress.pocket
   } else {
     expect practice.treats_given()
-      == 19_999_980 - progress.treats_unused + if progress.tour is none { 0 } else { 12 }
+      == max(19_999_980 - progress.treats_unused, 0) + if progress.tour is none { 0 } else { 12 }
   }
 
   expect json.try_decode<Progress>(json.encode(practice.progress())) == practice.progress()

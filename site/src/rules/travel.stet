@@ -1,7 +1,7 @@
 // Setting out, going from town to town, and coming home.
 import ./bill { home_routine }
 import ./moves { Trick }
-import ./practice { Progress, pocket_size }
+import ./practice { Progress }
 import ./tour { Tour }
 
 pub fn can_set_out(progress: Progress) -> Bool {
@@ -55,14 +55,6 @@ spec fn has_arrived(after: Progress, before: Progress, tour: Tour?) -> Bool {
 }
 
 fn arrive(progress: Progress, tour: Tour?) -> Progress {
-  day = progress.next_day()
-
-  // A last day that comes round again is left out of the count, as it is at home.
-  treats_unused = if day == progress.day {
-    progress.treats_unused
-  } else {
-    progress.day * pocket_size - progress.treats_given()
-  }
-
+  (day, treats_unused) = (progress.next_day(), progress.next_treats_unused())
   Progress { ..progress, tour, day, pocket: practice.full_pocket(tour), treats_unused }
 }

@@ -74,3 +74,27 @@ test "each town's takings are its own three shows" {
   expect Town.all.map(town => tour.takings_in(town)) == [[5, 3, 1], [0, 5, 5], [3], []]
   expect tour.total() == 22 and tour.next_show() == 2
 }
+
+test "a day at home that began with a town's 12 treats keeps its count, however low" {
+  // She has had 3 treats in all, and they were all today's.
+  progress = Progress { training: star_training(), day: 2, pocket: 9, treats_unused: 28 }
+  expect progress.treats_given() == 3 and set_out(progress).treats_given() == 3
+  var practice = Practice(progress, 1)
+  for _ in 0..9 { practice.treat() }
+  practice.start_next_day()
+  expect (practice.day, practice.pocket, practice.treats_given()) == (3, 20, 12)
+}
+
+test "a last day that comes round again never takes the count below 0" {
+  progress = Progress {
+    training: star_training(),
+    day: 1_000_000,
+    pocket: 0,
+    treats_unused: 19_999_988,
+  }
+
+  expect progress.treats_given() == 12 and set_out(progress).treats_given() == 0
+  var practice = Practice(progress, 1)
+  practice.start_next_day()
+  expect (practice.pocket, practice.treats_given()) == (20, 0)
+}
