@@ -5,7 +5,7 @@ import ./coach { Lesson, lesson }
 import ./credit { Credit, Deed }
 import ./moves { Act, Move, Prompt, Trick }
 import ./pay { Coins }
-import ./practice { Practice }
+import ./practice { Practice, Progress }
 import ./tour { Tour, Town }
 import ./training { Training }
 import ./units { Percent }
@@ -77,3 +77,17 @@ pub fn train_until(
     }
   }
 }
+
+// Pearl at home on day 2, with the drum covered and a superstition.
+pub fn pearl_on_day_two() -> Progress {
+  habits = `[[0,0,0,0,15,0,0],[0,0,0,0,0,0,0],[0,0,78,0,0,0,0]]`
+  training = json.try_decode<Training>("\{\"skills\":[64,100,100],\"habits\":{habits}}")
+    else panic("every figure is in range")
+  Progress { training, click_value: 100, pocket: 9, day: 2, props: [:reach, :tug] }
+}
+
+// Her file, as the first build to have files wrote it.
+pub const pearls_file = `{"game":"The Rat's Grand Finale","rat":"pearl","day":2,`
+  + `"training":{"skills":[64,100,100],`
+  + `"habits":[[0,0,0,0,15,0,0],[0,0,0,0,0,0,0],[0,0,78,0,0,0,0]]},`
+  + `"click_value":100,"pocket":9,"props":["reach","tug"],"treats_given":31}`
