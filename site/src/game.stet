@@ -8,6 +8,7 @@ import ./rules/coach
 import ./rules/moves { Trick }
 import ./rules/performance { Performance }
 import ./rules/practice { Practice, Progress }
+import ./rules/rat_file
 import ./rules/scrapbook { Scrapbook }
 import ./rules/travel
 import ./rules/units { Milliseconds }
@@ -187,6 +188,11 @@ pub action start_new_rat() {
     resume(Saved { rat: next, scrapbook: @scrapbook })
     save()
   }
+}
+
+pub fn save_to_file() {
+  text = rat_file.write(@rat, @session.progress())
+  Files.download(Files.from_bytes(rat_file.name(@rat, @session.day), "application/json", text))
 }
 
 pub fn toggle_pause() {

@@ -2,6 +2,7 @@
 import ./game
 import ./panels/best_tours { BestTours }
 import ./panels/hands { Hands }
+import ./panels/her_file { HerFile }
 import ./panels/last_click { LastClick }
 import ./panels/lessons { Lessons, Stagehand }
 import ./panels/routine { Routine }
@@ -28,6 +29,7 @@ pub view Rehearsal() {
     </aside>
     <div class="center">
       <Routine/>
+      <HerFile/>
       <BestTours/>
     </div>
   </div>
