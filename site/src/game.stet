@@ -8,7 +8,7 @@ import ./rules/coach
 import ./rules/moves { Trick }
 import ./rules/performance { Performance }
 import ./rules/practice { Practice, Progress }
-import ./rules/rat_file
+import ./rules/rat_file { RatFile }
 import ./rules/scrapbook { Scrapbook }
 import ./rules/travel
 import ./rules/units { Milliseconds }
@@ -54,7 +54,7 @@ pub live revealed_tour = if @performance?.phase == :over and @after_show is some
 pub var is_paused = false
 pub var is_slow = false
 
-// It stays on, whatever is saved later, until the trainer dismisses the notice.
+// It stays on, whatever is saved later, until the trainer dismisses the notice or loads a rat.
 pub var has_lost_save = false
 
 pub live can_train = not @is_paused and not @is_show_night
@@ -106,6 +106,7 @@ fn switch_to(contents: Saved) {
   // An open question was about the rat as she was, and a yes would erase the other tab's work.
   start_new_rat.stop()
   go_home.stop()
+  offer_to_load.stop()
 }
 
 // A tab can be slow to hear of another's save, and saving over that could undo a show. So each
@@ -193,6 +194,34 @@ pub action start_new_rat() {
 pub fn save_to_file() {
   text = rat_file.write(@rat, @session.progress())
   Files.download(Files.from_bytes(rat_file.name(@rat, @session.day), "application/json", text))
+}
+
+pub action offer_to_load(file: RatFile) {
+  skip if running
+
+  // The trainer may have gone on to something else while the file was being read.
+  if @is_show_night or start_new_rat.running or go_home.running { return }
+  detail = "{@rat.title} will retire with all that she has learned. "
+    + "You’ll carry on at home with {file.rat.title} from the file, as she was on day {file.day}."
+    + if @tour is none { "" } else { " The tour will end, but the scrapbook stays." }
+  if await dialog.confirm(
+    "Replace {@rat.title} with {file.rat.title}?",
+    detail: detail,
+    accept: "Load {file.rat.title}",
+    is_destructive: true,
+  ) {
+    load(file)
+  }
+}
+
+fn load(file: RatFile) {
+  if catch_up() { return }
+  resume(Saved { rat: file.rat, progress: file.progress(), scrapbook: @scrapbook })
+  @has_lost_save = false
+  @saved.set(to_save())
+
+  // On a phone, the button is far below the stage.
+  Window.focus("stage")
 }
 
 pub fn toggle_pause() {

@@ -1,8 +1,11 @@
 // Saving her to a file, and loading her from one.
-import test_tabs { BrowserTab, becomes_true, css, wait }
+import test_tabs { BrowserTab, becomes_true, css, open_tab, role, wait }
 import ../game { Saved }
-import ../helpers { open_game, open_saved, text_of }
+import ../helpers {
+  cue_show, open_game, open_save, open_saved, read_save, text_of, wait_for_review,
+}
 import ../rules/helpers as rats { pearl_on_day_two, pearls_file }
+import ../rules/scrapbook { Entry, Scrapbook }
 
 with test_tabs
 
@@ -46,8 +49,147 @@ test "the file has her as she is now, even if the browser has refused to save he
 }
 
 test "files aren't offered during a show" {
-  tab = open_game()
-  expect tab.is_visible("Save to a file")
+  (tab, control) = (open_game(), each("Save to a file", "Load a rat"))
+  expect tab.is_visible(control)
   tab.click("Open the show anyway")
-  expect not tab.is_visible("Save to a file")
+  expect not tab.is_visible(control)
+}
+
+const pearl = "Day 2 with Pearl|100|9"
+
+fn figures(tab: BrowserTab) -> Text { text_of(tab, "#day, #click-value, #pocket") }
+
+fn choose_file(tab: BrowserTab, contents: [u8], name: Str = "rat.json") {
+  tab.add_file(name, "application/json", contents)
+  tab.type(css("#her-file input"), name)
+}
+
+fn load_file(tab: BrowserTab, contents: Str) {
+  choose_file(tab, contents)
+  tab.click(css("dialog .danger"))
+}
+
+fn is_asking(tab: BrowserTab) -> Bool { tab.count(css("dialog .danger")) == 1 }
+
+// They're found by the role that has a screen reader speak them.
+fn alerts(tab: BrowserTab) -> List<Text> { tab.texts(role(:alert)).filter(text => text != "") }
+
+test "her file brings all of her to a browser that has never had the game" {
+  file = save_file(open_pearl())
+  tab = open_tab("/", browser: "phone")
+  tab.set_frame_rate(5)
+  tab.store(:local, "grand-finale-muted", "true")
+  expect becomes_true(1m, () => tab.count(css(".caption")) == 1)
+  choose_file(tab, file)
+  expect text_of(tab, "dialog h2, dialog p")
+    == "Replace Fig with Pearl?|"
+      + "Fig will retire with all that she has learned. "
+      + "You’ll carry on at home with Pearl from the file, as she was on day 2."
+  expect figures(tab) == "Day 1 with Fig|0|20" and tab.stored(:local, "grand-finale") is none
+
+  tab.press_in("Load Pearl", "enter")
+  expect figures(tab) == pearl and tab.is_focused(css("#stage"))
+  expect read_save(tab) == Saved { rat: :pearl, progress: pearl_on_day_two() }
+  expect text_of(tab, ".skill, .linked h2") == "64%|100%|3. Tug|100%"
+  expect text_of(tab, ".step-turn .superstition") == "Superstition: sniffs first"
+  expect ["drum", "bell", "safe"].map(prop => tab.is_checked(prop)) == [false, true, true]
+
+  tab.press("c")
+  expect tab.is_visible("Nothing. No action was fresh in her mind.")
+  cue_show(tab)
+  wait_for_review(tab)
+  expect text_of(tab, "#cost") == "Trained in 2 days, on 31 treats."
+}
+
+test "the same file can be chosen again, and only a yes loads it" {
+  (tab, other) = (open_game(), open_game())
+  load_file(tab, pearls_file)
+  for _ in 0..3 { tab.press("t") }
+  tab.click("drum")
+  choose_file(tab, pearls_file)
+  if each(true, false) { tab.click("Cancel") } else { tab.press("escape") }
+  expect figures(tab) == "Day 2 with Pearl|100|6" and tab.is_checked("drum") and not is_asking(tab)
+  load_file(tab, pearls_file)
+  for _ in 0..2 {
+    for it in [tab, other] { expect figures(it) == pearl and not it.is_checked("drum") }
+    tab.reload()
+  }
+}
+
+fn book_of(totals: [Int]) -> Scrapbook {
+  var book = Scrapbook()
+  for total in totals {
+    book.add(Entry { rat: :fig, towns: [15, 15, (total - 30) / 2, (total - 29) / 2] })
+  }
+
+  book
+}
+
+test "the scrapbook stays with its browser" {
+  file = save_file(open_saved(Saved {
+    rat: :pearl,
+    progress: pearl_on_day_two(),
+    scrapbook: book_of([50]),
+  }))
+
+  tab = open_saved(Saved { rat: :biscuit, scrapbook: book_of([44, 31]) })
+  load_file(tab, file)
+  for _ in 0..2 {
+    expect figures(tab) == pearl and text_of(tab, "#scrapbook td:last-child") == "44|31"
+    tab.reload()
+  }
+}
+
+test "each bad file gets an alert and no question, and leaves her as she was" {
+  tab = open_saved(Saved { rat: :biscuit })
+  tab.press("t")
+  stored = tab.stored(:local, "grand-finale")
+  bad_files: List<List<u8>> = [
+    [],
+    List.filled(5_000_000, u8(0xff)),
+    List.filled(5_000, u8(0xff)),
+    `{}`.bytes,
+    pearls_file[..pearls_file.size / 2].bytes,
+    pearls_file.replace("64", "101").bytes,
+    pearls_file.replace(":31", ":9223372036854775807").bytes,
+    "[".repeat(900_000).bytes,
+  ]
+  for file in bad_files {
+    tab.reload()
+    expect alerts(tab).is_empty() and figures(tab) == "Day 1 with Biscuit|0|19"
+    choose_file(tab, file)
+    expect alerts(tab) == ["That isn't a rat that I can load."] and not is_asking(tab)
+    expect figures(tab) == "Day 1 with Biscuit|0|19"
+      and tab.stored(:local, "grand-finale") == stored
+  }
+
+  choose_file(tab, `{}`)
+  expect alerts(tab).size == 1
+  load_file(tab, pearls_file)
+  expect figures(tab) == pearl and alerts(tab).is_empty()
+}
+
+test "another tab's save withdraws the question" {
+  (tab, other) = (open_game(), open_game())
+  choose_file(tab, pearls_file)
+  expect is_asking(tab)
+  other.click("Treat")
+  expect not is_asking(tab)
+  for it in [tab, other] { expect figures(it) == "Day 1 with Fig|0|19" }
+}
+
+test "loading takes away this tab's notice of a lost save" {
+  tab = open_save("not json")
+  other = open_game()
+  choose_file(tab, pearls_file)
+  tab.click("Cancel")
+  expect tab.count(css(".lost-save")) == 1
+  load_file(tab, pearls_file)
+  for _ in 0..2 {
+    expect figures(tab) == pearl and alerts(tab).is_empty()
+    tab.reload()
+  }
+
+  expect figures(other) == pearl and other.count(css(".lost-save")) == 1
+  expect tab.stored(:local, "grand-finale.unread") == "not json"
 }
