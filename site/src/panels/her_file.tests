@@ -1,11 +1,16 @@
 // Saving her to a file, and loading her from one.
+import json
 import test_tabs { BrowserTab, becomes_true, css, open_tab, role, wait }
 import ../game { Saved }
 import ../helpers {
-  cue_show, open_game, open_save, open_saved, read_save, text_of, wait_for_review,
+  cue_show, make_change, open_game, open_save, open_saved, read_save, save_in, text_of,
+  wait_for_review,
 }
 import ../rules/helpers as rats { pearl_on_day_two, pearls_file }
+import ../rules/moves { Prompt, all_moves }
+import ../rules/practice { Progress }
 import ../rules/scrapbook { Entry, Scrapbook }
+import ../rules/units { Percent }
 
 with test_tabs
 
@@ -192,4 +197,104 @@ test "loading takes away this tab's notice of a lost save" {
 
   expect figures(other) == pearl and other.count(css(".lost-save")) == 1
   expect tab.stored(:local, "grand-finale.unread") == "not json"
+}
+
+test "a tab that has missed a save catches up with it, and doesn't load over it" {
+  tab = open_game()
+  choose_file(tab, pearls_file)
+  newer = Saved { rat: :biscuit, scrapbook: book_of([44]) }
+  tab.store(:local, "grand-finale", json.encode(newer), is_heard: false)
+  tab.click("Load Pearl")
+  expect read_save(tab) == newer and figures(tab) == "Day 1 with Biscuit|0|20"
+  load_file(tab, pearls_file)
+  expect figures(tab) == pearl and read_save(tab).scrapbook == newer.scrapbook
+}
+
+test "of two tabs that are asking, only the first yes counts" {
+  (first, second) = (open_game(), open_game())
+  choose_file(first, pearls_file)
+  choose_file(second, pearls_file.replace("pearl", "pepper"))
+  second.click("Load Pepper")
+  expect not is_asking(first) and figures(first) == "Day 2 with Pepper|100|9"
+}
+
+test "she loads even if the browser refuses to save her" {
+  tab = open_save(each(`{"rat":"biscuit"}`, "not json"))
+  tab.set_storage_full(true)
+  load_file(tab, pearls_file)
+  tab.press("t")
+  expect figures(tab) == "Day 2 with Pearl|100|8" and tab.count(css(".lost-save")) == 0
+}
+
+test "a rat who's saved on tour loads at home, and ends the tour that was under way" {
+  tab = open_saved(save_in(:pantry_cross, takings: [5, 3, 1, 5]))
+  for _ in 0..2 { tab.press("t") }
+  file = save_file(tab)
+  expect text_of(tab, "#town, #total") == "Pantry Cross|14 of 60"
+  choose_file(tab, file)
+  expect text_of(tab, "dialog p").ends_with("day 5. The tour will end, but the scrapbook stays.")
+  tab.click("Load Pearl")
+  tab.reload()
+  expect figures(tab) == "Day 5 with Pearl|100|10" and tab.count(css("#town, #scrapbook td")) == 0
+  expect read_save(tab).progress.training == rats.star_training() and tab.is_visible("Go on tour")
+  cue_show(tab)
+  wait_for_review(tab)
+  expect text_of(tab, "#cost, #pay") == "Trained in 5 days, on 82 treats."
+}
+
+test "no file lets a show on tour be played again, or a tour go into the scrapbook twice" {
+  tab = open_saved(save_in(:wainscot_royal, takings: [3; 11]))
+  file = save_file(tab)
+  cue_show(tab)
+  book = read_save(tab).scrapbook
+  expect book.entries.size == 1
+
+  // The twelfth show plays on, and is paid, while another tab loads her.
+  other = open_game()
+  load_file(other, file)
+  wait_for_review(tab)
+  expect tab.is_visible("Pearl takes {(book.entries[0].total() - 33).with_noun("coin", "coins")}.")
+  tab.click("Back to rehearsal")
+  cue_show(tab)
+  expect read_save(tab).scrapbook == book and read_save(tab).progress.tour is none
+}
+
+test "the rats with the least and the greatest figures load, and can be read after a reload" {
+  training =
+    rats.master_with(Prompt.all.flat_map(prompt => all_moves.map(it => (prompt, it, Percent(100)))))
+  progress =
+    each(Progress { props: [] }, Progress { training, click_value: 100, pocket: 0, day: 1_000_000 })
+  tab = open_saved(Saved { rat: :pepper, progress })
+  file = save_file(tab)
+  make_change(tab, :rat)
+  load_file(tab, file)
+  tab.reload()
+  expect read_save(tab) == Saved { rat: :pepper, progress }
+  expect figures(tab) == "Day {progress.day} with Pepper|{progress.click_value}|{progress.pocket}"
+}
+
+test "on a phone, the controls and the alert are below the clicker, and loading shows the stage" {
+  set_time_limit(120s)
+  tab = open_game()
+  tab.resize(360, 640)
+  choose_file(tab, `{}`)
+  (panel, clicker) = (tab.bounding_box(css("#her-file")), tab.bounding_box(css(".clicker")))
+  expect panel.y > clicker.y + clicker.height and not tab.overflows_horizontally(css("html"))
+  expect alerts(tab).size == 1
+
+  tab.click("Save to a file")
+  expect tab.bounding_box(css(".stage")).y < 0.0
+  load_file(tab, pearls_file)
+  wait(1s)
+  in_sight = tab.bounding_box(css(".clicker"))
+  expect tab.bounding_box(css(".stage")).y >= 0.0 and in_sight.y + in_sight.height <= 640.0
+}
+
+test "the keyboard reaches the file chooser, and leaving that without a file says nothing" {
+  tab = open_pearl()
+  tab.focus("Save to a file")
+  tab.press("tab")
+  expect tab.is_focused("Load a rat")
+  tab.press(each("enter", "space"))
+  expect alerts(tab).is_empty() and not is_asking(tab) and figures(tab) == pearl
 }
