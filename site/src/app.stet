@@ -6,6 +6,7 @@ import ./game
 import ./rehearsal { Rehearsal }
 import ./rules/box_office
 import ./rules/practice { Practice }
+import ./rules/rat_file { RatFile }
 import ./rules/scrapbook { Scrapbook }
 import ./rules/tour { Tour }
 import ./rules/training { Training }
@@ -18,6 +19,14 @@ claim never uses Training.learn except [Practice.click]
 // Nor can one add to the takings or the scrapbook, except by a cue.
 claim never uses Tour.count_show except [box_office.cue]
 claim never uses Scrapbook.add except [box_office.cue]
+
+// A file replaces her only if it was read as a good one, and only after a yes.
+claim before game.load(file) {
+  any rat_file.read(_) returned found { found == file }
+}
+
+claim before game.load(_) { dialog.confirm returned true }
+claim never uses RatFile.progress except [game.load]
 
 type Shortcut = click | treat | pause
 
