@@ -102,18 +102,30 @@ each town's own on tour. What's proved here holds for every bill.
 - Only tested: that the coach's advice makes each bill firm on 12 treats. It's tried on rats fresh
   from the lessons at home, and on rats with random habits and a click worth 60 or more.
 
-**Where the proofs stop.** They cover site/src/rules, for calls that return, and suppose that the
-game's clock doesn't overflow. Guards, such as those on the ranges of numbers, are checked at run
-time. "On stage" means the beat that the page is given to draw. It's only tested that the page draws
-that beat, shows the rules' figures, and hands them her training, the time and your presses. The
-compiler checks that the page can call `Training.learn` only by way of a click, and can add to the
-takings or the scrapbook only by way of a cue.
+**A loaded rat has exactly the training that she had when her file was made.**
+- Proved: the text that's written for any rat, at home or on tour, reads back with the same name,
+  skills, habits, click's value, day, pocket, props and count of treats. No file puts her on tour.
+- Only tested: that the page downloads that text for the rat on stage, takes it back when it's
+  chosen, and carries on with all that it read.
+
+**Your rat is replaced only by a good file, and only after you've agreed.**
+- Proved: the page loads a file's rat only if the file's reader accepted that very rat, and a
+  question was answered yes.
+- Only tested: which files the reader refuses, the question's words, another tab withdrawing it, and
+  the scrapbook staying. No test can close a real file chooser, or make a file slow to read.
+
+**Where the proofs stop.** They cover site/src/rules and the page's way to loading a file, for calls
+that return, and suppose that the game's clock doesn't overflow. Guards, such as those on the ranges
+of numbers, are checked at run time. "On stage" means the beat that the page is given to draw. It's
+only tested that the page draws that beat, shows the rules' figures, and hands them her training, the
+time and your presses. The compiler checks that the page can call `Training.learn` only by way of a
+click, and can add to the takings or the scrapbook only by way of a cue.
 
 The coach, the drawing, saving, the controls and the pace of time are only tested. Simulated trainers
 play whole games, which show that following the coach makes a star, and that careless or late clicks
 cost over twice the treats. Random sessions are compared, click by click, with a separate model of
 the rules in rules/notebook.tests. A test plays a show with the sound on, but nothing checks how it
-sounds. The notice of a lost save hasn't been tried with a real screen reader.
+sounds. The alerts for a lost save and a bad file haven't been tried with a real screen reader.
 
 ## The tour
 
@@ -141,7 +153,7 @@ Once she has mastered all three tricks and both links are firm, the rehearsal of
   tour.
 - **The scrapbook** takes a tour at its twelfth cue, and keeps the best five. The earlier tour wins a
   tie. "Go home" ends a tour early, after asking, and records nothing. Coming home starts a new day
-  with 20 treats. "New rat" ends a tour too, but keeps the scrapbook.
+  with 20 treats. "New rat" and loading a file end a tour too, but keep the scrapbook.
 - At home she learns and scores exactly as she did before there was a tour, and a save from then
   opens at home with an empty scrapbook.
 
@@ -200,9 +212,9 @@ where it says otherwise.
 - If the save can't be read, as the page opens or while it's open, the page starts afresh with Fig
   and says so. It does the same if the save is erased while it's open. At the next save, unreadable
   text is kept in the browser's storage as "grand-finale.unread".
-- The notice is an alert for screen readers. It stays until it's dismissed or the page is reloaded,
-  and covers nothing, so training goes on. A reload brings it back if nothing has been saved over the
-  unreadable text. A first visit, a good save and "New rat" get none.
+- The notice is an alert for screen readers. It stays until it's dismissed, a rat is loaded in that
+  tab or the page is reloaded, and covers nothing, so training goes on. A reload brings it back if
+  nothing has been saved over the unreadable text. A first visit, a good save and "New rat" get none.
 
 If the browser refuses to save, the page says so and play goes on, on tour too. A reload then goes
 back to the last save, and so undoes any show since.
@@ -235,6 +247,11 @@ Decided here, since the request for files didn't say:
   ends any tour in this browser and records nothing, as "New rat" does. The question says so.
 - A click that's still owed its treat is unpaid in the file, as it is after a reload. In the game it
   can still be paid.
+- A file that lacks any of its fields isn't one of these. Nor is one of over 1 MB, which is refused
+  unread, since a real one is under 400 bytes. The alert stays until a good file is chosen or a show
+  is opened.
+- After loading, the focus goes to the stage, since on a phone the buttons are far below it.
+- A file that's still being read when you open a show or another question asks nothing.
 
 ## The code
 
@@ -242,7 +259,8 @@ In site/src, rules/ has the rules, with no vars or views. game.stet has the stat
 theater, and panels/ has the controls. rehearsal.stet and show_night.stet are the two screens.
 
 It uses Stet's look, icons, dialog and shortcuts, and its data table for the takings and the
-scrapbook, with sorting turned off since their order is fixed. It leaves out toasts, since feedback
-on each click belongs in one fixed place beside the clicker, and the notice of a lost save mustn't
-float over the stage or the clicker. It leaves out tabs, since leaving a show ends it. The credits
+scrapbook, with sorting turned off since their order is fixed. It uses the file button from uploads,
+but not the queue or the drop zone, since one small file is chosen and nothing is sent. It leaves out
+toasts, since feedback on each click belongs in one fixed place beside the clicker, and no notice
+may float over the stage or the clicker. It leaves out tabs, since leaving a show ends it. The credits
 and the show's moves are short lists whose order is their meaning, so they aren't data tables.
