@@ -22,104 +22,113 @@ the speed. A coach leads you through it in several minutes, and you're free to i
 
 ## The rules, and what's proved
 
-A *skill* is how close her usual try at a trick comes. A *habit* is how much she favors a move at one
-place in the routine. The *bill* is the act that she's asked for: turn, reach and tug at home, and
-each town's own on tour. What's proved here holds for every bill.
+A *skill* is how close her usual try at a trick comes, and at 100 the trick is *mastered*. A *quirk*
+is a twirl, sniff, groom or hop. Her *place* in the routine is the cue or her latest whole trick. A
+*habit* is how much she favors a move at one place, from 0 to 100, and it's *firm* from 50. A *link*
+is a habit of going on from one trick to another. A *credit* is what one action gets from a click.
+The *bill* is the act that she's asked for: turn, reach and tug at home, and each town's own on
+tour. What's proved here holds for every bill.
 
 **A click credits only actions that came before it, with the latest getting the most.**
-- Proved of her memory: it has each action from the moment that she begins it on stage, until eight
-  seconds pass, she has eaten or a new day starts, and it has nothing else.
-- Proved of the credits: they go only to those actions. The latest gets the click's whole value
-  within 1.5 seconds, and steadily less after that. Each step back gets half as much, and none is
-  skipped until that comes to 0.
-- Proved of what she learns: each habit and skill changes by just what the listed credits call for,
-  and no habit grows and no skill changes for a move that she hasn't begun. The latest try moves its
-  skill at least as far as an earlier try that was no more unusual.
-- Proved: a click never weakens the latest action's habit, whatever she did just before it.
-- Proved of habits that aren't blocked links (see below), given a credit of at least 3: the latest
-  action's habit gains unless it's at 100, and if it was 0, it gains more than any other. A step
-  that's the only one credited at its place, as in a clean run, gains unless it's at 100. Of two such
-  steps the later gains at least as much, unless it was the stronger already.
+- Proved: she remembers each action from the moment that she begins it, until eight seconds pass, she
+  has eaten or a new day starts. Only those actions get credit.
+- Proved: the latest gets the click's whole value within 1.5 seconds, and steadily less after that.
+  Each action before it gets half as much as the next, and none is skipped until that comes to 0.
+- Proved: her habits and skills change by just what those credits call for. No habit grows and no
+  skill changes for a move that she hasn't begun.
+- Proved: a click never weakens the latest action's habit. A credit of 3 or more strengthens it,
+  unless it's at 100 or is a blocked link (see below). If it grows from 0 on such a credit, it gains
+  more than any other habit.
+- Proved: in a clean run, with one move at each place, every step's habit gains on those same terms.
+  A later step gains at least as much as an earlier one, unless it's blocked or was the stronger.
+- Proved: the latest try moves its skill at least as far as an earlier try moves its own, unless the
+  earlier one was further from her usual.
 - The latest habit doesn't always *gain* the most, since a strong one has little left to gain. A
   click on a turn at 100 that also credits a new tug just before it leaves them at 100 and 12.
 
 **Clicks without treats gradually lose their value.**
-- Proved: a click with no treat within three seconds, or before the next click or the next day,
-  lowers the value unless it's 0, by at most an eighth, rounded up. The next click teaches at that
-  lower value, and the progress to be saved has it too. A treat in time raises the value unless it's
-  100, and any other treat doesn't. A click worth 0 teaches nothing, and neither does a treat, a
-  change of props, a new day or the passing of time.
+- Proved: a click goes unpaid if three seconds pass, you click again or a new day starts before its
+  treat. That lowers the value, unless it's 0, by at most an eighth, rounded up. The next click
+  teaches at the lower value, and the progress to be saved has it too.
+- Proved: a treat in time raises the value unless it's 100, and no other treat does.
+- Proved: a click worth 0 teaches nothing. Nor does a treat, a change of props, a new day or time.
 - Only tested: the exact amounts that the value rises and falls by, and what the coach says of it.
   At 0 the click is "only a noise", from 1 to 59 it's weak, and from 60 the first lesson is done.
 
 **The rat picks each step from her training.** Each move holds tickets in a lottery.
 - Proved: every move that's open to her holds some, a stronger habit holds more, and a firm one holds
-  over three times as many as an untaught move. In practice and in a show, each move that she sets
-  off on holds the ticket that was drawn from her training, for her place in the routine. It's never
-  at a covered prop, or the quirk that she has just done. A try comes out near her skill at that
-  trick, even if a click changed it on her way there, and a mastered trick never falls short. A
-  move's odds are its share of the tickets.
+  over three times as many as an untaught move. A move's odds are its share of the tickets.
+- Proved: in rehearsal and in a show, each move is drawn from the tickets for her place. She never
+  goes to a covered prop, or repeats the quirk that she has just done.
+- A try comes out near her skill, and a mastered trick never falls short. That's proved in rehearsal,
+  even if a click changes her skill on her way to the prop. In a show it's only tested.
 - Proved: a prop stays covered as time passes, through meals and into the next day.
 - Only tested: that the draws are even, so that her picks come as often as those odds.
 
 **The score counts only steps completed in order.**
-- Proved: the house sees nothing before the cue, and then each act once, as it comes to its height on
-  stage. The score is always that of the acts seen so far: at least 1 exactly when they have the
-  bill's first step whole, at least 2 when its second follows that, and 3 when a third follows that.
-  An act is marked "counts" exactly when it raises the score. Her acts stop when the safe opens, or
-  after 12.
-- Proved: as each act ends, she goes on to the next one or the show is over.
-- Proved: every act gets its true mark. A whole trick is "done already" exactly when that step has
-  scored earlier in the show, "out of order" when a step before it has yet to score, and "not on the
-  bill" when the bill lacks it. A try that falls short is "unfinished". A quirk is a "superstition"
-  exactly when its habit is 15 or more at her place in the routine, which is the cue or her latest
-  whole trick, and otherwise "distracted".
+- Proved: the audience sees nothing before the cue, and then each act once, as it comes to its height.
+  As each act ends, she goes on to the next one or the show is over.
+- Proved: the score is always that of the acts seen so far. It has a point for the bill's first step
+  done whole, another for its second step after that, and another for a third step after that. An
+  act is marked "counts" exactly when it raises the score.
+- Proved: every other act gets its true mark too. A whole trick is "done already" if that step has
+  scored, "out of order" if a step before it has yet to score, and "not on the bill" if the bill
+  lacks it. A try that falls short is "unfinished". A quirk is a "superstition" if its habit at her
+  place is 15 or more, and otherwise "distracted".
+- Proved: her acts are drawn until the safe opens or there are 12. It's only tested that the show
+  includes all of them.
 - Only tested: the words that the page prints for those marks, and the review.
 
 **Closer attempts shape a trick, and a chain grows from its end.**
-- Proved, of a whole click: a skill moves toward her latest credited try at that trick, and never
-  past it. A link to a trick is blocked, and can't grow, unless it's on the bill and, before the
-  click, she had mastered that trick and knew the bill's way from it to the safe.
-- Proved: at home the bill is turn, reach and tug, and the rule for links is the one that there was
-  before the tour.
+- Proved: a click moves a skill toward her latest credited try at that trick, and never past it.
+- Proved: a link to a trick is *blocked*, and can't grow, unless the trick is on the bill and, before
+  the click, she had mastered it and knew the way on to the safe. Knowing the way means that each
+  later step is mastered and firmly linked.
+- Proved: at home the bill is turn, reach and tug.
 
-**Each show on tour counts exactly once, and pays for the moves that she makes in it.**
+**Each show on tour counts exactly once, and pays for the moves that she makes in it.** The proofs
+cover one tab, between reloads.
 - Proved: a cue is taken exactly when the show is waiting, is for this town's bill, and the town has
   had fewer than three. It adds that show's coins to the takings, and changes none of the earlier
   ones. A cue that's refused changes nothing.
-- Proved: nothing after the cue changes what the show is worth, and once it's over, that's the worth
-  of the moves that the house saw. It's 5, 3, 1 or 0 just as "The tour" below says.
-- Proved: nothing in a rehearsal changes the tour or refills a town's pocket. She can set out exactly
-  when she's at home with every trick mastered and both links firm, and go on exactly when the town
-  has had three shows. Arriving starts a new day with 12 treats, or 20 at home, and teaches her
-  nothing. Only a treat adds to the count of treats, and before the last day, none is lost from it.
+- Proved: nothing after the cue changes what the show pays. That's 5, 3, 1 or 0 for the moves that
+  the audience sees, as "The tour" below says.
+- Proved: no click, treat, change of props or wait changes the tour or refills a town's pocket.
+- Proved: she can set out exactly when she's at home with every trick mastered and both links firm,
+  and travel on exactly when the town has had three shows. Arriving starts a new day with 12 treats,
+  or 20 at home, and teaches her nothing.
+- Proved: only a treat adds to her count of treats, and before day 1,000,000 none is lost from it.
 - Proved: the twelfth cue, and no other, offers the tour to the scrapbook, with the rat and each
   town's coins. It goes in once, after every tour that did as well, and only the best five are kept.
-- Proved: on tour the coach never asks for a click, and calls the bill firm exactly when it is.
-- Only tested: all that has to do with reloads and tabs, which is that the cue is saved at once and
-  never saved over, and that its own tab hides the coins. So are the four bills, "New rat" keeping
-  the scrapbook, and the clicker and caption staying dark.
+- Proved: on tour the coach never signals the moment to click, and calls the bill firm exactly when
+  it is.
+- Only tested: that the cue is saved at once, that no reload or other tab undoes it, and that its own
+  tab hides the coins. "Saving" below says when a save can still be lost.
+- Only tested: the four towns' bills, that "New rat" keeps the scrapbook, and that the clicker and
+  caption stay dark.
 - Only tested: that the coach's advice makes each bill firm on 12 treats. It's tried on rats fresh
   from the lessons at home, and on rats with random habits and a click worth 60 or more.
 
 **A loaded rat has exactly the training that she had when her file was made.**
 - Proved: the text that's written for any rat, at home or on tour, reads back with the same name,
   skills, habits, click's value, day, pocket, props and count of treats. No file puts her on tour.
+  A click that's still owed its treat is written as unpaid.
 - Only tested: that the page downloads that text for the rat on stage, takes it back when it's
-  chosen, and carries on with all that it read.
+  chosen, carries on with all that it read, and saves her. REVIEWS.md has a case where she isn't
+  saved.
 
 **Your rat is replaced only by a good file, and only after you've agreed.**
-- Proved: the page loads a file's rat only if the file's reader accepted that very rat, and a
-  question was answered yes.
-- Only tested: which files the reader refuses, the question's words, another tab withdrawing it, and
-  the scrapbook staying. No test can close a real file chooser, or make a file slow to read.
+- Proved: the step that loads a rat runs only after a yes, and only with a rat whose file was
+  accepted.
+- Only tested: that choosing a file changes nothing before that step, which files are refused, the
+  question's words, that another tab withdraws it, and that the scrapbook stays. No test can close a
+  real file chooser, or make a file slow to read.
 
-**Where the proofs stop.** They cover site/src/rules and the page's way to loading a file, for calls
-that return, and suppose that the game's clock doesn't overflow. Guards, such as those on the ranges
-of numbers, are checked at run time. "On stage" means the beat that the page is given to draw. It's
-only tested that the page draws that beat, shows the rules' figures, and hands them her training, the
-time and your presses. The compiler checks that the page can call `Training.learn` only by way of a
-click, and can add to the takings or the scrapbook only by way of a cue.
+**Where the proofs stop.** They cover the rules in site/src/rules, and when the page may load a file.
+It's only tested that the page draws what the rules say, and hands them the right rat, the time and
+your presses. The compiler does check that the page teaches her only by a click, and adds to the
+takings or the scrapbook only by a cue. A proof says nothing of a step that ends in an error, as it
+would if the game's clock overflowed. The ranges of numbers are checked as the game runs.
 
 The coach, the drawing, saving, the controls and the pace of time are only tested. Simulated trainers
 play whole games, which show that following the coach makes a star, and that careless or late clicks
