@@ -1,5 +1,98 @@
 # Reviews
 
+## 2027-01-08, second review, of 8efc195
+
+This looked where the first review, below, didn't. The code hasn't changed since, so its bug stands.
+Each of these four was seen in Chromium on the built page.
+
+### Bug 1: on a phone, a show on tour can play with the stage off the screen
+
+**Input.** On a touch screen of 390 by 844, go on tour. In Skirting Green, scroll until "Open the
+show anyway" is in the middle of the screen, and tap it. Then tap "Give the cue".
+
+**Right answer.** The stage is in sight. SPEC.md says "you give one cue and watch everything it
+learned". A show on tour counts from its cue and has no encore, so it can't be watched again.
+
+**What it did.** The cue's button was at the very top of the screen, with the whole stage above it.
+The show played to its end and was counted, and the rat was never in sight. "Back to rehearsal" then
+left the stage off the screen too. Scrolling up by hand brings it back.
+
+- In Wainscot Royal, the stage was wholly hidden whenever the button was in the top 385 pixels, and
+  partly hidden down to 585. At 390 by 664 it was wholly hidden with the button at 320 or 370.
+- With the button in the middle, half or more of the stage was cut off on a tablet (768 by 954), on a
+  phone on its side and in a window of 960 by 900.
+- It didn't happen at home at 390 by 844, by the same steps or by "Raise the curtain".
+
+### Bug 2: after "Go home", the coach can leave you waiting many minutes for one click
+
+**Input.** Follow the coach from a new rat, and go on tour. Spend all 12 treats in each town as the
+coach says ("spare treats will make her surer"). In Pantry Cross or Upper Attic, press "Go home".
+Then follow the coach again, with the props that it asks for, and click whenever the clicker glows.
+
+**Right answer.** Advice that gets her ready again in about a minute. Setting out only one link's two
+props, as the coach does on tour, brought "Go on tour" back for the same 16 rats in 13 to 72 seconds,
+on 2 or 4 treats. README.md gives "several minutes" for the whole game, and each of these rats had
+learned everything from nothing in under 4.5.
+
+**What it did.** "Link the whole routine" has every prop out, and says to click only a whole run: "It
+takes a few." But she now goes from the turn to the tug, so a whole run hardly ever comes, and there's
+nothing to click. These are minutes of play at the normal speed, for eight rats from each town:
+
+| Home from | Until "Go on tour" is back | Longest wait with no glow |
+|-|-|-|
+| Pantry Cross | 1 to 10, with a median of 4 | 10 |
+| Upper Attic | 3 to 33, with a median of 8 | 29 |
+
+Sixty simulated trainers for each town had medians of 4 and 7.5 minutes to the end of the lessons. If
+they stopped training as soon as each bill was firm, those were 1.3 and 2. Going home from the other
+two towns took under a minute.
+
+### Bug 3: a save with a damaged field name loses her training, with no notice
+
+**Input.** Save a trained Pearl on day 5. From outside the page, change one letter of "grand-finale"
+in the browser's storage, so that `progress` is `progresr`. The page may be open or closed.
+
+**Right answer.** The notice of a lost save. README.md says "The page never drops a saved rat without
+saying so", and the owner's ticket about lost saves had that as a rule that must hold.
+
+**What it did.** It shows "Day 1 with Pearl", with every skill at 20, a click worth 0 and no notice.
+One wrong letter in `training`, `tour` or `scrapbook` silently drops that part. Replacing the save
+with `{}` silently gives Fig. After the next save, the misspelled text is in "grand-finale.replaced",
+which README.md doesn't mention. No play led to such a save, so this should be rare.
+
+### Bug 4, a small one: unmuting during a show can leave it silent
+
+**Input.** Press "Mute" and reload. Open the show, give the cue, and press "Mute" again.
+
+**Right answer.** The rest of the show has its sounds, since "Mute" is now off.
+
+**What it did.** No tone was played, through three whole tricks and the fanfare. Unmuting just before
+the cue gave all 20 tones.
+
+### For the owner to decide
+
+- **Two thumbs that overlap do nothing.** Touch "Treat" before lifting the thumb from "Click", and
+  there's neither a click nor a treat. That's usual for buttons, but this game invites two thumbs.
+  Quick taps in turn all count.
+
+### Tried, with no bug found
+
+- The tones that are started for a click, a treat, each trick, the cue and the fanfare, and a damaged
+  setting for "Mute".
+- A shortcut at each control on tour and under an open question, with Caps Lock, and held keys.
+- Double taps on eight buttons, at every 30 pixels of scrolling, at three screen sizes. No second tap
+  cued a show or changed the save.
+- Going back to the page after another tab changed the props, with and without the browser's cache.
+- A save from the build before the tour, and a tab of that build left open beside a new one. The old
+  tab can't save over the tour, and says that it couldn't save.
+- 25 more files and a save, with figures at the ends of 53 and 64 bits, 900,000 digits, or 400,000
+  levels of nesting.
+- Two hours of rehearsal on a fast clock, with no error, bad coordinate or growth in the page.
+- The rehearsal's roles and names in the accessibility tree, and its layout at ten screen sizes.
+
+Not tried: a screen reader, a real phone, listening to the sound, or another browser. The issue left
+out the check of what README.md calls proved.
+
 ## 2027-01-08, of 013b8f5
 
 ### Bug: a rat loaded over a damaged save isn't saved, and is lost again
