@@ -181,6 +181,10 @@ Once she has mastered all three tricks and both links are firm, the rehearsal of
   running, though she may after a meal or a night's rest. The odds that the page shows are for when
   she hasn't just done one.
 - The click that makes one link firm can't also start the link before it. That takes another click.
+- Opening a show, giving the cue and "Back to rehearsal" each scroll the whole stage into sight, if
+  it isn't. If that moves another button under your finger, the second half of a double tap is
+  dropped. Both are only tested.
+- If thumbs on "Click" and "Treat" overlap, neither press counts. Quick taps in turn all do.
 - A show plays at its own pace, whether or not the rehearsal is paused or slow.
 - Time in a hidden tab doesn't count beyond a quarter of a second, in rehearsal or in a show.
 - A day at home lasts for 20 treats. There's no deadline, and shows there are free and pay nothing.

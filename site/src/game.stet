@@ -230,7 +230,10 @@ pub fn toggle_pause() {
 
 pub fn toggle_slow() { @is_slow = not @is_slow }
 
-pub fn open_show() { @performance = Performance(@training, @bill, new_seed()) }
+pub fn open_show() {
+  @performance = Performance(@training, @bill, new_seed())
+  bring_stage_into_sight()
+}
 
 pub fn give_cue() {
   if @tour is not none and catch_up() { return }
@@ -248,13 +251,18 @@ pub fn give_cue() {
   }
 
   sound.cue()
+  bring_stage_into_sight()
 }
 
 // The session starts afresh, so that no click or treat reaches back to before the show.
 pub fn leave_show() {
   @performance = none
   resume(@after_show.take() else to_save())
+  bring_stage_into_sight()
 }
+
+// The page keeps its scroll from one screen to the next, and the buttons are below the stage.
+fn bring_stage_into_sight() { Window.scroll_into_view("stage") }
 
 fn advance(from: Int, to: Int) {
   if edit @performance is some(performance) {

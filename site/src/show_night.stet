@@ -24,7 +24,7 @@ pub view ShowNight(performance: Performance) {
 
   <div class="theater">
     <div class="center">
-      <div class="stage">
+      <div id="stage" class="stage">
         <Scene
           beat={performance.beat}
           now={performance.now}
