@@ -1,9 +1,10 @@
 // Whole games, played by simulated trainers.
 import random
-import ./helpers { credit_for, star_training, train_until }
-import ./moves { Prompt }
+import ./helpers { credit_for, expect_quick_to_tour, master_with, star_training, train_until }
+import ./moves { Move, Prompt }
 import ./practice { Progress }
 import ./show
+import ./units { Percent }
 
 fn full_marks_in_100_shows(training: Training) -> Int {
   var rng = random.new(5), count = 0
@@ -69,4 +70,14 @@ test "the coach goes back to the first lesson when the click has worn out" {
   expect lesson(practice) == :show
   for _ in 0..3 { practice.click() }
   expect lesson(practice) == :charge
+}
+
+test "a rat with the habits of Pantry Cross or Upper Attic can soon go on tour again" {
+  set_time_limit(120s)
+  habits: List<(Prompt, Trick)> = each(
+    [(:cue, :turn), (:after_turn, :tug), (:after_reach, :tug)],
+    [(:cue, :reach), (:after_reach, :turn), (:after_turn, :tug)],
+  )
+  training = master_with(habits.map(((place, trick)) => (place, Move.trick(trick), Percent(100))))
+  expect_quick_to_tour(List.filled(100, Progress { training, click_value: 100 }))
 }

@@ -1,13 +1,14 @@
 // Rats at known points in their training, for tests to start from, and a trainer to take them on.
 import json
 import ./bill { home_routine }
-import ./coach { Lesson, lesson }
+import ./coach { Lesson, lesson, wants_click }
 import ./credit { Credit, Deed }
 import ./moves { Act, Move, Prompt, Trick }
 import ./pay { Coins }
 import ./practice { Practice, Progress }
 import ./tour { Tour, Town }
 import ./training { Training }
+import ./travel
 import ./units { Percent }
 
 pub fn credit_for(prompt: Prompt, act: Act, amount: Percent = 100) -> Credit {
@@ -76,6 +77,31 @@ pub fn train_until(
       practice.set_props(lesson(practice).props)
     }
   }
+}
+
+// The seconds until "Go on tour" is offered, for a trainer who follows the props and the glow.
+fn seconds_to_tour(progress: Progress, seed: Int) -> Int {
+  var practice = Practice(progress, seed)
+  while not travel.can_set_out(practice.progress()) and practice.now < 1h.ms() {
+    current = lesson(practice)
+    if not current.suits(practice.situation.props) { practice.set_props(current.props) }
+    practice.advance(frame)
+    if current != :charge and not wants_click(practice) { continue }
+    pass_time(edit practice, 600)
+    practice.click()
+    pass_time(edit practice, 500)
+    practice.treat()
+    practice.start_next_day()
+  }
+
+  practice.now.ceil_div(1000)
+}
+
+// Half of these rats are ready for a tour within a minute and a half, and all within five minutes.
+pub fn expect_quick_to_tour(rats: [Progress]) {
+  times = List.filled_by(rats.size, i => seconds_to_tour(rats[i], i)).sorted()
+  (median, longest) = (times[times.size / 2], times[times.size - 1])
+  expect median <= 90 and longest <= 300
 }
 
 // Pearl at home on day 2, with the drum covered and a superstition.
