@@ -22,6 +22,19 @@ test "a trainer who follows the coach has a star within eight minutes and three 
   expect full_marks_in_100_shows(practice.training) >= 75
 }
 
+test "a hundred new rats take 3.5 minutes on average, and get full marks in 91% of shows" {
+  set_time_limit(120s)
+  var time = 0, full_marks = 0
+  for seed in 0..100 {
+    var practice = Practice(Progress {}, seed)
+    train_until(edit practice, :show, 600, wants_click)
+    time += practice.now
+    full_marks += full_marks_in_100_shows(practice.training)
+  }
+
+  expect time / 100 <= 210s.ms() and full_marks / 100 >= 91
+}
+
 test "even a careful trainer usually leaves her with a superstition" {
   var superstitious = 0
   for seed in 0..20 {

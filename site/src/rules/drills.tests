@@ -1,6 +1,6 @@
 // Whole tours, played by simulated trainers.
 import ./coach
-import ./helpers { master_with, tour_in, train_until }
+import ./helpers { expect_quick_to_tour, master_with, tour_in, train_until }
 import ./moves { Act, Move, Prompt }
 import ./practice { Practice, Progress }
 import ./tour { Town }
@@ -58,6 +58,11 @@ fn is_firm(practice: Practice) -> Bool {
   true
 }
 
+fn move_on(practice: Practice, town: Town) -> Progress {
+  played = tour_in(town, takings: List.filled(Int(town) * 3 + 3, 0))
+  travel.go_on(Progress { ..practice.progress(), tour: played })
+}
+
 test "straight from the lessons at home, following the coach makes each town's bill firm" {
   (seed, spends_all) = (each(0..40), each(false, true))
   var practice = Practice(Progress {}, seed)
@@ -70,9 +75,30 @@ test "straight from the lessons at home, following the coach makes each town's b
     expect practice.now < 5m.ms()
     if spends_all { follow_coach(edit practice, _ => false) }
     expect is_firm(practice)
-    played = tour_in(town, takings: List.filled(Int(town) * 3 + 3, 0))
-    progress = travel.go_on(Progress { ..practice.progress(), tour: played })
+    progress = move_on(practice, town)
   }
+}
+
+test "from any town, however many treats were spent there, the coach soon has her ready again" {
+  set_time_limit(120s)
+  (last_town, unspent) = (each(Town.all), each(0, 3, 6, 9, 11))
+  expect_quick_to_tour(List.filled_by(100, seed => home_from(last_town, unspent, seed)))
+}
+
+// A new rat who has followed the coach, and has had every treat but these few in her last town.
+fn home_from(last_town: Town, unspent: Int, seed: Int) -> Progress {
+  var practice = Practice(Progress {}, seed)
+  train_until(edit practice, :show, 600, coach.wants_click)
+  var progress = travel.set_out(practice.progress())
+  for town in Town.all[..Int(last_town)] {
+    practice = Practice(progress, seed)
+    follow_coach(edit practice, _ => false)
+    progress = move_on(practice, town)
+  }
+
+  practice = Practice(progress, seed)
+  follow_coach(edit practice, it => it.pocket <= unspent)
+  travel.go_home(practice.progress())
 }
 
 type GoodClick = Int where 60 <= it <= 100
