@@ -208,6 +208,10 @@ On tour:
   that falls short is "unfinished".
 - The props stay as they were when she travels. She comes home with the habits that the tour gave
   her, and needs both links firm to set out again.
+- If her habit of going from the turn to the tug is 10 or more, the coach at home teaches "Link turn
+  to reach", with the safe covered, in place of "Link the whole routine". It's only tested that,
+  from any town, following the coach brings back "Go on tour" within a minute and a half for half of
+  a hundred rats, and within five minutes for all. Those rats had followed the coach on tour too.
 
 ## Saving
 

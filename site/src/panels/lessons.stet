@@ -6,13 +6,14 @@ import ../rules/moves { Trick }
 import ../rules/units { Percent }
 
 pub view Lessons() {
+  live plan = coach.plan(game.training)
   live current = coach.lesson(game.session)
-  live done = Lesson.all.map(lesson => lesson.is_done(game.session))
+  live done = @plan.map(lesson => lesson.is_done(game.session))
 
   <CoachCard
-    titles={Lesson.all.map(lesson => "{lesson.title}")}
+    titles={@plan.map(lesson => "{lesson.title}")}
     done={@done}
-    current={Int(@current)}
+    current={@plan.find(@current) else panic("it comes from the plan")}
     advice={advice(@current, game.rat.title, game.session.clicker.value)}
   >
     <OpenShow is_ready={@current == :show}/>
@@ -103,6 +104,8 @@ fn advice(lesson: Lesson, rat: Str, click_value: Percent) -> Text {
     :shape_turn =>
       "The first step comes last. Click each fuller turn, until she spins right round. "
         + "Whatever she did just before gets some credit too, so watch for superstitions."
+    :mend_turn => "She has a habit of skipping the bell, so keep the safe covered for now. Click a "
+      + "reach only when her last trick was a turn, and let everything else pass."
     :link_turn =>
       "She knows the way from the bell, so a link to it will hold. Click only at the end "
         + "of a whole run: turn, reach, tug. It takes a few."

@@ -1,5 +1,6 @@
 import test_tabs { BrowserTab, becomes_true, css, wait }
-import ../helpers { click_and_treat, open_game, open_save, text_of }
+import ../helpers { click_and_treat, open_game, open_save, open_saved, save_in, text_of }
+import ../rules/helpers as rats
 
 with test_tabs
 
@@ -32,6 +33,34 @@ test "doing just what the page says takes a new rat through every lesson" {
   expect tab.count(css(".linked")) == 2
   tab.click("Raise the curtain")
   expect tab.is_focused("Give the cue")
+}
+
+test "home from Upper Attic, the coach's words, props and glow mend one link at a time" {
+  set_time_limit(120s)
+  training = rats.master_with([
+    (:cue, :trick(:reach), 100),
+    (:after_reach, :trick(:turn), 100),
+    (:after_turn, :trick(:tug), 100),
+  ])
+  tab = open_saved(save_in(:upper_attic, training: training))
+  for label in ["Go home", "End the tour"] { tab.click(label) }
+  for (lesson, props, words, move) in [
+    ("Lesson 4 of 7|Link reach to tug", "the bell and the safe", "open the safe", "Tug"),
+    ("Lesson 5 of 7|Shape the turn", "just the drum", "each fuller turn", "Turn"),
+    ("Lesson 6 of 7|Link turn to reach", "the drum and the bell", "last trick was a turn", "Reach"),
+  ] {
+    tab.click("Set out {props}")
+    expect text_of(tab, ".advice small, #lesson") == lesson and tab.has_text(css(".advice"), words)
+    while text_of(tab, ".advice small, #lesson") == lesson {
+      expect not tab.is_visible("Go on tour")
+      expect becomes_true(1m, () => tab.count(css(".clicker.now")) == 1)
+      wait(600ms)
+      expect text_of(tab, ".caption strong") == "{move} 100%"
+      click_and_treat(tab)
+    }
+  }
+
+  expect tab.is_visible("Go on tour") and tab.is_visible("Set out every prop")
 }
 
 fn calls_it_a_noise(tab: BrowserTab) -> Bool { tab.has_text(css(".advice"), "noise") }

@@ -7,6 +7,9 @@ import ./training { Training, firm_habit }
 // A click that's worth this much is good enough to teach with.
 pub const charged_value = 60
 
+// With this much of a habit of going from the turn to the tug, a whole run is too rare to wait for.
+const shortcut_habit = 10
+
 // `props` are the ones to have uncovered.
 pub table Lesson | title: Str                 | props: [Trick] {
   charge         | "Make the click mean food" | []
@@ -14,12 +17,21 @@ pub table Lesson | title: Str                 | props: [Trick] {
   shape_reach    | "Shape the reach"          | [:reach]
   link_reach     | "Link reach to tug"        | [:reach, :tug]
   shape_turn     | "Shape the turn"           | [:turn]
+  mend_turn      | "Link turn to reach"       | [:turn, :reach]
   link_turn      | "Link the whole routine"   | [:turn, :reach, :tug]
   show           | "Show night"               | [:turn, :reach, :tug]
 }
 
+// There are two ways to teach the last link. Whole runs firm up every step, so they're the usual
+// one.
+pub fn plan(training: Training) -> List<Lesson> {
+  takes_shortcut = training.habit(:after_turn, :trick(:tug)) >= shortcut_habit
+  left_out: Lesson = if takes_shortcut { :link_turn } else { :mend_turn }
+  Lesson.all.filter(it => it != left_out)
+}
+
 pub fn lesson(practice: Practice) -> Lesson {
-  Lesson.all.first_where(it => not it.is_done(practice)) else :show
+  plan(practice.training).first_where(it => not it.is_done(practice)) else :show
 }
 
 pub fn Lesson.is_done(self, practice: Practice) -> Bool {
@@ -30,7 +42,7 @@ pub fn Lesson.is_done(self, practice: Practice) -> Bool {
     :shape_reach => opens_with(training, :reach) or training.knows_ending_from(:reach, home_routine)
     :link_reach => training.knows_ending_from(:reach, home_routine)
     :shape_turn => opens_with(training, :turn)
-    :link_turn => training.knows_ending_from(:turn, home_routine)
+    :mend_turn | :link_turn => training.knows_ending_from(:turn, home_routine)
     :show => false
   }
 }
@@ -57,6 +69,7 @@ pub fn wants_click(practice: Practice) -> Bool {
     :shape_tug | :shape_reach | :shape_turn =>
       current.props.has(trick) and (closeness == 100 or closeness > practice.training.skill(trick))
     :link_reach => ends_chain
+    :mend_turn => trick == :reach and closeness == 100 and practice.situation.prompt == :after_turn
     :link_turn | :show => ends_chain and turned_before_reaching(practice)
   }
 }
