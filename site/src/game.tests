@@ -143,6 +143,16 @@ test "each open tab is told, and dismisses its own notice" {
   expect has_notice(second) and not has_notice(first)
 }
 
+test "a rat who's met again after her save was damaged is saved again" {
+  tab = open_game()
+  make_change(tab, :rat)
+  tab.store(:local, "grand-finale", "not json")
+  expect figures(tab) == fresh_start and has_notice(tab)
+  make_change(tab, :rat)
+  tab.reload()
+  expect figures(tab) == "Day 1 with Biscuit|0|20" and not has_notice(tab)
+}
+
 test "the fresh start goes on when nothing can be saved over the unreadable text" {
   tab = open_save(pearl)
   tab.store(:local, "grand-finale", "not json")

@@ -3,8 +3,8 @@ import json
 import test_tabs { BrowserTab, becomes_true, css, open_tab, role, wait }
 import ../game { Saved }
 import ../helpers {
-  cue_show, make_change, open_game, open_save, open_saved, read_save, save_in, text_of,
-  wait_for_review,
+  click_and_treat, cue_show, make_change, open_game, open_save, open_saved, read_save, save_in,
+  text_of, wait_for_review,
 }
 import ../rules/helpers as rats { pearl_on_day_two, pearls_file }
 import ../rules/moves { Prompt, all_moves }
@@ -197,6 +197,20 @@ test "loading takes away this tab's notice of a lost save" {
 
   expect figures(other) == pearl and other.count(css(".lost-save")) == 1
   expect tab.stored(:local, "grand-finale.unread") == "not json"
+}
+
+test "a rat who's loaded over her own damaged save is saved again, for every tab" {
+  tab = open_saved(Saved { rat: :pearl })
+  other = open_game()
+  click_and_treat(tab, times: 3)
+  file = save_file(tab)
+  tab.store(:local, "grand-finale", "not json")
+  load_file(tab, file)
+  for it in [tab, other] { expect figures(it) == "Day 1 with Pearl|66|17" }
+  tab.reload()
+  expect figures(tab) == "Day 1 with Pearl|66|17" and alerts(tab).is_empty()
+  other.click("Treat")
+  for it in [tab, other] { expect figures(it) == "Day 1 with Pearl|66|16" }
 }
 
 test "a tab that has missed a save catches up with it, and doesn't load over it" {
