@@ -213,6 +213,50 @@ test "a rat who's loaded over her own damaged save is saved again, for every tab
   for it in [tab, other] { expect figures(it) == "Day 1 with Pearl|66|16" }
 }
 
+type Press = treat | prop | new_rat | load_pearl | load_fig
+
+// Makes the press on a fresh Fig, and gives what has to be saved after it.
+fn press_on_fig(tab: BrowserTab, press: Press) -> Saved {
+  match press {
+    :treat => make_change(tab, :treat)
+    :prop => make_change(tab, :prop)
+    :new_rat => make_change(tab, :rat)
+    :load_pearl => load_file(tab, pearls_file)
+    :load_fig => load_file(tab, rat_file.write(:fig, Progress {}))
+  }
+
+  match press {
+    :treat => Saved { progress: Progress { pocket: 19 } }
+    :prop => Saved { progress: Progress { props: [:reach, :tug] } }
+    :new_rat => Saved { rat: :biscuit }
+    :load_pearl => Saved { rat: :pearl, progress: pearl_on_day_two() }
+    :load_fig => Saved {}
+  }
+}
+
+type Loss = damaged | damaged_while_closed | erased
+
+test "whatever was saved and however it was lost, the next press in either tab saves what it shows" {
+  set_time_limit(120s)
+  tabs = [open_game(), open_game()]
+  (earlier, loss) = (each(Press.all), each(Loss.all))
+  for later in Press.all {
+    tabs[0].store(:local, "grand-finale", none)
+    tabs[0].store(:local, "grand-finale.unread", none)
+    _ = press_on_fig(tabs[0], earlier)
+    tabs[0].store(:local, "grand-finale", if loss == :erased { none } else { some("not json") })
+    if loss == :damaged_while_closed { tabs[0].reload() }
+    expected = press_on_fig(tabs[Int(later) % 2], later)
+    expect tabs[0].stored(:local, "grand-finale") == json.encode(expected)
+    expect (tabs[0].stored(:local, "grand-finale.unread") == "not json") == (loss != :erased)
+    for tab in tabs {
+      expect text_of(tab, "#day").ends_with(expected.rat.title)
+      expect text_of(tab, "#pocket") == "{expected.progress.pocket}"
+      expect tab.is_checked("drum") == expected.progress.props.has(:turn)
+    }
+  }
+}
+
 test "a tab that has missed a save catches up with it, and doesn't load over it" {
   tab = open_game()
   choose_file(tab, pearls_file)
