@@ -114,8 +114,7 @@ cover one tab, between reloads.
   skills, habits, click's value, day, pocket, props and count of treats. No file puts her on tour.
   A click that's still owed its treat is written as unpaid.
 - Only tested: that the page downloads that text for the rat on stage, takes it back when it's
-  chosen, carries on with all that it read, and saves her. REVIEWS.md has a case where she isn't
-  saved.
+  chosen, carries on with all that it read, and saves her.
 
 **Your rat is replaced only by a good file, and only after you've agreed.**
 - Proved: the step that loads a rat runs only after a yes, and only with a rat whose file was
@@ -219,6 +218,8 @@ Her progress is saved in the browser and shared by its tabs. These rules are onl
 where it says otherwise.
 
 - The page never drops a saved rat without saying so, and it can read whatever it saves itself.
+- A rat whom you've loaded or met is the saved rat, even over a damaged save, unless the page says
+  that it couldn't save her.
 - No save breaks the page. One with a figure out of range, such as a day above 1,000,000 or a fourth
   show in a town, counts as unreadable. The scrapbook is part of the save, and is lost with it.
 - A tab reads the save again before it writes. If it had missed another tab's save, it catches up,

@@ -28,6 +28,9 @@ claim before game.load(file) {
 claim before game.load(_) { dialog.confirm returned true }
 claim never uses RatFile.progress except [game.load]
 
+// Every save goes by the one way that also replaces unreadable text.
+claim never uses Storage.set except [game.store, sound.toggle]
+
 type Shortcut = click | treat | pause
 
 const commands = [

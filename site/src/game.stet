@@ -121,9 +121,20 @@ fn to_save() -> Saved {
   Saved { rat: @rat, progress: @session.progress(), scrapbook: @scrapbook }
 }
 
+// The slot skips a value that it already holds, even if what's in storage has become unreadable. So
+// it's first given the same rat with other props out.
+fn store(contents: Saved) {
+  if @saved.is_unreadable and contents == @saved.value {
+    props: List<Trick> = if contents.progress.props.is_empty() { Trick.all } else { [] }
+    @saved.set(Saved { ..contents, progress: Progress { ..contents.progress, props } })
+  }
+
+  @saved.set(contents)
+}
+
 // Only the trainer's own actions change her progress, so it's saved after each of those.
 fn save() {
-  if not catch_up() { @saved.set(to_save()) }
+  if not catch_up() { store(to_save()) }
 }
 
 pub fn click() {
@@ -218,7 +229,7 @@ fn load(file: RatFile) {
   if catch_up() { return }
   resume(Saved { rat: file.rat, progress: file.progress(), scrapbook: @scrapbook })
   @has_lost_save = false
-  @saved.set(to_save())
+  store(to_save())
 
   // On a phone, the button is far below the stage.
   Window.focus("stage")
@@ -246,7 +257,7 @@ pub fn give_cue() {
       return
     }
 
-    @saved.set(contents)
+    store(contents)
     @after_show = contents
   }
 
