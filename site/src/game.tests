@@ -220,6 +220,28 @@ test "a tour or a scrapbook that breaks the rules is unreadable" {
   expect text_of(tab, "#total") == if right == wrong { "9 of 60" } else { "" }
 }
 
+test "one wrong letter in the name of a part is announced, and the text is kept" {
+  good = json.encode(save_in(:pantry_cross, takings: [5, 3, 1, 5]))
+  (right, wrong) = each(
+    (`"rat"`, `"rbt"`),
+    (`"progress"`, `"progresr"`),
+    (`"training"`, `"trainimg"`),
+    (`"tour"`, `"tous"`),
+    (`"scrapbook"`, `"scrapbooj"`),
+    (good[..], `{}`),
+  )
+  (text, is_open) = (good.replace(right, wrong), each(false, true))
+  tab = open_save(if is_open { good } else { text })
+  if is_open {
+    expect text_of(tab, "#day, #total") == "Day 5 with Pearl|14 of 60" and not has_notice(tab)
+    tab.store(:local, "grand-finale", text)
+  }
+
+  expect figures(tab) == fresh_start and has_notice(tab)
+  tab.press("t")
+  expect tab.stored(:local, "grand-finale.unread") == text
+}
+
 type Figure = day | pocket | click_value | skill | habit
 
 fn save_with(figure: Figure, n: Int) -> Text {
