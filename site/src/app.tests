@@ -1,5 +1,7 @@
 import test_tabs { css, open_tab, wait }
-import ./helpers { Change, click_and_treat, make_change, offer_of_new_rat, open_game, text_of }
+import ./helpers {
+  Change, click_and_treat, make_change, offer_of_new_rat, open_game, text_of, whole_save,
+}
 
 with test_tabs
 
@@ -31,7 +33,7 @@ test "two tabs train the same rat" {
 test "a save that breaks the rules gives a fresh start" {
   tab = open_game()
   click_and_treat(tab)
-  tab.store(:local, "grand-finale", `{"progress": {"pocket": 999}}`)
+  tab.store(:local, "grand-finale", whole_save(`{"progress": {"pocket": 999}}`))
   tab.reload()
   expect text_of(tab, "#click-value, #pocket") == "0|20"
 }

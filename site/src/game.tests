@@ -3,14 +3,14 @@ import json
 import test_tabs { BrowserTab, css, role, wait }
 import ./helpers {
   click_and_treat, look_away, make_change, offer_of_new_rat, open_game, open_save, save_in, text_of,
-  wait_to_see,
+  wait_to_see, whole_save,
 }
 import ./rules/pay { Coins }
 import ./rules/tour { Town }
 
 with test_tabs
 
-const pearl = `{"rat":"pearl","progress":{"click_value":80,"pocket":7,"day":3}}`
+const pearl = whole_save(`{"rat":"pearl","progress":{"click_value":80,"pocket":7,"day":3}}`)
 const fresh_start = "Day 1 with Fig|0|20"
 
 fn figures(tab: BrowserTab) -> Text { text_of(tab, "#day, #click-value, #pocket") }
@@ -24,7 +24,7 @@ fn has_notice(tab: BrowserTab) -> Bool {
 }
 
 test "an unreadable save is announced and kept, and training goes on under the notice" {
-  old_text = `{"rat":"pearl","progress":{"pocket":999}}`
+  old_text = whole_save(`{"rat":"pearl","progress":{"pocket":999}}`)
   tab = open_save(old_text)
   expect figures(tab) == fresh_start and has_notice(tab)
   click_and_treat(tab)
@@ -59,8 +59,8 @@ const damaged_saves: List<Text> = [
   pearl.replace("80", `"80"`),
   pearl.replace("7", "-1"),
   pearl.replace("3", "0"),
-  `{"progress":{"props":["hoop"]}}`,
-  `{"progress":{"training":{"skills":[20,20],"habits":[]}}}`,
+  whole_save(`{"progress":{"props":["hoop"]}}`),
+  whole_save(`{"progress":{"training":{"skills":[20,20],"habits":[]}}}`),
 ]
 
 type Screen = loading | rehearsal | pause | question | show
@@ -178,13 +178,15 @@ test "the notice leaves the stage and the clicker uncovered and in sight, even o
 
 test "a save from beyond the last day is unreadable" {
   tab = open_save(
-    each(`{"progress":{"day":9223372036854775807,"pocket":0}}`, `{"progress":{"day":1000001}}`)
+    whole_save(
+      each(`{"progress":{"day":9223372036854775807,"pocket":0}}`, `{"progress":{"day":1000001}}`)
+    )
   )
   expect figures(tab) == fresh_start and has_notice(tab)
 }
 
 test "the last day comes round again, with a full pocket" {
-  tab = open_save(`{"progress":{"day":1000000,"pocket":0}}`)
+  tab = open_save(whole_save(`{"progress":{"day":1000000,"pocket":0}}`))
   expect figures(tab) == "Day 1000000 with Fig|0|0" and not has_notice(tab)
   tab.click("Start day 1000000")
   expect figures(tab) == "Day 1000000 with Fig|0|20"
@@ -215,7 +217,7 @@ test "a tour or a scrapbook that breaks the rules is unreadable" {
     ("[15,9,9,9]", "[0,9,9,9]"),
     (entry, [entry; 5].join(",")),
   )
-  tab = open_save(touring.replace(right, wrong))
+  tab = open_save(whole_save(touring.replace(right, wrong)))
   expect has_notice(tab) == (right != wrong)
   expect text_of(tab, "#total") == if right == wrong { "9 of 60" } else { "" }
 }
@@ -251,7 +253,7 @@ fn save_with(figure: Figure, n: Int) -> Text {
     :habit => training_with(20, n)
   }
 
-  "\{\"progress\":\{{fields}}}"
+  whole_save("\{\"progress\":\{{fields}}}")
 }
 
 fn training_with(skill: Int, habit: Int) -> Text {
@@ -308,7 +310,7 @@ test "it reads back a tour at any stage" (town: Town, coins: [Coins; 12], played
 }
 
 test "a tab that has missed a save catches up with it, and doesn't save over it" {
-  tab = open_save(`{"progress":{"click_value":80,"pocket":0}}`)
+  tab = open_save(whole_save(`{"progress":{"click_value":80,"pocket":0}}`))
   control = each("Click", "drum", "Start day 2", "Meet Biscuit")
   if control == "Meet Biscuit" { tab.click("New rat") }
   tab.store(:local, "grand-finale", pearl, is_heard: false)
@@ -329,6 +331,8 @@ test "a tab that has missed the loss of its save says so at the next press" {
 
 test "a day at home can be 8 treats short, but only with a pocket that a town could have left" {
   (pocket, unused, is_good) = each((12, 28, true), (12, 29, false), (13, 20, true), (13, 21, false))
-  tab = open_save(json.fill(`{"progress":{"day":2,"pocket":?,"treats_unused":?}}`, pocket, unused))
+  tab = open_save(
+    whole_save(json.fill(`{"progress":{"day":2,"pocket":?,"treats_unused":?}}`, pocket, unused))
+  )
   expect has_notice(tab) == not is_good
 }

@@ -36,6 +36,19 @@ pub fn save_in(
   Saved { rat: :pearl, progress: Progress { training, click_value: 100, pocket: 12, day: 5, tour } }
 }
 
+// Fills in, from a new Fig's, each part that the game has always written and `sketch` lacks.
+pub fn whole_save(sketch: Str) -> Text {
+  var save = json.Tree.read_json(sketch) else panic("it isn't JSON")
+  fig = json.Tree.read_json(json.encode(Saved {})) else panic("it's always JSON")
+  if save.get("rat") is none { _ = save.put("rat", :text("fig")) }
+  for name in ["training", "click_value", "pocket", "day", "props"] {
+    if save.get("progress")?.get(name) is not none { continue }
+    _ = save.put_at(["progress", name], fig.get("progress")?.get(name) else panic("she has it"))
+  }
+
+  save.json()
+}
+
 pub fn open_saved(contents: Saved) -> BrowserTab { open_save(json.encode(contents)) }
 
 pub fn read_save(tab: BrowserTab) -> Saved {

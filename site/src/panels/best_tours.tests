@@ -2,7 +2,7 @@ import test_tabs { BrowserTab, css, wait }
 import ../game { Saved }
 import ../helpers {
   cue_show, ledger, make_change, open_game, open_save, open_saved, read_save, save_in, text_of,
-  wait_for_review,
+  wait_for_review, whole_save,
 }
 import ../rules/pay { Coins }
 import ../rules/scrapbook { Scrapbook }
@@ -79,7 +79,7 @@ test "a tour that ends early is left out, even of an empty scrapbook" {
 }
 
 test "a save from before there were tours opens at home, with an empty scrapbook" {
-  tab = open_save(`{"rat":"pearl","progress":{"click_value":80,"pocket":17,"day":3}}`)
+  tab = open_save(whole_save(`{"rat":"pearl","progress":{"click_value":80,"pocket":17,"day":3}}`))
   expect text_of(tab, "#day, #pocket, #town") == "Day 3 with Pearl|17"
   expect tab.has_text(css("#scrapbook"), "No tours yet.")
 }

@@ -277,7 +277,7 @@ test "of two tabs that are asking, only the first yes counts" {
 }
 
 test "she loads even if the browser refuses to save her" {
-  tab = open_save(each(`{"rat":"biscuit"}`, "not json"))
+  tab = open_save(each(json.encode(Saved { rat: :biscuit }), "not json"))
   tab.set_storage_full(true)
   load_file(tab, pearls_file)
   tab.press("t")

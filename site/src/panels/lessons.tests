@@ -1,5 +1,7 @@
 import test_tabs { BrowserTab, becomes_true, css, wait }
-import ../helpers { click_and_treat, open_game, open_save, open_saved, save_in, text_of }
+import ../helpers {
+  click_and_treat, open_game, open_save, open_saved, save_in, text_of, whole_save,
+}
 import ../rules/helpers as rats
 
 with test_tabs
@@ -84,7 +86,7 @@ test "at every value of the click, the coach's words fit the figure that's shown
   set_time_limit(120s)
   tab = open_game()
   for value in 0..=100 {
-    tab.store(:local, "grand-finale", "\{\"progress\":\{\"click_value\":{value}}}")
+    tab.store(:local, "grand-finale", whole_save("\{\"progress\":\{\"click_value\":{value}}}"))
     expect text_of(tab, "#click-value") == "{value}"
     expect (text_of(tab, "#lesson") == "Make the click mean food") == (value < 60)
     expect calls_it_a_noise(tab) == (value == 0)
@@ -97,7 +99,7 @@ test "at every value of the click, the coach's words fit the figure that's shown
 }
 
 test "a click that's still owed its treat is described at the value that's shown" {
-  tab = open_save(`{"progress":{"click_value":1}}`)
+  tab = open_save(whole_save(`{"progress":{"click_value":1}}`))
   tab.press("c")
   expect text_of(tab, "#click-value") == "1" and calls_it_weak(tab) and not calls_it_a_noise(tab)
   wait(3.3s)
