@@ -2,10 +2,12 @@
 import json
 import test_tabs { BrowserTab, css, role, wait }
 import ./helpers {
-  click_and_treat, look_away, make_change, offer_of_new_rat, open_game, open_save, save_in, text_of,
-  wait_to_see, whole_save,
+  click_and_treat, look_away, make_change, offer_of_new_rat, open_game, open_save, read_save,
+  save_in, text_of, wait_to_see, whole_save,
 }
+import ./rules/helpers as rats
 import ./rules/pay { Coins }
+import ./rules/scrapbook { Entry }
 import ./rules/tour { Town }
 
 with test_tabs
@@ -242,6 +244,67 @@ test "one wrong letter in the name of a part is announced, and the text is kept"
   expect figures(tab) == fresh_start and has_notice(tab)
   tab.press("t")
   expect tab.stored(:local, "grand-finale.unread") == text
+}
+
+// The name and the value of each part, at every depth.
+fn parts_of(node: json.Node) -> List<(Text, Text)> {
+  var parts = List<(Text, Text)>()
+  match node.value() {
+    :object(members) => for member in members {
+      parts.push((member.name, member.value.json()))
+      parts.append(parts_of(member.value))
+    }
+    :list(items) => for item in items { parts.append(parts_of(item)) }
+    else => {}
+  }
+
+  parts
+}
+
+type Slip = misspelled | missing | emptied | doubled | beside_a_stranger
+
+test "a save opens only with the parts that the game writes, and all that it always has" {
+  set_time_limit(120s)
+  var contents = save_in(:pantry_cross, takings: [5, 3, 1, 5])
+  contents.scrapbook.add(Entry { rat: :fig, towns: [15, 9, 9, 9] })
+  (good, slip) = (json.encode(contents), each(Slip.all))
+  parts = parts_of(json.parse(good).root())
+  expect parts.size == 17
+  tab = open_game()
+  for (name, value) in parts {
+    part = "\"{name}\":{value}"
+    text = match slip {
+      :misspelled => good.replace(part, "\"{name[1..]}\":{value}")
+      :missing => good.replace("{part},", "").replace(",{part}", "").replace(part, "")
+      :emptied => good.replace(part, "\"{name}\":null")
+      :doubled => good.replace(part, "{part},{part}")
+      :beside_a_stranger => good.replace(part, "{part},\"hat\":1")
+    }
+
+    tab.store(:local, "grand-finale", good)
+    tab.store(:local, "grand-finale", text)
+    is_good = slip == :missing and name is "tour" | "treats_unused" | "scrapbook"
+    expect has_notice(tab) == not is_good
+    expect figures(tab) == if is_good { "Day 5 with Pearl|100|12" } else { fresh_start }
+    if not is_good { tab.click("Dismiss") }
+  }
+}
+
+test "a save made at home today opens with its scrapbook, and one from before tours with none" {
+  progress = Progress { training: rats.star_training(), click_value: 80, pocket: 7, day: 3 }
+  var contents = Saved { rat: :pearl, progress }
+  has_book = each(false, true)
+  if has_book {
+    contents.scrapbook.add(Entry { rat: :fig, towns: [15, 9, 9, 9] })
+  }
+
+  later_parts = `,"treats_unused":0},"scrapbook":{"entries":[]}}`
+  text = json.encode(contents).replace(later_parts, "}}")
+  expect text.contains("scrapbook") == has_book
+  tab = open_save(text)
+  expect figures(tab) == "Day 3 with Pearl|80|7" and not has_notice(tab)
+  tab.press("t")
+  expect read_save(tab) == Saved { ..contents, progress: Progress { ..progress, pocket: 6 } }
 }
 
 type Figure = day | pocket | click_value | skill | habit
