@@ -222,6 +222,10 @@ where it says otherwise.
   that it couldn't save her.
 - No save breaks the page. One with a figure out of range, such as a day above 1,000,000 or a fourth
   show in a town, counts as unreadable. The scrapbook is part of the save, and is lost with it.
+- A save is also unreadable if it has a part that the game never writes, or lacks one that the game
+  has always written. Saves from earlier versions still open.
+- Damage that leaves a possible save, such as one digit for another, can't be noticed. Nor can the
+  clean loss of a whole part that early saves lacked: the tour, the scrapbook or the unused treats.
 - A tab reads the save again before it writes. If it had missed another tab's save, it catches up,
   and that one press is dropped.
 - Proved: a new day adds one to the count, but keeps the number at day 1,000,000, and still fills the

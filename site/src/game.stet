@@ -10,6 +10,8 @@ import ./rules/performance { Performance }
 import ./rules/practice { Practice, Progress }
 import ./rules/rat_file { RatFile }
 import ./rules/scrapbook { Scrapbook }
+import ./rules/tour { Tour }
+import ./rules/training { Training }
 import ./rules/travel
 import ./rules/units { Milliseconds }
 import ./sound
@@ -23,7 +25,34 @@ pub data Saved {
 
 Saved is Json
 
-live saved = storage.slot("grand-finale", Saved {}, on.outside_change: follow_other_tab())
+// What every version of the game has written, with no defaults to hide a part that has gone. A tour
+// is left out at home, and is never null.
+data RequiredParts { rat: Performer, progress: RequiredProgress }
+
+data RequiredProgress {
+  training: Training,
+  click_value: Int,
+  pocket: Int,
+  day: Int,
+  props: List<Trick>,
+  tour: Tour?,
+}
+
+RequiredParts is Json
+RequiredProgress is Json { null_is_none = false }
+
+// A save is unreadable if it lacks one of those, or has a part that the game never writes.
+fn Saved.read(text: Str) -> Saved? {
+  _ = try json.try_decode<RequiredParts>(text)
+  json.decode_strict<Saved>(text) catch _ { return none }
+}
+
+live saved = storage.slot(
+  "grand-finale",
+  Saved {},
+  from_text: Saved.read,
+  on.outside_change: follow_other_tab(),
+)
 
 pub var session = Practice(@saved.value.progress, new_seed())
 pub var rat = @saved.value.rat

@@ -364,12 +364,12 @@ test "a save from before the days had a limit still opens" {
 }
 
 test "whatever the page can save, it reads back" (contents: Saved) {
-  expect json.try_decode<Saved>(json.encode(contents)) == contents
+  expect Saved.read(json.encode(contents)) == contents
 }
 
 test "it reads back a tour at any stage" (town: Town, coins: [Coins; 12], played: u8) {
   contents = save_in(town, takings: coins[..Int(town) * 3 + played % 4])
-  expect json.try_decode<Saved>(json.encode(contents)) == contents
+  expect Saved.read(json.encode(contents)) == contents
 }
 
 test "a tab that has missed a save catches up with it, and doesn't save over it" {
