@@ -12,6 +12,9 @@ import ./rules/tour { Tour }
 import ./rules/training { Training }
 import ./show_night { ShowNight }
 import ./sound
+import ./speaker { Speaker, WebAudio }
+
+with Speaker = WebAudio {}
 
 // No handler, action or task can teach her anything but by a click.
 claim never uses Training.learn except [Practice.click]

@@ -1,13 +1,13 @@
 // The page's sounds, which are all made of plain tones.
-import browser
 import storage
 import ./rules/moves { Trick }
+import ./speaker { Speaker, Tone }
 
 live muting = storage.slot("grand-finale-muted", false)
 pub live is_muted = @muting.value
 
-// A browser allows sound only after a press, so this is made for the first sound that one causes.
-var audio: AudioContext? = none
+// A browser allows sound only after a press, so the speaker waits for one.
+var is_speaker_on = false
 
 pub fn toggle() { @muting.set(not @is_muted) }
 
@@ -41,25 +41,15 @@ pub fn fanfare() {
 }
 
 fn wake() {
-  if @is_muted or @audio is not none { return }
-  if window.supports("AudioContext") { @audio = AudioContext() }
+  if @is_muted or @is_speaker_on { return }
+  Speaker.turn_on()
+  @is_speaker_on = true
 }
 
 fn tune(pitches: [F64], gap: F64) {
   for i, pitch in pitches { tone(pitch, 0.4, delay: F64(i) * gap) }
 }
 
-// The length and the delay are in seconds.
 fn tone(pitch: F64, length: F64, volume: F64 = 0.15, delay: F64 = 0.0) {
-  if @is_muted { return }
-  context = @audio else return
-  start = context.current_time + delay
-  oscillator = OscillatorNode(context, frequency: pitch, type: :triangle)
-  fader = GainNode(context)
-  fader.gain.set_value_at_time(volume, start)
-  fader.gain.exponential_ramp_to_value_at_time(0.001, start + length)
-  oscillator.connect(fader)
-  fader.connect(context.destination)
-  oscillator.start(start)
-  oscillator.stop(start + length)
+  if @is_speaker_on and not @is_muted { Speaker.play(Tone { pitch, length, volume, delay }) }
 }

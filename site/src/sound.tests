@@ -1,0 +1,41 @@
+// Which sounds are played, and when.
+import test_tabs { BrowserTab }
+import ./helpers { cue_show, open_with, text_of, wait_to_see }
+import ./rules/helpers as rats
+
+with test_tabs, Speaker = FakeSpeaker {}
+
+data FakeSpeaker {}
+
+FakeSpeaker is Speaker {
+  fn turn_on(self) {}
+  fn play(self, _tone: Tone) {}
+}
+
+const cue_tune: List<F64> = [392.0, 523.3, 659.3, 784.0]
+const turn_tune: List<F64> = [196.0, 196.0, 261.6]
+const reach_tune: List<F64> = [1568.0, 2349.0]
+const tug_tune: List<F64> = [523.3, 659.3, 784.0, 1046.5]
+const fanfare_tune: List<F64> = [523.3, 523.3, 523.3, 349.2, 698.5, 880.0, 1046.5]
+
+fn pitches() -> List<F64> { Speaker.play.calls.map(call => call.args.tone.pitch) }
+
+// She knows the routine, and the page has been loaded muted.
+fn open_muted() -> BrowserTab {
+  tab = open_with(rats.star_training())
+  tab.reload()
+  tab
+}
+
+fn watch_clean_run(tab: BrowserTab) {
+  wait_to_see(tab, "Encore")
+  expect text_of(tab, "li b") == "Turn 100%|Reach 100%|Tug 100%"
+}
+
+test "a show has the cue's tune, each whole trick's and the fanfare" {
+  tab = open_muted()
+  tab.click("Mute")
+  cue_show(tab)
+  watch_clean_run(tab)
+  expect pitches() == cue_tune + turn_tune + reach_tune + tug_tune + fanfare_tune
+}
