@@ -39,3 +39,11 @@ test "a show has the cue's tune, each whole trick's and the fanfare" {
   watch_clean_run(tab)
   expect pitches() == cue_tune + turn_tune + reach_tune + tug_tune + fanfare_tune
 }
+
+test "unmuting just after the cue brings back the rest of the show's sounds" {
+  tab = open_muted()
+  cue_show(tab)
+  tab.click("Mute")
+  watch_clean_run(tab)
+  expect pitches() == turn_tune + reach_tune + tug_tune + fanfare_tune
+}
