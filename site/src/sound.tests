@@ -1,6 +1,6 @@
 // Which sounds are played, and when.
-import test_tabs { BrowserTab }
-import ./helpers { cue_show, open_with, text_of, wait_to_see }
+import test_tabs { BrowserTab, wait }
+import ./helpers { click_and_treat, cue_show, open_with, text_of, wait_to_see }
 import ./rules/helpers as rats
 
 with test_tabs, Speaker = FakeSpeaker {}
@@ -46,4 +46,41 @@ test "unmuting just after the cue brings back the rest of the show's sounds" {
   tab.click("Mute")
   watch_clean_run(tab)
   expect pitches() == turn_tune + reach_tune + tug_tune + fanfare_tune
+}
+
+type Screen = rehearsal | before_cue | after_turn
+type Silence = from_the_start | before_a_click | after_a_click
+
+test "however it was muted, nothing sounds until it's unmuted, and then every later trick does" {
+  set_time_limit(120s)
+  (silence, screen, is_other_tab) = (each(Silence.all), each(Screen.all), each(false, true))
+  tab = open_muted()
+  if silence != :from_the_start {
+    tab.click("Mute")
+    if silence == :after_a_click { click_and_treat(tab) }
+    tab.click("Mute")
+  }
+
+  earlier = pitches().size
+  click_and_treat(tab)
+  match screen {
+    :rehearsal => wait_to_see(tab, "Reach 100%")
+    :before_cue => tab.click("Open the show")
+    :after_turn => cue_show(tab)
+  }
+
+  if screen == :after_turn { wait_to_see(tab, "1 of 3 steps in order") }
+  if screen == :rehearsal { wait(1s) }
+  expect pitches().size == earlier
+  if is_other_tab { tab.store(:local, "grand-finale-muted", "false") } else { tab.click("Mute") }
+  if screen == :rehearsal {
+    wait_to_see(tab, "Tug 100%")
+    wait(1s)
+    expect pitches()[earlier..] == tug_tune
+  } else {
+    if screen == :before_cue { tab.click("Give the cue") }
+    watch_clean_run(tab)
+    opening: List<F64> = if screen == :before_cue { cue_tune + turn_tune } else { [] }
+    expect pitches()[earlier..] == opening + reach_tune + tug_tune + fanfare_tune
+  }
 }
