@@ -3,13 +3,20 @@ import storage
 import ./rules/moves { Trick }
 import ./speaker { Speaker, Tone }
 
-live muting = storage.slot("grand-finale-muted", false)
+live muting = storage.slot("grand-finale-muted", false, on.outside_change: follow_other_tab())
 pub live is_muted = @muting.value
 
 // A browser allows sound only after a press, so the speaker waits for one.
 var is_speaker_on = false
 
-pub fn toggle() { @muting.set(not @is_muted) }
+pub fn toggle() {
+  @muting.set(not @is_muted)
+  if @is_muted { hush() } else { wake() }
+}
+
+fn follow_other_tab() {
+  if @is_muted { hush() } else if Speaker.is_allowed() { wake() }
+}
 
 pub fn click() {
   wake()
@@ -46,10 +53,16 @@ fn wake() {
   @is_speaker_on = true
 }
 
+// This also stops the tones that have begun or are still to come, such as a fanfare's.
+fn hush() {
+  if @is_speaker_on { Speaker.turn_off() }
+  @is_speaker_on = false
+}
+
 fn tune(pitches: [F64], gap: F64) {
   for i, pitch in pitches { tone(pitch, 0.4, delay: F64(i) * gap) }
 }
 
 fn tone(pitch: F64, length: F64, volume: F64 = 0.15, delay: F64 = 0.0) {
-  if @is_speaker_on and not @is_muted { Speaker.play(Tone { pitch, length, volume, delay }) }
+  if @is_speaker_on { Speaker.play(Tone { pitch, length, volume, delay }) }
 }

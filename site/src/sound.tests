@@ -8,7 +8,9 @@ with test_tabs, Speaker = FakeSpeaker {}
 data FakeSpeaker {}
 
 FakeSpeaker is Speaker {
+  fn is_allowed(self) -> Bool { true }
   fn turn_on(self) {}
+  fn turn_off(self) {}
   fn play(self, _tone: Tone) {}
 }
 
@@ -83,4 +85,29 @@ test "however it was muted, nothing sounds until it's unmuted, and then every la
     opening: List<F64> = if screen == :before_cue { cue_tune + turn_tune } else { [] }
     expect pitches()[earlier..] == opening + reach_tune + tug_tune + fanfare_tune
   }
+}
+
+test "muting cuts short a fanfare that has begun" {
+  tab = open_muted()
+  tab.click("Mute")
+  cue_show(tab)
+  watch_clean_run(tab)
+  expect Speaker.turn_off.calls.is_empty()
+  if each(false, true) {
+    tab.store(:local, "grand-finale-muted", "true")
+  } else {
+    tab.click("Mute")
+  }
+
+  expect Speaker.turn_off.calls.size == 1
+}
+
+test "a tab that the browser won't yet let sound waits for a press, when another tab unmutes" {
+  tab = open_muted()
+  Speaker.is_allowed.answer_next(false)
+  tab.store(:local, "grand-finale-muted", "false")
+  wait(10s)
+  expect Speaker.turn_on.calls.is_empty() and pitches().is_empty()
+  cue_show(tab)
+  expect pitches() == cue_tune
 }

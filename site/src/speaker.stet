@@ -5,7 +5,10 @@ import browser
 pub data Tone { pitch: F64, length: F64, volume: F64, delay: F64 }
 
 pub port Speaker {
+  // Whether this tab has had the press that a browser wants before any sound.
+  is_allowed() -> Bool
   turn_on()
+  turn_off()
   play(tone: Tone)
 }
 
@@ -14,8 +17,16 @@ var audio: AudioContext? = none
 pub data WebAudio {}
 
 pub WebAudio is Speaker {
+  fn is_allowed(self) -> Bool {
+    window.supports("UserActivation") and navigator.user_activation.has_been_active
+  }
+
   fn turn_on(self) {
     if window.supports("AudioContext") { speaker.audio = AudioContext() }
+  }
+
+  fn turn_off(self) {
+    if speaker.audio.take() is some(context) { close(context) }
   }
 
   fn play(self, tone: Tone) {
@@ -30,4 +41,10 @@ pub WebAudio is Speaker {
     oscillator.start(start)
     oscillator.stop(start + tone.length)
   }
+}
+
+action close(context: AudioContext) {
+  overlap if running
+
+  await context.close()
 }
