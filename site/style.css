@@ -32,7 +32,7 @@ p, h1, h2 { margin: 0 }
 h1, h2 { font-family: var(--font-heading) }
 h1 { color: var(--gold); font-size: clamp(1.25rem, 3vw, 1.8rem) }
 
-.stage { position: relative; overflow: hidden; border-radius: .75rem; box-shadow: 0 0 0 2px #8a5d1d }
+.stage { position: relative; overflow: hidden; border-radius: .75rem; box-shadow: 0 0 0 2px #8a5d1d; scroll-margin: .25rem }
 .stage > svg { display: block; width: 100% }
 
 main > header { display: flex; flex-wrap: wrap; align-items: center; gap: 0 1rem; margin-bottom: .75rem }

@@ -15,10 +15,9 @@ fn scroll_until(tab: BrowserTab, target: Str, y: F64) {
   tab.scroll_by(target, 0.0, box.y + box.height / 2.0 - y)
 }
 
-// Layout is in fractions of a pixel, and scrolling is in whole ones.
 fn is_in_sight(tab: BrowserTab, target: Str, height: Int) -> Bool {
   box = tab.bounding_box(target)
-  box.y > -1.0 and box.y + box.height < F64(height + 1)
+  box.y >= 0.0 and box.y + box.height <= F64(height)
 }
 
 test "on a phone, a show that's opened from the middle of the screen plays in sight" {

@@ -1,5 +1,5 @@
 /* With the audience, the stage is 1.7 times as wide as it's high, and it has to fit the window. */
-.stage { max-width: 170svh }
+.stage { max-width: calc(170svh - 1rem) }
 
 .controls { display: grid; grid-template-rows: 3.4rem auto; gap: .6rem; place-items: center; outline: none }
 .controls p { color: var(--faded); font: italic 1.2rem var(--font-heading) }
