@@ -133,7 +133,8 @@ The coach, the drawing, saving, the controls and the pace of time are only teste
 play whole games, which show that following the coach makes a star, and that careless or late clicks
 cost over twice the treats. Random sessions are compared, click by click, with a separate model of
 the rules in rules/notebook.tests. Tests check which tones are played and when, but nothing checks
-how they sound. The alerts for a lost save and a bad file haven't been tried with a real screen reader.
+how they sound. The alerts for a lost save and a bad file haven't been tried with a real screen
+reader.
 
 ## The tour
 
@@ -184,8 +185,8 @@ Once she has mastered all three tricks and both links are firm, the rehearsal of
   it isn't. If that moves another button under your finger, the second half of a double tap is
   dropped. Both are only tested.
 - If thumbs on "Click" and "Treat" overlap, neither press counts. Quick taps in turn all do.
-- Muting stops all sound at once, and unmuting brings back every later sound, in every tab. A browser
-  keeps a tab silent until something in it has been pressed.
+- Muting stops all sound at once, and unmuting brings back every later sound, in every tab. A
+  browser keeps a tab silent until something in it has been pressed.
 - A show plays at its own pace, whether or not the rehearsal is paused or slow.
 - Time in a hidden tab doesn't count beyond a quarter of a second, in rehearsal or in a show.
 - A day at home lasts for 20 treats. There's no deadline, and shows there are free and pay nothing.

@@ -1,5 +1,7 @@
 # Reviews
 
+All five bugs below have since been fixed. README.md says what holds today.
+
 ## 2027-01-08, second review, of 8efc195
 
 This looked where the first review, below, didn't. The code hasn't changed since, so its bug stands.
