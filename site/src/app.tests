@@ -1,6 +1,7 @@
 import test_tabs { css, open_tab, wait }
 import ./helpers {
-  Change, click_and_treat, make_change, offer_of_new_rat, open_game, text_of, whole_save,
+  Change, click_and_treat, figures, make_change, offer_of_new_rat, open_game, saved_text,
+  set_saved_text, text_of, whole_save,
 }
 
 with test_tabs
@@ -33,7 +34,7 @@ test "two tabs train the same rat" {
 test "a save that breaks the rules gives a fresh start" {
   tab = open_game()
   click_and_treat(tab)
-  tab.store(:local, "grand-finale", whole_save(`{"progress": {"pocket": 999}}`))
+  set_saved_text(tab, whole_save(`{"progress": {"pocket": 999}}`))
   tab.reload()
   expect text_of(tab, "#click-value, #pocket") == "0|20"
 }
@@ -44,10 +45,10 @@ test "a new rat starts from nothing, but only once that's confirmed" {
   tab.click("New rat")
   tab.press("t")
   tab.click("Cancel")
-  expect text_of(tab, "#day, #click-value, #pocket") == "Day 1 with Fig|30|19"
+  expect figures(tab) == "Day 1 with Fig|30|19"
   tab.click("New rat")
   tab.click("Meet Biscuit")
-  expect text_of(tab, "#day, #click-value, #pocket") == "Day 1 with Biscuit|0|20"
+  expect figures(tab) == "Day 1 with Biscuit|0|20"
 }
 
 test "an old question about retiring Fig can't erase the rat who has replaced her" {
@@ -57,7 +58,7 @@ test "an old question about retiring Fig can't erase the rat who has replaced he
   second.click("Meet Biscuit")
   click_and_treat(second, times: 3)
   if first.is_visible("Meet Biscuit") { first.click("Meet Biscuit") }
-  expect text_of(second, "#day, #click-value, #pocket") == "Day 1 with Biscuit|66|17"
+  expect figures(second) == "Day 1 with Biscuit|66|17"
 }
 
 test "no answer erases what another tab has saved since the question was asked" {
@@ -68,9 +69,9 @@ test "no answer erases what another tab has saved since the question was asked" 
   // After four new rats, the one in training is called Fig again.
   change = each(Change.all)
   for _ in 0..each(1, 4) { make_change(second, change) }
-  saved = second.stored(:local, "grand-finale")
+  saved = saved_text(second)
   if offer_of_new_rat(first) is some(label) { first.click(label) }
-  expect second.stored(:local, "grand-finale") == saved
+  expect saved_text(second) == saved
 }
 
 test "no shortcut that's pressed in a show changes the rehearsal" {
@@ -80,7 +81,7 @@ test "no shortcut that's pressed in a show changes the rehearsal" {
   tab.click("Open the show anyway")
   tab.press(commands[each(0..commands.size)].keys)
   tab.click("Back to rehearsal")
-  expect tab.screen() == rehearsal and tab.stored(:local, "grand-finale") is none
+  expect tab.screen() == rehearsal and saved_text(tab) is none
 }
 
 test "muting is remembered" {
@@ -116,5 +117,5 @@ test "the game goes on when nothing can be saved" {
   expect text_of(tab, "#click-value, #pocket") == "51|18"
   tab.click("New rat")
   tab.click("Meet Biscuit")
-  expect text_of(tab, "#day, #click-value, #pocket") == "Day 1 with Biscuit|0|20"
+  expect figures(tab) == "Day 1 with Biscuit|0|20"
 }

@@ -2,8 +2,9 @@
 import json
 import test_tabs { BrowserTab, css, role, wait }
 import ./helpers {
-  click_and_treat, look_away, make_change, offer_of_new_rat, open_game, open_save, read_save,
-  save_in, text_of, wait_to_see, whole_save,
+  alerts, click_and_treat, figures, look_away, make_change, offer_of_new_rat, open_game,
+  open_with_text, read_save, save_in, saved_text, set_saved_text, text_of, unread_text, watch_show,
+  whole_save,
 }
 import ./rules/helpers as rats
 import ./rules/pay { Coins }
@@ -15,23 +16,20 @@ with test_tabs
 const pearl = whole_save(`{"rat":"pearl","progress":{"click_value":80,"pocket":7,"day":3}}`)
 const fresh_start = "Day 1 with Fig|0|20"
 
-fn figures(tab: BrowserTab) -> Text { text_of(tab, "#day, #click-value, #pocket") }
-
-// It's found by the role that has a screen reader speak it.
 fn has_notice(tab: BrowserTab) -> Bool {
-  alerts = tab.texts(role(:alert)).filter(text => text != "")
-  if alerts.is_empty() { return false }
-  expect alerts == ["Your saved rat couldn’t be read, so you’re starting afresh with Fig."]
+  shown = alerts(tab)
+  if shown.is_empty() { return false }
+  expect shown == ["Your saved rat couldn’t be read, so you’re starting afresh with Fig."]
   true
 }
 
 test "an unreadable save is announced and kept, and training goes on under the notice" {
   old_text = whole_save(`{"rat":"pearl","progress":{"pocket":999}}`)
-  tab = open_save(old_text)
+  tab = open_with_text(old_text)
   expect figures(tab) == fresh_start and has_notice(tab)
   click_and_treat(tab)
   expect figures(tab) == "Day 1 with Fig|30|19" and has_notice(tab)
-  expect tab.stored(:local, "grand-finale.unread") == old_text
+  expect unread_text(tab) == old_text
   tab.reload()
   expect figures(tab) == "Day 1 with Fig|30|19" and not has_notice(tab)
 }
@@ -41,7 +39,7 @@ test "a save that turns unreadable is announced too, and the keyboard dismisses 
   expect not has_notice(tab)
   make_change(tab, :rat)
   expect figures(tab) == "Day 1 with Biscuit|0|20" and not has_notice(tab)
-  tab.store(:local, "grand-finale", "not json")
+  set_saved_text(tab, "not json")
   expect figures(tab) == fresh_start and has_notice(tab)
   tab.press_in("Dismiss", each("enter", "space"))
   expect not has_notice(tab) and not tab.is_visible("Dismiss")
@@ -69,7 +67,7 @@ type Screen = loading | rehearsal | pause | question | show
 
 test "any damage to the save is announced, whatever is on the screen" {
   (text, screen) = (each(damaged_saves), each(Screen.all))
-  tab = open_save(if screen == :loading { text } else { pearl })
+  tab = open_with_text(if screen == :loading { text } else { pearl })
   match screen {
     :loading | :rehearsal => {}
     :pause => tab.click("Pause")
@@ -78,12 +76,12 @@ test "any damage to the save is announced, whatever is on the screen" {
   }
 
   expect has_notice(tab) == (screen == :loading)
-  if screen != :loading { tab.store(:local, "grand-finale", text) }
+  if screen != :loading { set_saved_text(tab, text) }
   expect has_notice(tab) and offer_of_new_rat(tab) is none
   if screen == :show { tab.click("Back to rehearsal") }
   expect figures(tab) == fresh_start and has_notice(tab)
   tab.click("drum")
-  expect tab.stored(:local, "grand-finale.unread") == text
+  expect unread_text(tab) == text
   tab.reload()
   expect figures(tab) == fresh_start and not has_notice(tab)
 }
@@ -92,11 +90,11 @@ type Event = treat | new_rat | damage | erase | restore | dismiss | look_away | 
 
 test "no rat goes without a word, and the notice stays until it's put away" (events: [Event; 8]) {
   set_time_limit(120s)
-  tab = open_save(pearl)
+  tab = open_with_text(pearl)
   names: List<Text> = ["Fig", "Biscuit", "Pearl", "Pepper"]
   var turn = 2, pocket = 7, is_told = false
   for event in events {
-    stored = tab.stored(:local, "grand-finale")
+    stored = saved_text(tab)
     match event {
       :treat if pocket > 0 => {
         tab.press("t")
@@ -107,15 +105,15 @@ test "no rat goes without a word, and the notice stays until it's put away" (eve
         (turn, pocket) = ((turn + 1) % 4, 20)
       }
       :damage if stored != "not json" => {
-        tab.store(:local, "grand-finale", "not json")
+        set_saved_text(tab, "not json")
         (turn, pocket, is_told) = (0, 20, true)
       }
       :erase if stored is not none => {
-        tab.store(:local, "grand-finale", none)
+        set_saved_text(tab, none)
         (turn, pocket, is_told) = (0, 20, true)
       }
       :restore => {
-        tab.store(:local, "grand-finale", pearl)
+        set_saved_text(tab, pearl)
         (turn, pocket) = (2, 7)
       }
       :dismiss if is_told => {
@@ -136,9 +134,9 @@ test "no rat goes without a word, and the notice stays until it's put away" (eve
 }
 
 test "each open tab is told, and dismisses its own notice" {
-  first = open_save(pearl)
+  first = open_with_text(pearl)
   second = open_game()
-  first.store(:local, "grand-finale", "not json")
+  set_saved_text(first, "not json")
   first.click("Dismiss")
   click_and_treat(first)
   expect figures(second) == "Day 1 with Fig|30|19"
@@ -148,7 +146,7 @@ test "each open tab is told, and dismisses its own notice" {
 test "a rat who's met again after her save was damaged is saved again" {
   tab = open_game()
   make_change(tab, :rat)
-  tab.store(:local, "grand-finale", "not json")
+  set_saved_text(tab, "not json")
   expect figures(tab) == fresh_start and has_notice(tab)
   make_change(tab, :rat)
   tab.reload()
@@ -156,8 +154,8 @@ test "a rat who's met again after her save was damaged is saved again" {
 }
 
 test "the fresh start goes on when nothing can be saved over the unreadable text" {
-  tab = open_save(pearl)
-  tab.store(:local, "grand-finale", "not json")
+  tab = open_with_text(pearl)
+  set_saved_text(tab, "not json")
   tab.set_storage_full(true)
   click_and_treat(tab)
   expect figures(tab) == "Day 1 with Fig|30|19"
@@ -166,7 +164,7 @@ test "the fresh start goes on when nothing can be saved over the unreadable text
 }
 
 test "the notice leaves the stage and the clicker uncovered and in sight, even on a phone" {
-  tab = open_save("not json")
+  tab = open_with_text("not json")
   (width, height) = each((360, 640), (390, 800), (1280, 720))
   tab.resize(width, height)
   (notice, stage) = (tab.bounding_box(css(".lost-save")), tab.bounding_box(css(".stage")))
@@ -179,7 +177,7 @@ test "the notice leaves the stage and the clicker uncovered and in sight, even o
 }
 
 test "a save from beyond the last day is unreadable" {
-  tab = open_save(
+  tab = open_with_text(
     whole_save(
       each(`{"progress":{"day":9223372036854775807,"pocket":0}}`, `{"progress":{"day":1000001}}`)
     )
@@ -188,15 +186,13 @@ test "a save from beyond the last day is unreadable" {
 }
 
 test "the last day comes round again, with a full pocket" {
-  tab = open_save(whole_save(`{"progress":{"day":1000000,"pocket":0}}`))
+  tab = open_with_text(whole_save(`{"progress":{"day":1000000,"pocket":0}}`))
   expect figures(tab) == "Day 1000000 with Fig|0|0" and not has_notice(tab)
   tab.click("Start day 1000000")
   expect figures(tab) == "Day 1000000 with Fig|0|20"
   tab.reload()
   expect figures(tab) == "Day 1000000 with Fig|0|20" and not has_notice(tab)
-  tab.click("Open the show anyway")
-  tab.click("Give the cue")
-  wait_to_see(tab, "Encore")
+  watch_show(tab)
   expect text_of(tab, "#cost") == "Trained in 1,000,000 days, on 19,999,980 treats."
 }
 
@@ -219,7 +215,7 @@ test "a tour or a scrapbook that breaks the rules is unreadable" {
     ("[15,9,9,9]", "[0,9,9,9]"),
     (entry, [entry; 5].join(",")),
   )
-  tab = open_save(whole_save(touring.replace(right, wrong)))
+  tab = open_with_text(whole_save(touring.replace(right, wrong)))
   expect has_notice(tab) == (right != wrong)
   expect text_of(tab, "#total") == if right == wrong { "9 of 60" } else { "" }
 }
@@ -235,15 +231,15 @@ test "one wrong letter in the name of a part is announced, and the text is kept"
     (good[..], `{}`),
   )
   (text, is_open) = (good.replace(right, wrong), each(false, true))
-  tab = open_save(if is_open { good } else { text })
+  tab = open_with_text(if is_open { good } else { text })
   if is_open {
     expect text_of(tab, "#day, #total") == "Day 5 with Pearl|14 of 60" and not has_notice(tab)
-    tab.store(:local, "grand-finale", text)
+    set_saved_text(tab, text)
   }
 
   expect figures(tab) == fresh_start and has_notice(tab)
   tab.press("t")
-  expect tab.stored(:local, "grand-finale.unread") == text
+  expect unread_text(tab) == text
 }
 
 // The name and the value of each part, at every depth.
@@ -281,11 +277,12 @@ test "a save opens only with the parts that the game writes, and all that it alw
       :beside_a_stranger => good.replace(part, "{part},\"hat\":1")
     }
 
-    tab.store(:local, "grand-finale", good)
-    tab.store(:local, "grand-finale", text)
+    set_saved_text(tab, good)
+    set_saved_text(tab, text)
     is_good = slip == :missing and name is "tour" | "treats_unused" | "scrapbook"
     expect has_notice(tab) == not is_good
-    expect figures(tab) == if is_good { "Day 5 with Pearl|100|12" } else { fresh_start }
+    town = if name == "tour" { "" } else { "|Pantry Cross" }
+    expect figures(tab) == if is_good { "Day 5 with Pearl|100|12{town}" } else { fresh_start }
     if not is_good { tab.click("Dismiss") }
   }
 }
@@ -301,7 +298,7 @@ test "a save made at home today opens with its scrapbook, and one from before to
   later_parts = `,"treats_unused":0},"scrapbook":{"entries":[]}}`
   text = json.encode(contents).replace(later_parts, "}}")
   expect text.contains("scrapbook") == has_book
-  tab = open_save(text)
+  tab = open_with_text(text)
   expect figures(tab) == "Day 3 with Pearl|80|7" and not has_notice(tab)
   tab.press("t")
   expect read_save(tab) == Saved { ..contents, progress: Progress { ..progress, pocket: 6 } }
@@ -334,15 +331,13 @@ test "with any figure at an extreme, a day and a show play out, and the new save
   figure = each(Figure.all)
   (least, most) = allowed(figure)
   n = each(Int.max_value(), Int.min_value(), least - 1, least, most, most + 1)
-  tab = open_save(save_with(figure, n))
+  tab = open_with_text(save_with(figure, n))
   is_announced = has_notice(tab)
   wait(3s)
   tab.press("c")
   make_change(tab, :day)
   if not is_announced {
-    tab.click(css(".open-show"))
-    tab.click("Give the cue")
-    wait_to_see(tab, "Encore")
+    watch_show(tab)
     tab.click("Back to rehearsal")
   }
 
@@ -353,7 +348,7 @@ test "with any figure at an extreme, a day and a show play out, and the new save
 }
 
 test "a save from before the days had a limit still opens" {
-  tab = open_save(
+  tab = open_with_text(
     `{"rat":"biscuit","progress":{"training":{"skills":[20,38,15],"habits":[[0,22,66,0,0,0,0],`
       + `[0,0,0,0,0,0,0],[0,0,0,0,0,0,0]]},"click_value":93,"pocket":16,"day":2,`
       + `"props":["reach","tug"]}}`
@@ -373,12 +368,12 @@ test "it reads back a tour at any stage" (town: Town, coins: [Coins; 12], played
 }
 
 test "a tab that has missed a save catches up with it, and doesn't save over it" {
-  tab = open_save(whole_save(`{"progress":{"click_value":80,"pocket":0}}`))
+  tab = open_with_text(whole_save(`{"progress":{"click_value":80,"pocket":0}}`))
   control = each("Click", "drum", "Start day 2", "Meet Biscuit")
   if control == "Meet Biscuit" { tab.click("New rat") }
-  tab.store(:local, "grand-finale", pearl, is_heard: false)
+  set_saved_text(tab, pearl, is_heard: false)
   tab.click(control)
-  expect tab.stored(:local, "grand-finale") == pearl
+  expect saved_text(tab) == pearl
   expect figures(tab) == "Day 3 with Pearl|80|7" and tab.is_checked("drum") and not has_notice(tab)
   tab.press("t")
   tab.reload()
@@ -386,15 +381,15 @@ test "a tab that has missed a save catches up with it, and doesn't save over it"
 }
 
 test "a tab that has missed the loss of its save says so at the next press" {
-  tab = open_save(pearl)
-  tab.store(:local, "grand-finale", each(none, some("not json")), is_heard: false)
+  tab = open_with_text(pearl)
+  set_saved_text(tab, each(none, some("not json")), is_heard: false)
   tab.press("t")
   expect figures(tab) == fresh_start and has_notice(tab)
 }
 
 test "a day at home can be 8 treats short, but only with a pocket that a town could have left" {
   (pocket, unused, is_good) = each((12, 28, true), (12, 29, false), (13, 20, true), (13, 21, false))
-  tab = open_save(
+  tab = open_with_text(
     whole_save(json.fill(`{"progress":{"day":2,"pocket":?,"treats_unused":?}}`, pocket, unused))
   )
   expect has_notice(tab) == not is_good

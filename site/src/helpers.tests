@@ -1,6 +1,6 @@
 // Steps that the page tests share.
 import json
-import test_tabs { BrowserTab, becomes_true, css, open_tab, wait }
+import test_tabs { BrowserTab, becomes_true, css, open_tab, role, wait }
 import ./game { Saved }
 import ./rules/helpers as rats
 import ./rules/pay { Coins }
@@ -8,22 +8,54 @@ import ./rules/practice { Progress }
 import ./rules/tour { Town }
 import ./rules/training { Training }
 
+// Players' saves are under this key, so the tests don't take it from the code.
+const save_key = "grand-finale"
+
 // It's muted, since a test that makes a sound has to run in Chromium, which is slower.
-pub fn open_game() -> BrowserTab {
-  tab = open_tab("/")
+pub fn open_game(browser: Str = "tab") -> BrowserTab {
+  tab = open_tab("/", browser: browser)
   tab.set_frame_rate(5)
-  tab.store(:local, "grand-finale-muted", "true")
+  set_muted(tab, true)
   tab
 }
 
-// Opens the page on a rat with this training, for whom the click has its full value.
-pub fn open_with(training: Training) -> BrowserTab {
-  tab = open_game()
-  tab.store(:local, "grand-finale", json.encode(Saved {
-    progress: Progress { training, click_value: 100 },
-  }))
+// These two load the page with something already saved.
+pub fn open_with(contents: Saved) -> BrowserTab { open_with_text(json.encode(contents)) }
 
+pub fn open_with_text(text: Str) -> BrowserTab {
+  tab = open_game()
+  set_saved_text(tab, text, is_heard: false)
+  tab.reload()
   tab
+}
+
+pub fn saved_text(tab: BrowserTab) -> Text? { tab.stored(:local, save_key) }
+
+pub fn read_save(tab: BrowserTab) -> Saved {
+  json.try_decode<Saved>(saved_text(tab) else "") else panic("it's unreadable")
+}
+
+// To the page, these three are another tab's writes.
+pub fn set_saved_text(tab: BrowserTab, text: Str?, is_heard: Bool = true) {
+  tab.store(:local, save_key, text, is_heard: is_heard)
+}
+
+pub fn write_save(tab: BrowserTab, contents: Saved, is_heard: Bool = true) {
+  set_saved_text(tab, json.encode(contents), is_heard: is_heard)
+}
+
+pub fn set_muted(tab: BrowserTab, is_muted: Bool) {
+  tab.store(:local, "{save_key}-muted", "{is_muted}")
+}
+
+// The unreadable text that the page kept when it saved over it.
+pub fn unread_text(tab: BrowserTab) -> Text? { tab.stored(:local, "{save_key}.unread") }
+
+pub fn erase_unread_text(tab: BrowserTab) { tab.store(:local, "{save_key}.unread", none) }
+
+// Fig on day 1, for whom the click has its full value.
+pub fn save_at_home(training: Training) -> Saved {
+  Saved { progress: Progress { training, click_value: 100 } }
 }
 
 // Pearl on day 5, with a full pocket. Any shows before this town that `takings` lacks paid nothing.
@@ -49,21 +81,13 @@ pub fn whole_save(sketch: Str) -> Text {
   save.json()
 }
 
-pub fn open_saved(contents: Saved) -> BrowserTab { open_save(json.encode(contents)) }
-
-pub fn read_save(tab: BrowserTab) -> Saved {
-  json.try_decode<Saved>(tab.stored(:local, "grand-finale") else "") else panic("it's unreadable")
-}
-
-// Opens the page with this text already saved.
-pub fn open_save(text: Str) -> BrowserTab {
-  tab = open_game()
-  tab.store(:local, "grand-finale", text, is_heard: false)
-  tab.reload()
-  tab
-}
-
 pub fn text_of(tab: BrowserTab, selector: Str) -> Text { tab.texts(css(selector)).join("|") }
+
+// The day and the rat, the click's value, the pocket, and the town if she's on tour.
+pub fn figures(tab: BrowserTab) -> Text { text_of(tab, "#day, #click-value, #pocket, #town") }
+
+// They're found by the role that has a screen reader speak them.
+pub fn alerts(tab: BrowserTab) -> List<Text> { tab.texts(role(:alert)).filter(text => text != "") }
 
 pub fn click_and_treat(tab: BrowserTab, times: Int = 1) {
   for _ in 0..times {
@@ -83,6 +107,13 @@ pub fn cue_show(tab: BrowserTab) {
 
 pub fn wait_for_review(tab: BrowserTab) {
   expect becomes_true(2m, () => tab.count(css("#cost")) == 1)
+}
+
+// Only a show at home ends with the offer of an encore.
+pub fn watch_show(tab: BrowserTab) {
+  cue_show(tab)
+  wait_for_review(tab)
+  expect tab.is_visible("Encore") == (tab.count(css("#town")) == 0)
 }
 
 // Each of the twelve shows' coins, and the total.

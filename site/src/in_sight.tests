@@ -1,7 +1,7 @@
 // What's on the screen around a show, wherever the trainer had scrolled.
 import test_tabs { BrowserTab, css, wait }
 import ./game { Saved }
-import ./helpers { open_saved, read_save, save_in, text_of, wait_to_see }
+import ./helpers { open_with, read_save, save_in, text_of, wait_to_see }
 import ./rules/helpers as rats
 import ./rules/practice { Progress }
 import ./rules/tour { Town }
@@ -21,7 +21,7 @@ fn is_in_sight(tab: BrowserTab, target: Str, height: Int) -> Bool {
 }
 
 test "on a phone, a show that's opened from the middle of the screen plays in sight" {
-  tab = open_saved(save_in(:skirting_green))
+  tab = open_with(save_in(:skirting_green))
   tab.resize(390, 844)
   scroll_until(tab, "Open the show anyway", 422.0)
   tab.tap("Open the show anyway")
@@ -37,7 +37,7 @@ const screens = [(390, 844), (390, 664), (844, 390), (768, 954), (960, 900), (10
 fn save_at(town: Town?) -> Saved { save_in(town else return Saved {}) }
 
 fn open_on(contents: Saved, width: Int, height: Int) -> BrowserTab {
-  tab = open_saved(contents)
+  tab = open_with(contents)
   tab.resize(width, height)
   tab
 }

@@ -1,7 +1,8 @@
 import json
 import test_tabs { BrowserTab, css, wait }
 import ./helpers {
-  Change, click_and_treat, look_away, make_change, open_game, open_with, text_of, wait_to_see,
+  Change, click_and_treat, cue_show, look_away, make_change, open_game, open_with, save_at_home,
+  text_of, wait_to_see, watch_show,
 }
 import ./rules/helpers as rats
 import ./rules/moves { Prompt }
@@ -10,14 +11,8 @@ import ./rules/training { Training }
 
 with test_tabs
 
-fn watch_show(tab: BrowserTab) {
-  tab.click(css(".open-show"))
-  tab.click("Give the cue")
-  wait_to_see(tab, "Encore")
-}
-
 test "a star waits for her cue, and then opens the safe for full marks" {
-  tab = open_with(rats.star_training())
+  tab = open_with(save_at_home(rats.star_training()))
   click_and_treat(tab, times: 2)
   tab.click("Open the show")
   wait(5s)
@@ -47,7 +42,7 @@ test "an untrained rat potters about until the music runs out" {
 test "opening the safe out of order scores nothing" {
   var training = Training()
   rats.reward(edit training, :cue, :attempt(:tug, 100), times: 10)
-  tab = open_with(training)
+  tab = open_with(save_at_home(training))
   watch_show(tab)
   expect text_of(tab, "h2, #score") == "Fig skips to the cheese|0 of 3 steps in order"
   expect text_of(tab, ".out_of_order b") == "Tug 100%"
@@ -60,14 +55,14 @@ test "her superstitious twirls come on stage with her" {
     rats.reward(edit training, prompt, :fidget(:twirl), times: 6)
   }
 
-  tab = open_with(training)
+  tab = open_with(save_at_home(training))
   watch_show(tab)
   expect tab.texts(css(".superstition b")).has("Twirl")
   expect tab.has_text(css(".story"), "Nobody asked for the twirl")
 }
 
 test "the keys do nothing in a show, and a treat after it can't pay for a click before it" {
-  tab = open_with(Training())
+  tab = open_with(save_at_home(Training()))
   tab.press("c")
   tab.click("Open the show anyway")
   tab.click("Give the cue")
@@ -109,7 +104,7 @@ fn expect_clean_run_on_time(tab: BrowserTab, already_played: Int = 0) {
 }
 
 fn open_star_show(is_paused: Bool, is_slow: Bool) -> BrowserTab {
-  tab = open_with(rats.star_training())
+  tab = open_with(save_at_home(rats.star_training()))
   tab.set_frame_rate(50)
   if is_paused { tab.click("Pause") }
   if is_slow { tab.click("Slow") }
@@ -134,7 +129,7 @@ test "a show waits while its tab is hidden, all but a quarter of a second" {
 
 test "a show plays to its end with the sound on" {
   set_time_limit(120s)
-  tab = open_with(rats.star_training())
+  tab = open_with(save_at_home(rats.star_training()))
   tab.click("Mute")
   expect tab.attribute("Mute", "aria-pressed") == "false"
   click_and_treat(tab)
@@ -145,9 +140,8 @@ test "a show plays to its end with the sound on" {
 test "at every moment, the scoreboard counts the listed moves that were done in order" {
   var training = rats.star_training()
   rats.reward(edit training, :after_turn, :attempt(each(:reach, :tug), 100), times: 12)
-  tab = open_with(training)
-  tab.click(css(".open-show"))
-  tab.click("Give the cue")
+  tab = open_with(save_at_home(training))
+  cue_show(tab)
   routine: List<Text> = ["Turn 100%", "Reach 100%", "Tug 100%"]
   while not tab.is_visible("Encore") {
     wait(400ms)
@@ -172,7 +166,7 @@ test "an encore is drawn afresh" {
 }
 
 test "a new rat from another tab doesn't perform with the old one's training" {
-  tab = open_with(rats.star_training())
+  tab = open_with(save_at_home(rats.star_training()))
   tab.click("Open the show")
   make_change(open_game(), :rat)
   tab.click("Give the cue")
@@ -183,7 +177,7 @@ test "a new rat from another tab doesn't perform with the old one's training" {
 
 test "whatever another tab does, and whenever, the show is that of the rat as she is now" {
   set_time_limit(120s)
-  tab = open_with(rats.star_training())
+  tab = open_with(save_at_home(rats.star_training()))
   tab.click("Open the show")
   (phase, change) = (each(Phase.all), each(Change.all))
   if phase != :waiting {
@@ -212,8 +206,10 @@ test "each listed move has its true mark, in words" {
   // She often loses her way, her tug can fall short, and only her twirl after the reach is a
   // ritual.
   tab = open_with(
-    json.decode<Training>(
-      `{"skills":[100,100,90],"habits":[[50,30,0,14,0,0,0],[0,70,0,14,0,0,0],[60,0,0,60,14,0,0]]}`
+    save_at_home(
+      json.decode<Training>(
+        `{"skills":[100,100,90],"habits":[[50,30,0,14,0,0,0],[0,70,0,14,0,0,0],[60,0,0,60,14,0,0]]}`
+      )
     )
   )
   routine: List<Text> = ["Turn 100%", "Reach 100%", "Tug 100%"]

@@ -1,6 +1,8 @@
 // Which sounds are played, and when.
 import test_tabs { BrowserTab, wait }
-import ./helpers { click_and_treat, cue_show, open_with, text_of, wait_to_see }
+import ./helpers {
+  click_and_treat, cue_show, open_with, save_at_home, set_muted, text_of, wait_to_see,
+}
 import ./rules/helpers as rats
 
 with test_tabs, Speaker = FakeSpeaker {}
@@ -23,11 +25,7 @@ const fanfare_tune: List<F64> = [523.3, 523.3, 523.3, 349.2, 698.5, 880.0, 1046.
 fn pitches() -> List<F64> { Speaker.play.calls.map(call => call.args.tone.pitch) }
 
 // She knows the routine, and the page has been loaded muted.
-fn open_muted() -> BrowserTab {
-  tab = open_with(rats.star_training())
-  tab.reload()
-  tab
-}
+fn open_muted() -> BrowserTab { open_with(save_at_home(rats.star_training())) }
 
 fn watch_clean_run(tab: BrowserTab) {
   wait_to_see(tab, "Encore")
@@ -74,7 +72,7 @@ test "however it was muted, nothing sounds until it's unmuted, and then every la
   if screen == :after_turn { wait_to_see(tab, "1 of 3 steps in order") }
   if screen == :rehearsal { wait(1s) }
   expect pitches().size == earlier
-  if is_other_tab { tab.store(:local, "grand-finale-muted", "false") } else { tab.click("Mute") }
+  if is_other_tab { set_muted(tab, false) } else { tab.click("Mute") }
   if screen == :rehearsal {
     wait_to_see(tab, "Tug 100%")
     wait(1s)
@@ -93,11 +91,7 @@ test "muting cuts short a fanfare that has begun" {
   cue_show(tab)
   watch_clean_run(tab)
   expect Speaker.turn_off.calls.is_empty()
-  if each(false, true) {
-    tab.store(:local, "grand-finale-muted", "true")
-  } else {
-    tab.click("Mute")
-  }
+  if each(false, true) { set_muted(tab, true) } else { tab.click("Mute") }
 
   expect Speaker.turn_off.calls.size == 1
 }
@@ -105,7 +99,7 @@ test "muting cuts short a fanfare that has begun" {
 test "a tab that the browser won't yet let sound waits for a press, when another tab unmutes" {
   tab = open_muted()
   Speaker.is_allowed.answer_next(false)
-  tab.store(:local, "grand-finale-muted", "false")
+  set_muted(tab, false)
   wait(10s)
   expect Speaker.turn_on.calls.is_empty() and pitches().is_empty()
   cue_show(tab)

@@ -4,8 +4,8 @@ import random
 import test_tabs { BrowserTab, becomes_true, css, wait }
 import ./game { Saved }
 import ./helpers {
-  cue_show, ledger, make_change, open_game, open_saved, read_save, save_in, text_of,
-  wait_for_review,
+  cue_show, ledger, make_change, open_game, open_with, read_save, save_in, saved_text,
+  set_saved_text, text_of, wait_for_review, watch_show, write_save,
 }
 import ./rules/helpers as rats
 import ./rules/practice { Progress }
@@ -28,7 +28,7 @@ fn sure() -> Training {
   rats.master_with([(:cue, :trick(:reach), 100), (:after_reach, :trick(:tug), 100)])
 }
 
-// What the ticket says that the listed moves are worth.
+// The coins that the listed moves should pay, worked out from their marks alone.
 fn worth_of_listed_moves(tab: BrowserTab, steps: Int) -> Int {
   marks = tab.texts(css("article li span"))
   others = marks.filter(mark => mark != "counts")
@@ -37,15 +37,13 @@ fn worth_of_listed_moves(tab: BrowserTab, steps: Int) -> Int {
 }
 
 test "a clean show is scored by the bill, and the review gives its coins and the reason" {
-  tab = open_saved(Saved {
+  tab = open_with(Saved {
     progress: Progress { training: rats.star_training(), day: 2, pocket: 9 },
   })
 
   tab.click("Go on tour")
   saved = read_save(tab)
-  tab.store(:local, "grand-finale", json.encode(Saved {
-    progress: Progress { ..saved.progress, training: sure() },
-  }))
+  write_save(tab, Saved { progress: Progress { ..saved.progress, training: sure() } })
 
   for _ in 0..2 { tab.press("t") }
   expect text_of(tab, "#next-show, #total") == "Show 1 of 3 is next, and it counts.|0 of 60"
@@ -80,7 +78,7 @@ test "every show pays for the moves that are listed, and says why" {
   var reviews = Set<Text>()
   for _ in 0..40 {
     if reviews.size == 4 { break }
-    tab.store(:local, "grand-finale", json.encode(save_in(:skirting_green, training: erratic())))
+    write_save(tab, save_in(:skirting_green, training: erratic()))
     cue_show(tab)
     at_cue = read_save(tab)
     wait_for_review(tab)
@@ -102,16 +100,15 @@ test "every show pays for the moves that are listed, and says why" {
 }
 
 test "a trick that the bill lacks is marked so, with every prop out whatever the rehearsal had" {
-  tab = open_saved(save_in(:skirting_green))
+  tab = open_with(save_in(:skirting_green))
   tab.click("drum")
-  cue_show(tab)
-  wait_for_review(tab)
+  watch_show(tab)
   expect text_of(tab, "article li span") == "not on the bill|counts|counts"
   expect tab.is_visible("Pearl takes 1 coin.")
 }
 
 test "a show's coins are hidden while she performs, and a reload or leaving can't undo them" {
-  tab = open_saved(save_in(:skirting_green, training: sure()))
+  tab = open_with(save_in(:skirting_green, training: sure()))
   cue_show(tab)
   while text_of(tab, "#score") != "2 of 2 steps in order" {
     wait(400ms)
@@ -129,7 +126,7 @@ test "a show's coins are hidden while she performs, and a reload or leaving can'
 }
 
 test "a show that's waiting in two tabs can be cued in only one" {
-  first = open_saved(save_in(:skirting_green, takings: [3, 1], training: sure()))
+  first = open_with(save_in(:skirting_green, takings: [3, 1], training: sure()))
   second = open_game()
   for tab in [first, second] { tab.click("Open the show") }
   first.click("Give the cue")
@@ -140,21 +137,21 @@ test "a show that's waiting in two tabs can be cued in only one" {
 
 test "a tab that hasn't heard of a cue can neither count that show again nor undo it" {
   played = each(0, 2)
-  tab = open_saved(save_in(:skirting_green, takings: List.filled(played, 1), training: sure()))
+  tab = open_with(save_in(:skirting_green, takings: List.filled(played, 1), training: sure()))
   control = each("Give the cue", "Treat", "End the tour")
   if control == "Give the cue" { tab.click("Open the show") }
   if control == "End the tour" { tab.click("Go home") }
   cued = save_in(:skirting_green, takings: List.filled(played + 1, 1), training: sure())
-  tab.store(:local, "grand-finale", json.encode(cued), is_heard: false)
+  write_save(tab, cued, is_heard: false)
   tab.click(control)
   expect read_save(tab) == cued and text_of(tab, "#total") == "{played + 1} of 60"
   expect tab.count(css("#stakes")) == 0
 }
 
 test "a show that's waiting is drawn again if another tab trains her, and still costs nothing" {
-  tab = open_saved(save_in(:skirting_green))
+  tab = open_with(save_in(:skirting_green))
   tab.click("Open the show anyway")
-  tab.store(:local, "grand-finale", json.encode(save_in(:skirting_green, training: sure())))
+  write_save(tab, save_in(:skirting_green, training: sure()))
   expect read_save(tab).progress.tour?.takings.size == 0
   tab.click("Give the cue")
   wait_for_review(tab)
@@ -165,7 +162,7 @@ type Meddling = teach | new_rat | go_home | travel | damage
 
 test "a show that has been cued plays on as it was, whatever another tab does" {
   set_time_limit(120s)
-  tab = open_saved(save_in(:skirting_green, takings: [0, 0], training: sure()))
+  tab = open_with(save_in(:skirting_green, takings: [0, 0], training: sure()))
   cue_show(tab)
   expect becomes_true(1m, () => tab.is_visible("1 of 2 steps in order"))
   (other, meddling) = (open_game(), each(Meddling.all))
@@ -178,22 +175,22 @@ test "a show that has been cued plays on as it was, whatever another tab does" {
     :new_rat => make_change(other, :rat)
     :go_home => for label in ["Go home", "End the tour"] { other.click(label) }
     :travel => other.click("Move on")
-    :damage => other.store(:local, "grand-finale", "not json")
+    :damage => set_saved_text(other, "not json")
   }
 
-  saved = other.stored(:local, "grand-finale")
+  saved = saved_text(other)
   wait_for_review(tab)
   expect text_of(tab, "#day, .story h2, #cost")
     == "Day 5 with Pearl|Flawless Pearl cracks the safe!|Trained in 5 days, on 80 treats."
   expect tab.is_visible("Pearl takes 5 coins.")
   tab.click("Back to rehearsal")
-  figures = "#day, #pocket, #town, #total, .chance"
-  expect text_of(tab, figures) == text_of(other, figures)
-  expect tab.stored(:local, "grand-finale") == saved
+  parts = "#day, #pocket, #town, #total, .chance"
+  expect text_of(tab, parts) == text_of(other, parts)
+  expect saved_text(tab) == saved
 }
 
 test "the tour goes on in the tab when nothing can be saved" {
-  tab = open_saved(save_in(:skirting_green, training: sure()))
+  tab = open_with(save_in(:skirting_green, training: sure()))
   tab.set_storage_full(true)
   for _ in 0..3 {
     cue_show(tab)
@@ -205,7 +202,7 @@ test "the tour goes on in the tab when nothing can be saved" {
 
 test "a whole tour can be played by keyboard, and its entry agrees with each show's coins" {
   set_time_limit(120s)
-  tab = open_saved(Saved { progress: Progress { training: rats.star_training() } })
+  tab = open_with(Saved { progress: Progress { training: rats.star_training() } })
   tab.press_in("Go on tour", "enter")
   var coins = List<Int>()
   for road in ["to Pantry Cross", "to Upper Attic", "to Wainscot Royal", "home"] {
@@ -229,14 +226,14 @@ test "a whole tour can be played by keyboard, and its entry agrees with each sho
 
 test "pressing things at random on tour breaks nothing" {
   set_time_limit(120s)
-  open_saved(save_in(:wainscot_royal)).run_random_steps(60)
+  open_with(save_in(:wainscot_royal)).run_random_steps(60)
 }
 
 type Step = cue | open | leave | reload | treat | travel | watch
 
 test "whatever two tabs do, each cue adds one result, and none ever changes" {
   set_time_limit(120s)
-  tabs = [open_saved(save_in(:skirting_green, takings: [3], training: erratic())), open_game()]
+  tabs = [open_with(save_in(:skirting_green, takings: [3], training: erratic())), open_game()]
   var results: List<Int> = [3], town = 0, whim = random.new(each(0..12))
   while results.size < 9 {
     (tab, step) = (tabs[whim.below(2)], Step.all[whim.below(Step.all.size)])

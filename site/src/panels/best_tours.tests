@@ -1,9 +1,10 @@
 import test_tabs { BrowserTab, css, wait }
 import ../game { Saved }
 import ../helpers {
-  cue_show, ledger, make_change, open_game, open_save, open_saved, read_save, save_in, text_of,
-  wait_for_review, whole_save,
+  cue_show, ledger, make_change, open_game, open_with, open_with_text, read_save, save_in, text_of,
+  watch_show, whole_save,
 }
+import ../rules/helpers as rats { book_of }
 import ../rules/pay { Coins }
 import ../rules/scrapbook { Scrapbook }
 
@@ -13,15 +14,13 @@ fn lines(tab: BrowserTab) -> List<Text> {
   tab.texts(css("#scrapbook td")).chunks(6).map(cells => cells.join(" "))
 }
 
-fn full_book() -> Scrapbook {
-  var book = Scrapbook()
-  book.add(Entry { rat: :fig, towns: [15, 15, 15, 5] })
-  book.add(Entry { rat: :fig, towns: [11, 11, 11, 11] })
-  book.add(Entry { rat: :biscuit, towns: [10, 10, 10, 10] })
-  book.add(Entry { rat: :pepper, towns: [15, 15, 10, 0] })
-  book.add(Entry { rat: :fig, towns: [15, 15, 1, 0] })
-  book
-}
+const five_tours = [
+  Entry { rat: :fig, towns: [15, 15, 15, 5] },
+  Entry { rat: :fig, towns: [11, 11, 11, 11] },
+  Entry { rat: :biscuit, towns: [10, 10, 10, 10] },
+  Entry { rat: :pepper, towns: [15, 15, 10, 0] },
+  Entry { rat: :fig, towns: [15, 15, 1, 0] },
+]
 
 const best_four: List<Text> = [
   "1. Fig 15 15 15 5 50",
@@ -34,9 +33,9 @@ const best_four: List<Text> = [
 const eleven_shows: [Coins; 11] = [5, 5, 5, 5, 5, 1, 3, 3, 3, 0, 0]
 
 test "a tour goes into the scrapbook once, at its twelfth cue, and stays there" {
-  tab = open_saved(Saved {
+  tab = open_with(Saved {
     ..save_in(:wainscot_royal, takings: eleven_shows),
-    scrapbook: full_book(),
+    scrapbook: book_of(five_tours),
   })
 
   other = open_game()
@@ -50,8 +49,7 @@ test "a tour goes into the scrapbook once, at its twelfth cue, and stays there" 
   expect text_of(tab, "#day, #pocket, #town") == "Day 6 with Pearl|20" and lines(tab) == with_pearl
 
   at_home = read_save(tab)
-  cue_show(tab)
-  wait_for_review(tab)
+  watch_show(tab)
   expect tab.is_visible("Encore")
     and not tab.screen().contains("coin")
     and read_save(tab) == at_home
@@ -62,7 +60,7 @@ test "a tour goes into the scrapbook once, at its twelfth cue, and stays there" 
 }
 
 test "a tour that ends early is left out, even of an empty scrapbook" {
-  tab = open_saved(
+  tab = open_with(
     each(
       save_in(:pantry_cross, takings: [5, 5, 5, 5]),
       save_in(:wainscot_royal, takings: eleven_shows),
@@ -79,7 +77,9 @@ test "a tour that ends early is left out, even of an empty scrapbook" {
 }
 
 test "a save from before there were tours opens at home, with an empty scrapbook" {
-  tab = open_save(whole_save(`{"rat":"pearl","progress":{"click_value":80,"pocket":17,"day":3}}`))
+  tab = open_with_text(
+    whole_save(`{"rat":"pearl","progress":{"click_value":80,"pocket":17,"day":3}}`)
+  )
   expect text_of(tab, "#day, #pocket, #town") == "Day 3 with Pearl|17"
   expect tab.has_text(css("#scrapbook"), "No tours yet.")
 }
@@ -87,7 +87,7 @@ test "a save from before there were tours opens at home, with an empty scrapbook
 test "on a phone, the tables fit, and each journey ends with the stage and the clicker in sight" {
   set_time_limit(120s)
   saved = save_in(:upper_attic, takings: eleven_shows[..9])
-  tab = open_saved(Saved { ..saved, scrapbook: full_book() })
+  tab = open_with(Saved { ..saved, scrapbook: book_of(five_tours) })
   tab.resize(360, 640)
   for presses in ["Travel to Wainscot Royal", "Go home|End the tour", "Go on tour"] {
     for label in presses.split('|') { tab.click(label) }

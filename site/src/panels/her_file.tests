@@ -3,10 +3,11 @@ import json
 import test_tabs { BrowserTab, becomes_true, css, open_tab, role, wait }
 import ../game { Saved }
 import ../helpers {
-  click_and_treat, cue_show, make_change, open_game, open_save, open_saved, read_save, save_in,
-  text_of, wait_for_review,
+  alerts, click_and_treat, cue_show, erase_unread_text, figures, make_change, open_game, open_with,
+  open_with_text, read_save, save_in, saved_text, set_saved_text, text_of, unread_text,
+  wait_for_review, watch_show, write_save,
 }
-import ../rules/helpers as rats { pearl_on_day_two, pearls_file }
+import ../rules/helpers as rats { book_of, pearl_on_day_two, pearls_file }
 import ../rules/moves { Prompt, all_moves }
 import ../rules/practice { Progress }
 import ../rules/scrapbook { Entry, Scrapbook }
@@ -15,7 +16,7 @@ import ../rules/units { Percent }
 with test_tabs
 
 fn open_pearl() -> BrowserTab {
-  open_saved(Saved { rat: :pearl, progress: pearl_on_day_two() })
+  open_with(Saved { rat: :pearl, progress: pearl_on_day_two() })
 }
 
 fn save_file(tab: BrowserTab) -> Text {
@@ -26,12 +27,12 @@ fn save_file(tab: BrowserTab) -> Text {
 test "saving downloads her, changes nothing, and leaves her move fresh in her mind" {
   tab = open_pearl()
   expect becomes_true(1m, () => tab.count(css(".caption")) == 1)
-  (screen, stored) = (tab.screen(), tab.stored(:local, "grand-finale"))
+  (screen, stored) = (tab.screen(), saved_text(tab))
   (move, place) = (text_of(tab, ".caption strong"), tab.attribute(css(".rat"), "transform"))
   tab.press_in("Save to a file", each("enter", "space"))
   expect tab.downloads().map(file => (file.name, file.text()))
     == [("pearl-day-2.json", pearls_file)]
-  expect tab.screen() == screen and tab.stored(:local, "grand-finale") == stored
+  expect tab.screen() == screen and saved_text(tab) == stored
   expect tab.attribute(css(".rat"), "transform") == place
   wait(200ms)
   tab.press("c")
@@ -62,8 +63,6 @@ test "files aren't offered during a show" {
 
 const pearl = "Day 2 with Pearl|100|9"
 
-fn figures(tab: BrowserTab) -> Text { text_of(tab, "#day, #click-value, #pocket") }
-
 fn choose_file(tab: BrowserTab, contents: [u8], name: Str = "rat.json") {
   tab.add_file(name, "application/json", contents)
   tab.type(css("#her-file input"), name)
@@ -76,21 +75,16 @@ fn load_file(tab: BrowserTab, contents: Str) {
 
 fn is_asking(tab: BrowserTab) -> Bool { tab.count(css("dialog .danger")) == 1 }
 
-// They're found by the role that has a screen reader speak them.
-fn alerts(tab: BrowserTab) -> List<Text> { tab.texts(role(:alert)).filter(text => text != "") }
-
 test "her file brings all of her to a browser that has never had the game" {
   file = save_file(open_pearl())
-  tab = open_tab("/", browser: "phone")
-  tab.set_frame_rate(5)
-  tab.store(:local, "grand-finale-muted", "true")
+  tab = open_game(browser: "phone")
   expect becomes_true(1m, () => tab.count(css(".caption")) == 1)
   choose_file(tab, file)
   expect text_of(tab, "dialog h2, dialog p")
     == "Replace Fig with Pearl?|"
       + "Fig will retire with all that she has learned. "
       + "You’ll carry on at home with Pearl from the file, as she was on day 2."
-  expect figures(tab) == "Day 1 with Fig|0|20" and tab.stored(:local, "grand-finale") is none
+  expect figures(tab) == "Day 1 with Fig|0|20" and saved_text(tab) is none
 
   tab.press_in("Load Pearl", "enter")
   expect figures(tab) == pearl and tab.is_focused(css("#stage"))
@@ -101,8 +95,7 @@ test "her file brings all of her to a browser that has never had the game" {
 
   tab.press("c")
   expect tab.is_visible("Nothing. No action was fresh in her mind.")
-  cue_show(tab)
-  wait_for_review(tab)
+  watch_show(tab)
   expect text_of(tab, "#cost") == "Trained in 2 days, on 31 treats."
 }
 
@@ -121,23 +114,18 @@ test "the same file can be chosen again, and only a yes loads it" {
   }
 }
 
-fn book_of(totals: [Int]) -> Scrapbook {
-  var book = Scrapbook()
-  for total in totals {
-    book.add(Entry { rat: :fig, towns: [15, 15, (total - 30) / 2, (total - 29) / 2] })
-  }
-
-  book
-}
-
 test "the scrapbook stays with its browser" {
-  file = save_file(open_saved(Saved {
+  file = save_file(open_with(Saved {
     rat: :pearl,
     progress: pearl_on_day_two(),
-    scrapbook: book_of([50]),
+    scrapbook: book_of([Entry { rat: :fig, towns: [15, 15, 10, 10] }]),
   }))
 
-  tab = open_saved(Saved { rat: :biscuit, scrapbook: book_of([44, 31]) })
+  scrapbook = book_of([
+    Entry { rat: :fig, towns: [15, 15, 7, 7] },
+    Entry { rat: :fig, towns: [15, 15, 0, 1] },
+  ])
+  tab = open_with(Saved { rat: :biscuit, scrapbook })
   load_file(tab, file)
   for _ in 0..2 {
     expect figures(tab) == pearl and text_of(tab, "#scrapbook td:last-child") == "44|31"
@@ -146,9 +134,9 @@ test "the scrapbook stays with its browser" {
 }
 
 test "each bad file gets an alert and no question, and leaves her as she was" {
-  tab = open_saved(Saved { rat: :biscuit })
+  tab = open_with(Saved { rat: :biscuit })
   tab.press("t")
-  stored = tab.stored(:local, "grand-finale")
+  stored = saved_text(tab)
   bad_files: List<List<u8>> = [
     [],
     List.filled(5_000_000, u8(0xff)),
@@ -164,8 +152,7 @@ test "each bad file gets an alert and no question, and leaves her as she was" {
     expect alerts(tab).is_empty() and figures(tab) == "Day 1 with Biscuit|0|19"
     choose_file(tab, file)
     expect alerts(tab) == ["That isn't a rat that I can load."] and not is_asking(tab)
-    expect figures(tab) == "Day 1 with Biscuit|0|19"
-      and tab.stored(:local, "grand-finale") == stored
+    expect figures(tab) == "Day 1 with Biscuit|0|19" and saved_text(tab) == stored
   }
 
   choose_file(tab, `{}`)
@@ -184,7 +171,7 @@ test "another tab's save withdraws the question" {
 }
 
 test "loading takes away this tab's notice of a lost save" {
-  tab = open_save("not json")
+  tab = open_with_text("not json")
   other = open_game()
   choose_file(tab, pearls_file)
   tab.click("Cancel")
@@ -196,15 +183,15 @@ test "loading takes away this tab's notice of a lost save" {
   }
 
   expect figures(other) == pearl and other.count(css(".lost-save")) == 1
-  expect tab.stored(:local, "grand-finale.unread") == "not json"
+  expect unread_text(tab) == "not json"
 }
 
 test "a rat who's loaded over her own damaged save is saved again, for every tab" {
-  tab = open_saved(Saved { rat: :pearl })
+  tab = open_with(Saved { rat: :pearl })
   other = open_game()
   click_and_treat(tab, times: 3)
   file = save_file(tab)
-  tab.store(:local, "grand-finale", "not json")
+  set_saved_text(tab, "not json")
   load_file(tab, file)
   for it in [tab, other] { expect figures(it) == "Day 1 with Pearl|66|17" }
   tab.reload()
@@ -241,14 +228,14 @@ test "whatever was saved and however it was lost, the next press in either tab s
   tabs = [open_game(), open_game()]
   (earlier, loss) = (each(Press.all), each(Loss.all))
   for later in Press.all {
-    tabs[0].store(:local, "grand-finale", none)
-    tabs[0].store(:local, "grand-finale.unread", none)
+    set_saved_text(tabs[0], none)
+    erase_unread_text(tabs[0])
     _ = press_on_fig(tabs[0], earlier)
-    tabs[0].store(:local, "grand-finale", if loss == :erased { none } else { some("not json") })
+    set_saved_text(tabs[0], if loss == :erased { none } else { some("not json") })
     if loss == :damaged_while_closed { tabs[0].reload() }
     expected = press_on_fig(tabs[Int(later) % 2], later)
-    expect tabs[0].stored(:local, "grand-finale") == json.encode(expected)
-    expect (tabs[0].stored(:local, "grand-finale.unread") == "not json") == (loss != :erased)
+    expect saved_text(tabs[0]) == json.encode(expected)
+    expect (unread_text(tabs[0]) == "not json") == (loss != :erased)
     for tab in tabs {
       expect text_of(tab, "#day").ends_with(expected.rat.title)
       expect text_of(tab, "#pocket") == "{expected.progress.pocket}"
@@ -260,8 +247,8 @@ test "whatever was saved and however it was lost, the next press in either tab s
 test "a tab that has missed a save catches up with it, and doesn't load over it" {
   tab = open_game()
   choose_file(tab, pearls_file)
-  newer = Saved { rat: :biscuit, scrapbook: book_of([44]) }
-  tab.store(:local, "grand-finale", json.encode(newer), is_heard: false)
+  newer = Saved { rat: :biscuit, scrapbook: book_of([Entry { rat: :fig, towns: [15, 15, 7, 7] }]) }
+  write_save(tab, newer, is_heard: false)
   tab.click("Load Pearl")
   expect read_save(tab) == newer and figures(tab) == "Day 1 with Biscuit|0|20"
   load_file(tab, pearls_file)
@@ -277,7 +264,7 @@ test "of two tabs that are asking, only the first yes counts" {
 }
 
 test "she loads even if the browser refuses to save her" {
-  tab = open_save(each(json.encode(Saved { rat: :biscuit }), "not json"))
+  tab = open_with_text(each(json.encode(Saved { rat: :biscuit }), "not json"))
   tab.set_storage_full(true)
   load_file(tab, pearls_file)
   tab.press("t")
@@ -285,7 +272,7 @@ test "she loads even if the browser refuses to save her" {
 }
 
 test "a rat who's saved on tour loads at home, and ends the tour that was under way" {
-  tab = open_saved(save_in(:pantry_cross, takings: [5, 3, 1, 5]))
+  tab = open_with(save_in(:pantry_cross, takings: [5, 3, 1, 5]))
   for _ in 0..2 { tab.press("t") }
   file = save_file(tab)
   expect text_of(tab, "#town, #total") == "Pantry Cross|14 of 60"
@@ -295,13 +282,12 @@ test "a rat who's saved on tour loads at home, and ends the tour that was under 
   tab.reload()
   expect figures(tab) == "Day 5 with Pearl|100|10" and tab.count(css("#town, #scrapbook td")) == 0
   expect read_save(tab).progress.training == rats.star_training() and tab.is_visible("Go on tour")
-  cue_show(tab)
-  wait_for_review(tab)
+  watch_show(tab)
   expect text_of(tab, "#cost, #pay") == "Trained in 5 days, on 82 treats."
 }
 
 test "no file lets a show on tour be played again, or a tour go into the scrapbook twice" {
-  tab = open_saved(save_in(:wainscot_royal, takings: [3; 11]))
+  tab = open_with(save_in(:wainscot_royal, takings: [3; 11]))
   file = save_file(tab)
   cue_show(tab)
   book = read_save(tab).scrapbook
@@ -322,7 +308,7 @@ test "the rats with the least and the greatest figures load, and can be read aft
     rats.master_with(Prompt.all.flat_map(prompt => all_moves.map(it => (prompt, it, Percent(100)))))
   progress =
     each(Progress { props: [] }, Progress { training, click_value: 100, pocket: 0, day: 1_000_000 })
-  tab = open_saved(Saved { rat: :pepper, progress })
+  tab = open_with(Saved { rat: :pepper, progress })
   file = save_file(tab)
   make_change(tab, :rat)
   load_file(tab, file)

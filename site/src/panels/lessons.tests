@@ -1,6 +1,7 @@
 import test_tabs { BrowserTab, becomes_true, css, wait }
 import ../helpers {
-  click_and_treat, open_game, open_save, open_saved, save_in, text_of, whole_save,
+  click_and_treat, open_game, open_with, open_with_text, save_in, set_saved_text, text_of,
+  whole_save,
 }
 import ../rules/helpers as rats
 
@@ -44,7 +45,7 @@ test "home from Upper Attic, the coach's words, props and glow mend one link at 
     (:after_reach, :trick(:turn), 100),
     (:after_turn, :trick(:tug), 100),
   ])
-  tab = open_saved(save_in(:upper_attic, training: training))
+  tab = open_with(save_in(:upper_attic, training: training))
   for label in ["Go home", "End the tour"] { tab.click(label) }
   for (lesson, props, words, move) in [
     ("Lesson 4 of 7|Link reach to tug", "the bell and the safe", "open the safe", "Tug"),
@@ -86,7 +87,7 @@ test "at every value of the click, the coach's words fit the figure that's shown
   set_time_limit(120s)
   tab = open_game()
   for value in 0..=100 {
-    tab.store(:local, "grand-finale", whole_save("\{\"progress\":\{\"click_value\":{value}}}"))
+    set_saved_text(tab, whole_save("\{\"progress\":\{\"click_value\":{value}}}"))
     expect text_of(tab, "#click-value") == "{value}"
     expect (text_of(tab, "#lesson") == "Make the click mean food") == (value < 60)
     expect calls_it_a_noise(tab) == (value == 0)
@@ -99,7 +100,7 @@ test "at every value of the click, the coach's words fit the figure that's shown
 }
 
 test "a click that's still owed its treat is described at the value that's shown" {
-  tab = open_save(whole_save(`{"progress":{"click_value":1}}`))
+  tab = open_with_text(whole_save(`{"progress":{"click_value":1}}`))
   tab.press("c")
   expect text_of(tab, "#click-value") == "1" and calls_it_weak(tab) and not calls_it_a_noise(tab)
   wait(3.3s)

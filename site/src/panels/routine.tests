@@ -1,5 +1,5 @@
 import test_tabs { css, wait }
-import ../helpers { open_game, open_with, text_of, wait_to_see }
+import ../helpers { open_game, open_with, save_at_home, text_of, wait_to_see }
 import ../rules/helpers as rats
 import ../rules/training { Training }
 
@@ -11,7 +11,7 @@ test "each step shows her skill, her odds, its link and its superstitions" {
   rats.reward(edit training, :after_turn, :attempt(:reach, 45))
   rats.reward(edit training, :after_turn, :fidget(:twirl))
   rats.reward(edit training, :after_reach, :attempt(:tug, 100), times: 2)
-  tab = open_with(training)
+  tab = open_with(save_at_home(training))
   expect text_of(tab, ".skill") == "20%|45%|100%"
 
   // The right trick holds 96 of 492 tickets, 96 of 492, and 400 of 636.
@@ -47,7 +47,7 @@ test "she stops a trick whose prop is put away in the middle of it" {
 }
 
 test "clicking a closer try moves her usual try up to it" {
-  tab = open_with(Training())
+  tab = open_with(save_at_home(Training()))
   tab.click("drum")
   tab.click("bell")
   wait_to_see(tab, "Closer than usual!")

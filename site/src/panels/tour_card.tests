@@ -1,7 +1,8 @@
 // Setting out, a day in a town, and coming home.
 import test_tabs { BrowserTab, becomes_true, css }
 import ../helpers {
-  click_and_treat, make_change, open_game, open_save, open_saved, read_save, save_in, text_of,
+  click_and_treat, figures, make_change, open_game, open_with, open_with_text, read_save, save_in,
+  text_of,
 }
 import ../rules/helpers as rats
 import ../rules/tour { Town }
@@ -15,16 +16,14 @@ fn old_save(last_link: Int) -> Text {
     + `"click_value":100,"pocket":9,"day":2,"props":["turn","reach","tug"]}}`
 }
 
-fn figures(tab: BrowserTab) -> Text { text_of(tab, "#day, #click-value, #pocket, #town") }
-
 test "the tour is offered once every trick is mastered and both links are firm" {
   expect not open_game().is_visible("Go on tour")
-  expect not open_save(old_save(49)).is_visible("Go on tour")
-  expect open_save(old_save(50)).is_visible("Go on tour")
+  expect not open_with_text(old_save(49)).is_visible("Go on tour")
+  expect open_with_text(old_save(50)).is_visible("Go on tour")
 }
 
 test "setting out starts a day of 12 treats, which nothing refills" {
-  tab = open_save(old_save(50))
+  tab = open_with_text(old_save(50))
   expect becomes_true(1m, () => tab.count(css(".caption")) == 1)
   before = read_save(tab).progress.training
   tab.press("c")
@@ -51,14 +50,14 @@ test "the cards follow the bill, and every prop still has its switch" {
   ])
 
   // The tricks hold 16 tickets each and the quirks 44 in all, with 6 more for each point of habit.
-  tab = open_saved(save_in(:skirting_green, training: training))
+  tab = open_with(save_in(:skirting_green, training: training))
   expect text_of(tab, "li.panel h2, .chance") == "1. Reach|50% likely|2. Tug|66% likely"
   expect text_of(tab, ".linked h2, .step-tug .superstition") == "2. Tug|Superstition: hops first"
   expect text_of(tab, ".left-out p, .blocked") == "The turn isn’t on this bill."
   tab.click("drum")
   expect read_save(tab).progress.props == [:reach, :tug]
 
-  attic = open_saved(save_in(:upper_attic, training: training))
+  attic = open_with(save_in(:upper_attic, training: training))
   expect text_of(attic, "#bill") == "Town 3 of 4. The bill: reach, turn, tug."
   expect text_of(attic, "li.panel h2, .chance")
     == "1. Reach|50% likely|2. Turn|3% likely|3. Tug|80% likely"
@@ -67,7 +66,7 @@ test "the cards follow the bill, and every prop still has its switch" {
 }
 
 test "going home asks first, and starts a day of 20 treats with the home routine" {
-  tab = open_saved(save_in(:pantry_cross))
+  tab = open_with(save_in(:pantry_cross))
   tab.press("t")
   tab.click("Go home")
   tab.click("Cancel")
@@ -80,13 +79,13 @@ test "going home asks first, and starts a day of 20 treats with the home routine
 }
 
 test "a new rat starts at home" {
-  tab = open_saved(save_in(:upper_attic))
+  tab = open_with(save_in(:upper_attic))
   make_change(tab, :rat)
   expect figures(tab) == "Day 1 with Pepper|0|20"
 }
 
 test "tabs share the tour, and another's save withdraws the question about going home" {
-  first = open_save(old_save(50))
+  first = open_with_text(old_save(50))
   first.click("Open the show")
   second = open_game()
   second.click("Go on tour")
@@ -104,7 +103,7 @@ test "each town has its own backdrop and poster, in rehearsal and in a show" {
     (Town.upper_attic, "Upper|Attic|1. Reach|2. Turn|3. Tug"),
     (Town.wainscot_royal, "Wainscot|Royal|1. Turn|2. Reach|3. Tug"),
   )
-  tab = open_saved(save_in(town))
+  tab = open_with(save_in(town))
   for press in [css(".open-show"), "Back to rehearsal"] {
     tab.click(press)
     expect text_of(tab, ".poster text") == poster and tab.count(css(".cloth.{town.name}")) == 1

@@ -1,7 +1,6 @@
-import json
 import test_tabs { BrowserTab, css, wait }
 import ../game { Saved }
-import ../helpers { open_saved, read_save, save_in, text_of }
+import ../helpers { open_with, read_save, save_in, text_of, write_save }
 import ../rules/coach
 import ../rules/helpers as rats
 import ../rules/moves { Trick }
@@ -54,7 +53,7 @@ test "a trainer who has only the coach's words and the caption makes every bill 
   set_time_limit(300s)
   var practice = Practice(Progress {}, 1)
   rats.train_until(edit practice, :show, 600, coach.wants_click)
-  tab = open_saved(Saved { progress: practice.progress() })
+  tab = open_with(Saved { progress: practice.progress() })
   tab.set_frame_rate(10)
   tab.click("Go on tour")
   for town in Town.all {
@@ -70,15 +69,13 @@ test "a trainer who has only the coach's words and the caption makes every bill 
     }
 
     played = rats.tour_in(town, takings: List.filled(Int(town) * 3 + 3, 0))
-    tab.store(:local, "grand-finale", json.encode(Saved {
-      progress: travel.go_on(Progress { ..progress, tour: played }),
-    }))
+    write_save(tab, Saved { progress: travel.go_on(Progress { ..progress, tour: played }) })
   }
 }
 
 test "the lessons work back from the safe, and those that she knows are ticked" {
   training = rats.master_with([(:after_turn, :trick(:tug), 50)])
-  tab = open_saved(save_in(:upper_attic, training: training))
+  tab = open_with(save_in(:upper_attic, training: training))
   expect text_of(tab, "li.done") == "Open with the turn|Link turn to tug"
   expect text_of(tab, ".advice small, #lesson") == "Lesson 3 of 5|Open with the reach"
   tab.click("Set out the bell and the safe")
@@ -88,7 +85,7 @@ test "the lessons work back from the safe, and those that she knows are ticked" 
 test "on tour too, the coach's words fit the click's value" {
   value = each(0, 1, 59, 60)
   saved = save_in(:wainscot_royal)
-  tab = open_saved(Saved { ..saved, progress: Progress { ..saved.progress, click_value: value } })
+  tab = open_with(Saved { ..saved, progress: Progress { ..saved.progress, click_value: value } })
   expect tab.has_text(css(".advice"), "a clean run from the cue: turn, reach, tug.")
   expect tab.has_text(css(".advice"), "only a noise") == (value == 0)
   expect tab.has_text(css(".advice"), "weak") == (1 <= value <= 59)

@@ -6,6 +6,7 @@ import ./credit { Credit, Deed }
 import ./moves { Act, Move, Prompt, Trick }
 import ./pay { Coins }
 import ./practice { Practice, Progress }
+import ./scrapbook { Entry, Scrapbook }
 import ./tour { Tour, Town }
 import ./training { Training }
 import ./travel
@@ -50,6 +51,12 @@ pub fn tour_in(town: Town, takings: [Coins] = []) -> Tour {
   }
 
   tour
+}
+
+pub fn book_of(entries: [Entry]) -> Scrapbook {
+  var book = Scrapbook()
+  for entry in entries { book.add(entry) }
+  book
 }
 
 const frame = 50

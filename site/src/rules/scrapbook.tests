@@ -1,8 +1,4 @@
-fn book_of(entries: [Entry]) -> Scrapbook {
-  var book = Scrapbook()
-  for entry in entries { book.add(entry) }
-  book
-}
+import ./helpers { book_of }
 
 test "a tie goes to the earlier tour, and the sixth best drops out" {
   var book = book_of([
