@@ -1,7 +1,8 @@
 import test_tabs { css, open_tab, wait }
+import ./game { Saved }
 import ./helpers {
-  Change, click_and_treat, figures, make_change, offer_of_new_rat, open_game, saved_text,
-  set_saved_text, text_of, whole_save,
+  Change, click_and_treat, figures, make_change, offer_of_new_rat, open_game, open_with, save_in,
+  saved_text, set_saved_text, text_of, whole_save, write_save,
 }
 
 with test_tabs
@@ -118,4 +119,21 @@ test "the game goes on when nothing can be saved" {
   tab.click("New rat")
   tab.click("Meet Biscuit")
   expect figures(tab) == "Day 1 with Biscuit|0|20"
+}
+
+test "each question says what will be lost" {
+  tab = open_with(Saved { rat: :pearl })
+  question = "dialog h2, dialog p"
+  retirement = "Train a new rat?|"
+    + "Pearl will retire with all that she has learned, and Pepper knows nothing yet."
+  tab.click("New rat")
+  expect text_of(tab, question) == retirement
+
+  write_save(tab, save_in(:pantry_cross))
+  tab.click("New rat")
+  expect text_of(tab, question) == "{retirement} The tour will end, but the scrapbook stays."
+  tab.click("Cancel")
+  tab.click("Go home")
+  expect text_of(tab, question)
+    == "Go home now?|The tour will end here, and it won’t go in the scrapbook."
 }

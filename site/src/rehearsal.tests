@@ -1,5 +1,7 @@
 import test_tabs { BrowserTab, css, wait }
-import ./helpers { click_and_treat, look_away, open_game, text_of, wait_to_see }
+import ./game { Saved }
+import ./helpers { click_and_treat, look_away, open_game, open_with, text_of, wait_to_see }
+import ./rules/practice { Progress }
 
 with test_tabs
 
@@ -179,4 +181,18 @@ test "however long the tab is hidden, each absence counts as a quarter of a seco
   expect tab.is_visible("Now the treat!")
   wait(100ms)
   expect not tab.is_visible("Now the treat!")
+}
+
+test "a try that only equals her usual one is no closer, and one that's a point better glows" {
+  set_time_limit(120s)
+  tab = open_with(Saved { progress: Progress { click_value: 100, props: [:tug] } })
+  var sights = Map<Text, (Text, Bool)>()
+  while not (sights.has("Tug 20%") and sights.has("Tug 21%")) {
+    wait(1s)
+    glows = tab.count(css(".clicker.now")) == 1
+    sights[text_of(tab, ".caption strong")] = (text_of(tab, ".caption small"), glows)
+  }
+
+  expect sights["Tug 20%"] == ("No closer", false)
+  expect sights["Tug 21%"] == ("Closer than usual!", true)
 }

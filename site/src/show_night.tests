@@ -1,5 +1,5 @@
 import json
-import test_tabs { BrowserTab, css, wait }
+import test_tabs { BrowserTab, becomes_true, css, wait }
 import ./helpers {
   Change, click_and_treat, cue_show, look_away, make_change, open_game, open_with, save_at_home,
   text_of, wait_to_see, watch_show,
@@ -236,4 +236,28 @@ test "each listed move has its true mark, in words" {
   }
 
   expect labels.size == 6
+}
+
+fn next_eight_moves(tab: BrowserTab) -> List<Text> {
+  var moves = List<Text>()
+  for _ in 0..8 {
+    for captions in [0, 1] {
+      expect becomes_true(1m, () => tab.count(css(".caption")) == captions)
+    }
+
+    moves.push(text_of(tab, ".caption strong"))
+  }
+
+  moves
+}
+
+test "the rehearsal after each show is drawn afresh" {
+  tab = open_game()
+  var runs = Set<List<Text>>()
+  for _ in 0..2 {
+    for label in ["Open the show anyway", "Back to rehearsal"] { tab.click(label) }
+    runs.add(next_eight_moves(tab))
+  }
+
+  expect runs.size == 2
 }

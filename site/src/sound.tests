@@ -1,9 +1,11 @@
 // Which sounds are played, and when.
 import test_tabs { BrowserTab, wait }
+import ./game { Saved }
 import ./helpers {
   click_and_treat, cue_show, open_with, save_at_home, set_muted, text_of, wait_to_see,
 }
 import ./rules/helpers as rats
+import ./rules/practice { Progress }
 
 with test_tabs, Speaker = FakeSpeaker {}
 
@@ -104,4 +106,15 @@ test "a tab that the browser won't yet let sound waits for a press, when another
   expect Speaker.turn_on.calls.is_empty() and pitches().is_empty()
   cue_show(tab)
   expect pitches() == cue_tune
+}
+
+test "a click sounds unless the game is paused, and a treat only if one is given" {
+  tab = open_with(Saved { progress: Progress { pocket: 1, props: [] } })
+  tab.click("Mute")
+  for key in ["p", "c", "t"] { tab.press(key) }
+  expect pitches().is_empty()
+  for key in ["p", "c", "t"] { tab.press(key) }
+  expect pitches() == [2600.0, 1900.0, 1320.0]
+  for key in ["t", "c"] { tab.press(key) }
+  expect pitches()[3..] == [2600.0, 1900.0]
 }

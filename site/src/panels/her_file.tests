@@ -342,3 +342,27 @@ test "the keyboard reaches the file chooser, and leaving that without a file say
   tab.press(each("enter", "space"))
   expect alerts(tab).is_empty() and not is_asking(tab) and figures(tab) == pearl
 }
+
+test "the save counts the treats that went unused, and her file those that were given" {
+  on_tour = `{"rat":"pearl","progress":{"training":{"skills":[100,100,100],`
+    + `"habits":[[60,0,0,0,0,0,0],[0,0,70,0,0,0,0],[0,0,80,0,0,0,0]]},`
+    + `"click_value":90,"pocket":7,"day":5,"props":["turn","tug"],`
+    + `"tour":{"town":"pantry_cross","takings":[5,3,1,5]},"treats_unused":19},`
+    + `"scrapbook":{"entries":[{"rat":"fig","towns":[15,9,9,9]}]}}`
+  tab = open_with_text(on_tour)
+  expect figures(tab) == "Day 5 with Pearl|90|7|Pantry Cross" and alerts(tab).is_empty()
+  expect text_of(tab, "#total") == "14 of 60"
+
+  tab.press("t")
+  after_treat = on_tour.replace(`"pocket":7`, `"pocket":6`)
+  file = save_file(tab)
+  expect saved_text(tab) == after_treat and file.ends_with(`"treats_given":67}`)
+
+  load_file(tab, file)
+  expect saved_text(tab) == after_treat.replace(
+    `"tour":{"town":"pantry_cross","takings":[5,3,1,5]},"treats_unused":19`,
+    `"treats_unused":27`,
+  )
+  watch_show(tab)
+  expect text_of(tab, "#cost") == "Trained in 5 days, on 67 treats."
+}
