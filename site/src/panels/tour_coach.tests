@@ -51,9 +51,7 @@ fn teach_one(tab: BrowserTab) {
 
 test "a trainer who has only the coach's words and the caption makes every bill firm" {
   set_time_limit(300s)
-  var practice = Practice(Progress {}, 1)
-  rats.train_until(edit practice, :show, 600, coach.wants_click)
-  tab = open_with(Saved { progress: practice.progress() })
+  tab = open_with(Saved { progress: rats.coached(Progress {}, 1).progress() })
   tab.set_frame_rate(10)
   tab.click("Go on tour")
   for town in Town.all {
@@ -68,8 +66,7 @@ test "a trainer who has only the coach's words and the caption makes every bill 
       expect progress.training.habit(town.bill.prompt_for(step), :trick(step)) >= 50
     }
 
-    played = rats.tour_in(town, takings: List.filled(Int(town) * 3 + 3, 0))
-    write_save(tab, Saved { progress: travel.go_on(Progress { ..progress, tour: played }) })
+    write_save(tab, Saved { progress: rats.skip_shows(progress) })
   }
 }
 

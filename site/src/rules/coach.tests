@@ -1,6 +1,8 @@
 // Whole games, played by simulated trainers.
 import random
-import ./helpers { credit_for, expect_quick_to_tour, master_with, star_training, train_until }
+import ./helpers {
+  coached, credit_for, expect_quick_to_tour, master_with, star_training, train_until,
+}
 import ./moves { Move, Prompt }
 import ./practice { Progress }
 import ./show
@@ -16,8 +18,7 @@ fn full_marks_in_100_shows(training: Training) -> Int {
 }
 
 test "a trainer who follows the coach has a star within eight minutes and three days" {
-  var practice = Practice(Progress {}, each(0..20))
-  train_until(edit practice, :show, 600, wants_click)
+  practice = coached(Progress {}, each(0..20))
   expect practice.now < 8m.ms() and practice.day <= 3
   expect full_marks_in_100_shows(practice.training) >= 75
 }
@@ -26,8 +27,7 @@ test "a hundred new rats take 3.5 minutes on average, and get full marks in 91% 
   set_time_limit(120s)
   var time = 0, full_marks = 0
   for seed in 0..100 {
-    var practice = Practice(Progress {}, seed)
-    train_until(edit practice, :show, 600, wants_click)
+    practice = coached(Progress {}, seed)
     time += practice.now
     full_marks += full_marks_in_100_shows(practice.training)
   }
@@ -38,8 +38,7 @@ test "a hundred new rats take 3.5 minutes on average, and get full marks in 91% 
 test "even a careful trainer usually leaves her with a superstition" {
   var superstitious = 0
   for seed in 0..20 {
-    var practice = Practice(Progress {}, seed)
-    train_until(edit practice, :show, 600, wants_click)
+    practice = coached(Progress {}, seed)
     if Prompt.all.any(prompt => not practice.training.superstitions(prompt).is_empty()) {
       superstitious += 1
     }
@@ -53,7 +52,7 @@ fn cost_of_tug(reaction: Int, is_worthy: fn(Practice) -> Bool) -> Int {
   var treats = 0
   for seed in 0..10 {
     var practice = Practice(Progress { click_value: 100, props: [:tug] }, seed)
-    train_until(edit practice, :shape_reach, reaction, is_worthy)
+    train_until(edit practice, it => lesson(it) == :shape_reach, reaction, is_worthy)
     treats += practice.treats_given()
   }
 
@@ -73,9 +72,7 @@ test "rewarding only closer attempts, and promptly, is what pays" {
 test "the coach can rescue a rat from any muddle" (muddle: List<(Prompt, Act)>, seed: u8) {
   var training = Training()
   for (prompt, act) in muddle { training.learn([credit_for(prompt, act)], home_routine) }
-  var practice = Practice(Progress { training }, seed)
-  train_until(edit practice, :show, 600, wants_click)
-  expect lesson(practice) == :show
+  expect lesson(coached(Progress { training }, seed)) == :show
 }
 
 test "the coach goes back to the first lesson when the click has worn out" {

@@ -1,13 +1,11 @@
 // Whole tours, played by simulated trainers.
 import ./coach
-import ./helpers { expect_quick_to_tour, master_with, tour_in, train_until }
+import ./helpers { coached, expect_quick_to_tour, frame, master_with, skip_shows, tour_in }
 import ./moves { Act, Move, Prompt }
 import ./practice { Practice, Progress }
 import ./tour { Town }
 import ./travel
 import ./units { Percent }
-
-const frame = 50
 
 // What the coach's words say to click, given the moves that have been seen since the cue.
 fn is_right(drill: Drill, seen: [Act], bill: Bill) -> Bool {
@@ -58,24 +56,17 @@ fn is_firm(practice: Practice) -> Bool {
   true
 }
 
-fn move_on(practice: Practice, town: Town) -> Progress {
-  played = tour_in(town, takings: List.filled(Int(town) * 3 + 3, 0))
-  travel.go_on(Progress { ..practice.progress(), tour: played })
-}
-
 test "straight from the lessons at home, following the coach makes each town's bill firm" {
   (seed, spends_all) = (each(0..40), each(false, true))
-  var practice = Practice(Progress {}, seed)
-  train_until(edit practice, :show, 600, coach.wants_click)
-  var progress = travel.set_out(practice.progress())
+  var progress = travel.set_out(coached(Progress {}, seed).progress())
   for town in Town.all {
-    practice = Practice(progress, seed)
+    var practice = Practice(progress, seed)
     follow_coach(edit practice, is_firm)
     expect practice.tour?.town == town and is_firm(practice)
     expect practice.now < 5m.ms()
     if spends_all { follow_coach(edit practice, _ => false) }
     expect is_firm(practice)
-    progress = move_on(practice, town)
+    progress = skip_shows(practice.progress())
   }
 }
 
@@ -87,16 +78,14 @@ test "from any town, however many treats were spent there, the coach soon has he
 
 // A new rat who has followed the coach, and has had every treat but these few in her last town.
 fn home_from(last_town: Town, unspent: Int, seed: Int) -> Progress {
-  var practice = Practice(Progress {}, seed)
-  train_until(edit practice, :show, 600, coach.wants_click)
-  var progress = travel.set_out(practice.progress())
-  for town in Town.all[..Int(last_town)] {
-    practice = Practice(progress, seed)
+  var progress = travel.set_out(coached(Progress {}, seed).progress())
+  for _ in 0..Int(last_town) {
+    var practice = Practice(progress, seed)
     follow_coach(edit practice, _ => false)
-    progress = move_on(practice, town)
+    progress = skip_shows(practice.progress())
   }
 
-  practice = Practice(progress, seed)
+  var practice = Practice(progress, seed)
   follow_coach(edit practice, it => it.pocket <= unspent)
   travel.go_home(practice.progress())
 }

@@ -1,7 +1,7 @@
 // Rats at known points in their training, for tests to start from, and a trainer to take them on.
 import json
 import ./bill { home_routine }
-import ./coach { Lesson, lesson, wants_click }
+import ./coach { lesson, wants_click }
 import ./credit { Credit, Deed }
 import ./moves { Act, Move, Prompt, Trick }
 import ./pay { Coins }
@@ -53,26 +53,40 @@ pub fn tour_in(town: Town, takings: [Coins] = []) -> Tour {
   tour
 }
 
+// She travels on from her town, as if every show so far had paid nothing.
+pub fn skip_shows(progress: Progress) -> Progress {
+  town = progress.tour?.town else panic("she's at home")
+  played = tour_in(town, takings: List.filled(Int(town) * 3 + 3, 0))
+  travel.go_on(Progress { ..progress, tour: played })
+}
+
 pub fn book_of(entries: [Entry]) -> Scrapbook {
   var book = Scrapbook()
   for entry in entries { book.add(entry) }
   book
 }
 
-const frame = 50
+// The milliseconds between two looks that a simulated trainer takes.
+pub const frame = 50
 
 fn pass_time(edit practice: Practice, time: Int) {
   for _ in 0..time / frame { practice.advance(frame) }
 }
 
-// Clicks `reaction` milliseconds after each sight that `is_worthy` likes, and then gives a treat.
+// The trainer sets out the props that each lesson asks for, clicks `reaction` milliseconds after
+// each sight that `is_worthy` likes, and then gives a treat. Half an hour without success fails.
 pub fn train_until(
   edit practice: Practice,
-  goal: Lesson,
+  is_done: fn(Practice) -> Bool,
   reaction: Int,
   is_worthy: fn(Practice) -> Bool,
 ) {
-  while lesson(practice) != goal and practice.now < 30m.ms() {
+  loop {
+    current = lesson(practice)
+    if not current.suits(practice.situation.props) { practice.set_props(current.props) }
+    if is_done(practice) { return }
+    expect practice.now < 30m.ms()
+
     practice.advance(frame)
     if lesson(practice) != :charge and not is_worthy(practice) { continue }
     pass_time(edit practice, reaction)
@@ -80,27 +94,20 @@ pub fn train_until(
     pass_time(edit practice, 500)
     practice.treat()
     practice.start_next_day()
-    if not lesson(practice).suits(practice.situation.props) {
-      practice.set_props(lesson(practice).props)
-    }
   }
 }
 
-// The seconds until "Go on tour" is offered, for a trainer who follows the props and the glow.
+// The rat once a prompt trainer, who clicks when the clicker glows, has reached the last lesson.
+pub fn coached(progress: Progress, seed: Int) -> Practice {
+  var practice = Practice(progress, seed)
+  train_until(edit practice, it => lesson(it) == :show, 600, wants_click)
+  practice
+}
+
+// The seconds until "Go on tour" is offered to that same trainer.
 fn seconds_to_tour(progress: Progress, seed: Int) -> Int {
   var practice = Practice(progress, seed)
-  while not travel.can_set_out(practice.progress()) and practice.now < 1h.ms() {
-    current = lesson(practice)
-    if not current.suits(practice.situation.props) { practice.set_props(current.props) }
-    practice.advance(frame)
-    if current != :charge and not wants_click(practice) { continue }
-    pass_time(edit practice, 600)
-    practice.click()
-    pass_time(edit practice, 500)
-    practice.treat()
-    practice.start_next_day()
-  }
-
+  train_until(edit practice, it => travel.can_set_out(it.progress()), 600, wants_click)
   practice.now.ceil_div(1000)
 }
 
