@@ -3,9 +3,9 @@ import icons { Icon }
 import widgets/dialog { ConfirmDialog }
 import widgets/shortcuts { Command }
 import ./game
-import ./rehearsal { Rehearsal }
+import ./rehearsal_room { RehearsalRoom }
 import ./rules/box_office
-import ./rules/practice { Practice }
+import ./rules/rehearsal as rehearsal { Rehearsal }
 import ./rules/rat_file { RatFile }
 import ./rules/scrapbook { Scrapbook }
 import ./rules/tour { Tour }
@@ -17,7 +17,7 @@ import ./speaker { Speaker, WebAudio }
 with Speaker = WebAudio {}
 
 // No handler, action or task can teach her anything but by a click.
-claim never uses Training.learn except [Practice.click]
+claim never uses Training.learn except [Rehearsal.click]
 
 // Nor can one add to the takings or the scrapbook, except by a cue.
 claim never uses Tour.count_show except [box_office.cue]
@@ -58,14 +58,14 @@ view Page() {
   <main class="dark coat-{game.rat.name}" on.keydown={press(event)}>
     <header>
       <h1>"The Rat’s Grand Finale"</h1>
-      <p id="day">"Day {game.session.day} with {game.rat.title}"</p>
+      <p id="day">"Day {game.rehearsal.day} with {game.rat.title}"</p>
       <Toolbar/>
     </header>
     if game.has_lost_save { <LostSave/> }
     if game.performance is some(performance) {
       <ShowNight performance={performance}/>
     } else {
-      <Rehearsal/>
+      <RehearsalRoom/>
     }
     <ConfirmDialog/>
   </main>

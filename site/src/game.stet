@@ -7,7 +7,7 @@ import ./rules/box_office
 import ./rules/coach
 import ./rules/moves { Trick }
 import ./rules/performance { Performance }
-import ./rules/practice { Practice, Progress }
+import ./rules/rehearsal { Rehearsal, Progress }
 import ./rules/rat_file { RatFile }
 import ./rules/scrapbook { Scrapbook }
 import ./rules/tour { Tour }
@@ -54,17 +54,17 @@ live saved = storage.slot(
   on.outside_change: follow_other_tab(),
 )
 
-pub var session = Practice(@saved.value.progress, new_seed())
+pub var rehearsal = Rehearsal(@saved.value.progress, new_seed())
 pub var rat = @saved.value.rat
 pub var scrapbook = @saved.value.scrapbook
-pub live is_click_due = coach.wants_click(@session)
-pub live training = @session.training
-pub live props_out = @session.situation.props
-pub live bill = @session.bill()
-pub live tour = @session.tour
-pub live can_go_on_tour = travel.can_set_out(@session.progress())
+pub live is_click_due = coach.wants_click(@rehearsal)
+pub live training = @rehearsal.training
+pub live props_out = @rehearsal.situation.props
+pub live bill = @rehearsal.bill()
+pub live tour = @rehearsal.tour
+pub live can_go_on_tour = travel.can_set_out(@rehearsal.progress())
 
-// While there's a show, the practice session stands still.
+// While there's a show, the rehearsal stands still.
 pub var performance: Performance? = none
 pub live is_show_night = @performance is not none
 
@@ -79,7 +79,7 @@ pub live revealed_tour = if @performance?.phase == :over and @after_show is some
   @tour
 }
 
-// These are for practice. A show always plays at its own pace.
+// These are for the rehearsal. A show always plays at its own pace.
 pub var is_paused = false
 pub var is_slow = false
 
@@ -93,7 +93,7 @@ fn new_seed() -> Int { Random.below(1_000_000_000) }
 fn resume(contents: Saved) {
   @rat = contents.rat
   @scrapbook = contents.scrapbook
-  @session = Practice(contents.progress, new_seed())
+  @rehearsal = Rehearsal(contents.progress, new_seed())
 }
 
 fn follow_other_tab() {
@@ -147,7 +147,7 @@ fn catch_up() -> Bool {
 }
 
 fn to_save() -> Saved {
-  Saved { rat: @rat, progress: @session.progress(), scrapbook: @scrapbook }
+  Saved { rat: @rat, progress: @rehearsal.progress(), scrapbook: @scrapbook }
 }
 
 // The slot skips a value that it already holds, even if what's in storage has become unreadable. So
@@ -168,31 +168,31 @@ fn save() {
 
 pub fn click() {
   if not @can_train { return }
-  @session.click()
+  @rehearsal.click()
   sound.click()
   save()
 }
 
 pub fn give_treat() {
-  if not @can_train or @session.pocket == 0 { return }
-  @session.treat()
+  if not @can_train or @rehearsal.pocket == 0 { return }
+  @rehearsal.treat()
   sound.treat()
   save()
 }
 
 pub fn set_props(props: [Trick]) {
-  @session.set_props(props)
+  @rehearsal.set_props(props)
   save()
 }
 
 pub fn start_next_day() {
-  @session.start_next_day()
+  @rehearsal.start_next_day()
   save()
 }
 
-pub fn go_on_tour() { arrive(travel.set_out(@session.progress())) }
+pub fn go_on_tour() { arrive(travel.set_out(@rehearsal.progress())) }
 
-pub fn travel_on() { arrive(travel.go_on(@session.progress())) }
+pub fn travel_on() { arrive(travel.go_on(@rehearsal.progress())) }
 
 pub action go_home() {
   skip if running
@@ -203,13 +203,13 @@ pub action go_home() {
     accept: "End the tour",
     is_destructive: true,
   ) {
-    arrive(travel.go_home(@session.progress()))
+    arrive(travel.go_home(@rehearsal.progress()))
   }
 }
 
 // The button that was pressed has gone, and on a phone it was far below the stage.
 fn arrive(progress: Progress) {
-  @session = Practice(progress, new_seed())
+  @rehearsal = Rehearsal(progress, new_seed())
   Window.focus("stage")
   save()
 }
@@ -232,8 +232,8 @@ pub action start_new_rat() {
 }
 
 pub fn save_to_file() {
-  text = rat_file.write(@rat, @session.progress())
-  Files.download(Files.from_bytes(rat_file.name(@rat, @session.day), "application/json", text))
+  text = rat_file.write(@rat, @rehearsal.progress())
+  Files.download(Files.from_bytes(rat_file.name(@rat, @rehearsal.day), "application/json", text))
 }
 
 pub action offer_to_load(file: RatFile) {
@@ -294,7 +294,7 @@ pub fn give_cue() {
   bring_stage_into_sight()
 }
 
-// The session starts afresh, so that no click or treat reaches back to before the show.
+// The rehearsal starts afresh, so that no click or treat reaches back to before the show.
 pub fn leave_show() {
   @performance = none
   resume(@after_show.take() else to_save())
@@ -309,7 +309,7 @@ fn advance(from: Int, to: Int) {
     performance.advance(to - from)
   } else if not @is_paused {
     // Halving each gap by itself would lose its odd millisecond.
-    @session.advance(if @is_slow { to / 2 - from / 2 } else { to - from })
+    @rehearsal.advance(if @is_slow { to / 2 - from / 2 } else { to - from })
   }
 }
 
@@ -329,7 +329,7 @@ fn next_frame() -> Int { (await Window.next_frame()).to_int_clamped() }
 live trick_at_its_peak = if @performance is some(performance) {
   peaking_trick(performance.beat, performance.now)
 } else {
-  peaking_trick(@session.beat, @session.now)
+  peaking_trick(@rehearsal.beat, @rehearsal.now)
 }
 
 fn peaking_trick(beat: Beat, now: Milliseconds) -> Trick? {

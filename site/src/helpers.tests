@@ -4,7 +4,7 @@ import test_tabs { BrowserTab, becomes_true, css, open_tab, role, wait }
 import ./game { Saved }
 import ./rules/helpers as rats
 import ./rules/pay { Coins }
-import ./rules/practice { Progress }
+import ./rules/rehearsal { Progress }
 import ./rules/tour { Town }
 import ./rules/training { Training }
 

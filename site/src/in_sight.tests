@@ -3,7 +3,7 @@ import test_tabs { BrowserTab, css, wait }
 import ./game { Saved }
 import ./helpers { open_with, read_save, save_in, text_of, wait_to_see }
 import ./rules/helpers as rats
-import ./rules/practice { Progress }
+import ./rules/rehearsal { Progress }
 import ./rules/tour { Town }
 
 with test_tabs

@@ -84,8 +84,8 @@ view Story(phase: Phase, marks: [Mark], bill: Bill, pay: Pay?) {
         <p id="pay"><b>"{coins_of(earned)}."</b> " {earned.reason}"</p>
       }
       <small id="cost">
-        "Trained in {game.session.day.with_noun("day", "days")}, "
-        "on {game.session.treats_given().with_noun("treat", "treats")}."
+        "Trained in {game.rehearsal.day.with_noun("day", "days")}, "
+        "on {game.rehearsal.treats_given().with_noun("treat", "treats")}."
       </small>
     } else {
       <h2>"Tonight: the great {game.rat.title}"</h2>

@@ -5,7 +5,7 @@ import ./helpers {
   click_and_treat, cue_show, open_with, save_at_home, set_muted, text_of, wait_to_see,
 }
 import ./rules/helpers as rats
-import ./rules/practice { Progress }
+import ./rules/rehearsal { Progress }
 
 with test_tabs, Speaker = FakeSpeaker {}
 

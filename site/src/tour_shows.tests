@@ -8,7 +8,7 @@ import ./helpers {
   set_saved_text, text_of, wait_for_review, watch_show, write_save,
 }
 import ./rules/helpers as rats
-import ./rules/practice { Progress }
+import ./rules/rehearsal { Progress }
 import ./rules/training { Training }
 
 with test_tabs

@@ -2,12 +2,12 @@
 import ../game
 import ../rules/clicker { treat_window }
 import ../rules/coach
-import ../rules/practice { Exchange, full_pocket }
+import ../rules/rehearsal { Exchange, full_pocket }
 
 pub view Hands() {
-  live value = game.session.clicker.value
-  live pocket = game.session.pocket
-  live exchange = game.session.exchange
+  live value = game.rehearsal.clicker.value
+  live pocket = game.rehearsal.pocket
+  live exchange = game.rehearsal.exchange
 
   <section class="hands" aria-label="Your tools">
     <div class="tool">
@@ -50,10 +50,10 @@ pub view Hands() {
 
 // The time that's left to pay for a click.
 view Countdown() {
-  if game.session.clicker.owed_since is some(clicked) {
+  if game.rehearsal.clicker.owed_since is some(clicked) {
     <span
       class="countdown"
-      style.width="{100 - (game.session.now - clicked) * 100 / treat_window}%"
+      style.width="{100 - (game.rehearsal.now - clicked) * 100 / treat_window}%"
     ></span>
   }
 }

@@ -9,7 +9,7 @@ import ../helpers {
 }
 import ../rules/helpers as rats { book_of, pearl_on_day_two, pearls_file }
 import ../rules/moves { Prompt, all_moves }
-import ../rules/practice { Progress }
+import ../rules/rehearsal { Progress }
 import ../rules/scrapbook { Entry, Scrapbook }
 import ../rules/units { Percent }
 

@@ -3,7 +3,7 @@ import ../game
 import ../rules/credit { Credit }
 
 pub view LastClick() {
-  live last_click = game.session.last_click
+  live last_click = game.rehearsal.last_click
 
   <section class="panel" id="last-click">
     <h2>"What your last click marked"</h2>

@@ -7,14 +7,14 @@ import ../rules/units { Percent }
 
 pub view Lessons() {
   live plan = coach.plan(game.training)
-  live current = coach.lesson(game.session)
-  live done = @plan.map(lesson => lesson.is_done(game.session))
+  live current = coach.lesson(game.rehearsal)
+  live done = @plan.map(lesson => lesson.is_done(game.rehearsal))
 
   <CoachCard
     titles={@plan.map(lesson => "{lesson.title}")}
     done={@done}
     current={@plan.find(@current) else panic("it comes from the plan")}
-    advice={advice(@current, game.rat.title, game.session.clicker.value)}
+    advice={advice(@current, game.rat.title, game.rehearsal.clicker.value)}
   >
     <OpenShow is_ready={@current == :show}/>
     if game.can_go_on_tour {
@@ -53,7 +53,7 @@ pub view CoachCard(titles: [Text], done: [Bool], current: Int, advice: Str, chil
 
 // Offers to set the props that the lesson needs. It's on the stage, where the trainer is looking.
 pub view Stagehand() {
-  live current = coach.lesson(game.session)
+  live current = coach.lesson(game.rehearsal)
 
   if not @current.suits(game.props_out) {
     <div class="placard paper">

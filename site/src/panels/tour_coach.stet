@@ -10,7 +10,7 @@ import ./lessons { CoachCard, OpenShow, props_request }
 pub view TourCoach(tour: Tour) {
   live plan = drills.plan(game.bill)
   live current = drills.current(game.training, game.bill)
-  live words = advice(@current, game.bill, game.session.pocket, game.session.clicker.value)
+  live words = advice(@current, game.bill, game.rehearsal.pocket, game.rehearsal.clicker.value)
 
   <CoachCard
     titles={@plan.map(title)}
@@ -20,7 +20,7 @@ pub view TourCoach(tour: Tour) {
   >
     if tour.next_show() is some(number) {
       <p id="next-show">"Show {number} of {shows_per_town} is next, and it counts."</p>
-      <OpenShow is_ready={@current == :show or game.session.pocket == 0}/>
+      <OpenShow is_ready={@current == :show or game.rehearsal.pocket == 0}/>
     } else {
       <p id="next-show">"She has given all {shows_per_town} shows here."</p>
       <button class="travel primary" on.click={game.travel_on()}>
@@ -39,12 +39,12 @@ pub view TourStagehand(tour: Tour) {
       <p>"That was her last show here."</p>
       <button class="primary" on.click={game.travel_on()}>"Move on"</button>
     </div>
-  } else if game.session.pocket == 0 {
+  } else if game.rehearsal.pocket == 0 {
     <div class="placard paper">
       <p>"Your pocket is empty."</p>
       <button class="primary" on.click={game.open_show()}>"Raise the curtain"</button>
     </div>
-  } else if game.session.exchange != :owed and @current.props() != game.props_out {
+  } else if game.rehearsal.exchange != :owed and @current.props() != game.props_out {
     <div class="placard paper">
       <p class="wide-only">"Next: " <b>{title(@current)}</b></p>
       <button class="primary" on.click={game.set_props(@current.props())}>

@@ -1,12 +1,10 @@
 import test_tabs { BrowserTab, css, wait }
 import ../game { Saved }
 import ../helpers { open_with, read_save, save_in, text_of, write_save }
-import ../rules/coach
 import ../rules/helpers as rats
 import ../rules/moves { Trick }
-import ../rules/practice { Practice, Progress }
+import ../rules/rehearsal { Rehearsal, Progress }
 import ../rules/tour { Town }
-import ../rules/travel
 
 with test_tabs
 

@@ -1,4 +1,4 @@
-// How the rat picks what to do next. Practice and the show both come through here.
+// How the rat picks what to do next. The rehearsal and the show both come through here.
 import random { Rng }
 import ./moves { Act, Move, Prompt, Quirk, Trick, all_moves }
 import ./training { Training, firm_habit }

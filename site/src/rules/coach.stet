@@ -1,7 +1,7 @@
 // The lesson plan. The coach only gives advice, and the rat learns the same way without it.
 import ./bill { home_routine }
 import ./moves { Act, Trick }
-import ./practice { Practice }
+import ./rehearsal { Rehearsal }
 import ./training { Training, firm_habit }
 
 // A click that's worth this much is good enough to teach with.
@@ -30,14 +30,14 @@ pub fn plan(training: Training) -> List<Lesson> {
   Lesson.all.filter(it => it != left_out)
 }
 
-pub fn lesson(practice: Practice) -> Lesson {
-  plan(practice.training).first_where(it => not it.is_done(practice)) else :show
+pub fn lesson(rehearsal: Rehearsal) -> Lesson {
+  plan(rehearsal.training).first_where(it => not it.is_done(rehearsal)) else :show
 }
 
-pub fn Lesson.is_done(self, practice: Practice) -> Bool {
-  training = practice.training
+pub fn Lesson.is_done(self, rehearsal: Rehearsal) -> Bool {
+  training = rehearsal.training
   match self {
-    :charge => practice.clicker.value >= charged_value
+    :charge => rehearsal.clicker.value >= charged_value
     :shape_tug => training.has_mastered(:tug)
     :shape_reach => opens_with(training, :reach) or training.knows_ending_from(:reach, home_routine)
     :link_reach => training.knows_ending_from(:reach, home_routine)
@@ -55,25 +55,25 @@ fn opens_with(training: Training, trick: Trick) -> Bool {
 pub fn Lesson.suits(self, props: [Trick]) -> Bool { self == :charge or @props == props }
 
 // Whether the lesson calls for a click at this moment. On tour, the trainer has to judge that.
-pub fn wants_click(practice: Practice) -> Bool {
-  claim if result { practice.tour is none }
+pub fn wants_click(rehearsal: Rehearsal) -> Bool {
+  claim if result { rehearsal.tour is none }
 
-  if practice.tour is not none { return false }
-  :attempt(trick, closeness) = (practice.act_under_way() else return false) else return false
-  if practice.pocket == 0 or practice.has_clicked_this_beat() { return false }
+  if rehearsal.tour is not none { return false }
+  :attempt(trick, closeness) = (rehearsal.act_under_way() else return false) else return false
+  if rehearsal.pocket == 0 or rehearsal.has_clicked_this_beat() { return false }
 
-  current = lesson(practice)
-  ends_chain = trick == :tug and closeness == 100 and practice.situation.prompt == :after_reach
+  current = lesson(rehearsal)
+  ends_chain = trick == :tug and closeness == 100 and rehearsal.situation.prompt == :after_reach
   match current {
     :charge => false
     :shape_tug | :shape_reach | :shape_turn =>
-      current.props.has(trick) and (closeness == 100 or closeness > practice.training.skill(trick))
+      current.props.has(trick) and (closeness == 100 or closeness > rehearsal.training.skill(trick))
     :link_reach => ends_chain
-    :mend_turn => trick == :reach and closeness == 100 and practice.situation.prompt == :after_turn
-    :link_turn | :show => ends_chain and turned_before_reaching(practice)
+    :mend_turn => trick == :reach and closeness == 100 and rehearsal.situation.prompt == :after_turn
+    :link_turn | :show => ends_chain and turned_before_reaching(rehearsal)
   }
 }
 
-fn turned_before_reaching(practice: Practice) -> Bool {
-  practice.deeds.last_where(deed => deed.act.completed() == :reach)?.prompt == :after_turn
+fn turned_before_reaching(rehearsal: Rehearsal) -> Bool {
+  rehearsal.deeds.last_where(deed => deed.act.completed() == :reach)?.prompt == :after_turn
 }

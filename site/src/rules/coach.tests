@@ -4,7 +4,7 @@ import ./helpers {
   coached, credit_for, expect_quick_to_tour, master_with, star_training, train_until,
 }
 import ./moves { Move, Prompt }
-import ./practice { Progress }
+import ./rehearsal { Progress }
 import ./show
 import ./units { Percent }
 
@@ -18,18 +18,18 @@ fn full_marks_in_100_shows(training: Training) -> Int {
 }
 
 test "a trainer who follows the coach has a star within eight minutes and three days" {
-  practice = coached(Progress {}, each(0..20))
-  expect practice.now < 8m.ms() and practice.day <= 3
-  expect full_marks_in_100_shows(practice.training) >= 75
+  rehearsal = coached(Progress {}, each(0..20))
+  expect rehearsal.now < 8m.ms() and rehearsal.day <= 3
+  expect full_marks_in_100_shows(rehearsal.training) >= 75
 }
 
 test "a hundred new rats take 3.5 minutes on average, and get full marks in 91% of shows" {
   set_time_limit(120s)
   var time = 0, full_marks = 0
   for seed in 0..100 {
-    practice = coached(Progress {}, seed)
-    time += practice.now
-    full_marks += full_marks_in_100_shows(practice.training)
+    rehearsal = coached(Progress {}, seed)
+    time += rehearsal.now
+    full_marks += full_marks_in_100_shows(rehearsal.training)
   }
 
   expect time / 100 <= 210s.ms() and full_marks / 100 >= 91
@@ -38,8 +38,8 @@ test "a hundred new rats take 3.5 minutes on average, and get full marks in 91% 
 test "even a careful trainer usually leaves her with a superstition" {
   var superstitious = 0
   for seed in 0..20 {
-    practice = coached(Progress {}, seed)
-    if Prompt.all.any(prompt => not practice.training.superstitions(prompt).is_empty()) {
+    rehearsal = coached(Progress {}, seed)
+    if Prompt.all.any(prompt => not rehearsal.training.superstitions(prompt).is_empty()) {
       superstitious += 1
     }
   }
@@ -48,19 +48,19 @@ test "even a careful trainer usually leaves her with a superstition" {
 }
 
 // The treats that ten rats need to master the tug.
-fn cost_of_tug(reaction: Int, is_worthy: fn(Practice) -> Bool) -> Int {
+fn cost_of_tug(reaction: Int, is_worthy: fn(Rehearsal) -> Bool) -> Int {
   var treats = 0
   for seed in 0..10 {
-    var practice = Practice(Progress { click_value: 100, props: [:tug] }, seed)
-    train_until(edit practice, it => lesson(it) == :shape_reach, reaction, is_worthy)
-    treats += practice.treats_given()
+    var rehearsal = Rehearsal(Progress { click_value: 100, props: [:tug] }, seed)
+    train_until(edit rehearsal, it => lesson(it) == :shape_reach, reaction, is_worthy)
+    treats += rehearsal.treats_given()
   }
 
   treats
 }
 
-fn is_any_new_attempt(practice: Practice) -> Bool {
-  practice.act_under_way() is some(:attempt(_, _)) and not practice.has_clicked_this_beat()
+fn is_any_new_attempt(rehearsal: Rehearsal) -> Bool {
+  rehearsal.act_under_way() is some(:attempt(_, _)) and not rehearsal.has_clicked_this_beat()
 }
 
 test "rewarding only closer attempts, and promptly, is what pays" {
@@ -76,10 +76,10 @@ test "the coach can rescue a rat from any muddle" (muddle: List<(Prompt, Act)>, 
 }
 
 test "the coach goes back to the first lesson when the click has worn out" {
-  var practice = Practice(Progress { training: star_training(), click_value: 70 }, 1)
-  expect lesson(practice) == :show
-  for _ in 0..3 { practice.click() }
-  expect lesson(practice) == :charge
+  var rehearsal = Rehearsal(Progress { training: star_training(), click_value: 70 }, 1)
+  expect lesson(rehearsal) == :show
+  for _ in 0..3 { rehearsal.click() }
+  expect lesson(rehearsal) == :charge
 }
 
 test "a rat with the habits of Pantry Cross or Upper Attic can soon go on tour again" {

@@ -2,7 +2,7 @@
 import ./coach
 import ./helpers { coached, expect_quick_to_tour, frame, master_with, skip_shows, tour_in }
 import ./moves { Act, Move, Prompt }
-import ./practice { Practice, Progress }
+import ./rehearsal { Rehearsal, Progress }
 import ./tour { Town }
 import ./travel
 import ./units { Percent }
@@ -19,37 +19,37 @@ fn is_right(drill: Drill, seen: [Act], bill: Bill) -> Bool {
 }
 
 // The trainer goes only by what's on stage, and treats each click half a second after it.
-fn follow_coach(edit practice: Practice, is_enough: fn(Practice) -> Bool) {
+fn follow_coach(edit rehearsal: Rehearsal, is_enough: fn(Rehearsal) -> Bool) {
   var seen = List<Act>()
-  while practice.pocket > 0 and not is_enough(practice) {
-    expect practice.now < 1h.ms()
-    drill = current(practice.training, practice.bill())
-    if drill.props() != practice.situation.props {
-      practice.set_props(drill.props())
+  while rehearsal.pocket > 0 and not is_enough(rehearsal) {
+    expect rehearsal.now < 1h.ms()
+    drill = current(rehearsal.training, rehearsal.bill())
+    if drill.props() != rehearsal.situation.props {
+      rehearsal.set_props(drill.props())
       seen.clear()
     }
 
-    was_acting = practice.act_under_way() is not none
-    practice.advance(frame)
-    expect not coach.wants_click(practice)
-    if practice.beat.activity == :eat { seen.clear() }
-    if was_acting or practice.has_treat_waiting { continue }
-    seen.push(practice.act_under_way() else continue)
-    if is_right(drill, seen, practice.bill()) {
-      practice.advance(600)
-      practice.click()
-      practice.advance(300)
-      practice.treat()
+    was_acting = rehearsal.act_under_way() is not none
+    rehearsal.advance(frame)
+    expect not coach.wants_click(rehearsal)
+    if rehearsal.beat.activity == :eat { seen.clear() }
+    if was_acting or rehearsal.has_treat_waiting { continue }
+    seen.push(rehearsal.act_under_way() else continue)
+    if is_right(drill, seen, rehearsal.bill()) {
+      rehearsal.advance(600)
+      rehearsal.click()
+      rehearsal.advance(300)
+      rehearsal.treat()
     }
 
     if seen.last()?.completed() == :tug { seen.clear() }
   }
 }
 
-fn is_firm(practice: Practice) -> Bool {
+fn is_firm(rehearsal: Rehearsal) -> Bool {
   var place = Prompt.cue
-  for step in practice.bill().steps {
-    if practice.training.habit(place, :trick(step)) < 50 { return false }
+  for step in rehearsal.bill().steps {
+    if rehearsal.training.habit(place, :trick(step)) < 50 { return false }
     place = place.after(:attempt(step, 100))
   }
 
@@ -60,13 +60,13 @@ test "straight from the lessons at home, following the coach makes each town's b
   (seed, spends_all) = (each(0..40), each(false, true))
   var progress = travel.set_out(coached(Progress {}, seed).progress())
   for town in Town.all {
-    var practice = Practice(progress, seed)
-    follow_coach(edit practice, is_firm)
-    expect practice.tour?.town == town and is_firm(practice)
-    expect practice.now < 5m.ms()
-    if spends_all { follow_coach(edit practice, _ => false) }
-    expect is_firm(practice)
-    progress = skip_shows(practice.progress())
+    var rehearsal = Rehearsal(progress, seed)
+    follow_coach(edit rehearsal, is_firm)
+    expect rehearsal.tour?.town == town and is_firm(rehearsal)
+    expect rehearsal.now < 5m.ms()
+    if spends_all { follow_coach(edit rehearsal, _ => false) }
+    expect is_firm(rehearsal)
+    progress = skip_shows(rehearsal.progress())
   }
 }
 
@@ -80,14 +80,14 @@ test "from any town, however many treats were spent there, the coach soon has he
 fn home_from(last_town: Town, unspent: Int, seed: Int) -> Progress {
   var progress = travel.set_out(coached(Progress {}, seed).progress())
   for _ in 0..Int(last_town) {
-    var practice = Practice(progress, seed)
-    follow_coach(edit practice, _ => false)
-    progress = skip_shows(practice.progress())
+    var rehearsal = Rehearsal(progress, seed)
+    follow_coach(edit rehearsal, _ => false)
+    progress = skip_shows(rehearsal.progress())
   }
 
-  var practice = Practice(progress, seed)
-  follow_coach(edit practice, it => it.pocket <= unspent)
-  travel.go_home(practice.progress())
+  var rehearsal = Rehearsal(progress, seed)
+  follow_coach(edit rehearsal, it => it.pocket <= unspent)
+  travel.go_home(rehearsal.progress())
 }
 
 type GoodClick = Int where 60 <= it <= 100
@@ -105,7 +105,7 @@ test "whatever her old habits, 12 treats and a good click make the bill firm" (
     tour: tour_in(town),
   }
 
-  var practice = Practice(progress, seed)
-  follow_coach(edit practice, is_firm)
-  expect is_firm(practice)
+  var rehearsal = Rehearsal(progress, seed)
+  follow_coach(edit rehearsal, is_firm)
+  expect is_firm(rehearsal)
 }

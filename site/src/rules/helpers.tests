@@ -5,7 +5,7 @@ import ./coach { lesson, wants_click }
 import ./credit { Credit, Deed }
 import ./moves { Act, Move, Prompt, Trick }
 import ./pay { Coins }
-import ./practice { Practice, Progress }
+import ./rehearsal { Rehearsal, Progress }
 import ./scrapbook { Entry, Scrapbook }
 import ./tour { Tour, Town }
 import ./training { Training }
@@ -69,46 +69,46 @@ pub fn book_of(entries: [Entry]) -> Scrapbook {
 // The milliseconds between two looks that a simulated trainer takes.
 pub const frame = 50
 
-fn pass_time(edit practice: Practice, time: Int) {
-  for _ in 0..time / frame { practice.advance(frame) }
+fn pass_time(edit rehearsal: Rehearsal, time: Int) {
+  for _ in 0..time / frame { rehearsal.advance(frame) }
 }
 
 // The trainer sets out the props that each lesson asks for, clicks `reaction` milliseconds after
 // each sight that `is_worthy` likes, and then gives a treat. Half an hour without success fails.
 pub fn train_until(
-  edit practice: Practice,
-  is_done: fn(Practice) -> Bool,
+  edit rehearsal: Rehearsal,
+  is_done: fn(Rehearsal) -> Bool,
   reaction: Int,
-  is_worthy: fn(Practice) -> Bool,
+  is_worthy: fn(Rehearsal) -> Bool,
 ) {
   loop {
-    current = lesson(practice)
-    if not current.suits(practice.situation.props) { practice.set_props(current.props) }
-    if is_done(practice) { return }
-    expect practice.now < 30m.ms()
+    current = lesson(rehearsal)
+    if not current.suits(rehearsal.situation.props) { rehearsal.set_props(current.props) }
+    if is_done(rehearsal) { return }
+    expect rehearsal.now < 30m.ms()
 
-    practice.advance(frame)
-    if lesson(practice) != :charge and not is_worthy(practice) { continue }
-    pass_time(edit practice, reaction)
-    practice.click()
-    pass_time(edit practice, 500)
-    practice.treat()
-    practice.start_next_day()
+    rehearsal.advance(frame)
+    if lesson(rehearsal) != :charge and not is_worthy(rehearsal) { continue }
+    pass_time(edit rehearsal, reaction)
+    rehearsal.click()
+    pass_time(edit rehearsal, 500)
+    rehearsal.treat()
+    rehearsal.start_next_day()
   }
 }
 
 // The rat once a prompt trainer, who clicks when the clicker glows, has reached the last lesson.
-pub fn coached(progress: Progress, seed: Int) -> Practice {
-  var practice = Practice(progress, seed)
-  train_until(edit practice, it => lesson(it) == :show, 600, wants_click)
-  practice
+pub fn coached(progress: Progress, seed: Int) -> Rehearsal {
+  var rehearsal = Rehearsal(progress, seed)
+  train_until(edit rehearsal, it => lesson(it) == :show, 600, wants_click)
+  rehearsal
 }
 
 // The seconds until "Go on tour" is offered to that same trainer.
 fn seconds_to_tour(progress: Progress, seed: Int) -> Int {
-  var practice = Practice(progress, seed)
-  train_until(edit practice, it => travel.can_set_out(it.progress()), 600, wants_click)
-  practice.now.ceil_div(1000)
+  var rehearsal = Rehearsal(progress, seed)
+  train_until(edit rehearsal, it => travel.can_set_out(it.progress()), 600, wants_click)
+  rehearsal.now.ceil_div(1000)
 }
 
 // Half of these rats are ready for a tour within a minute and a half, and all within five minutes.

@@ -1,9 +1,9 @@
-// An onlooker watches a session and works out in a notebook what it should teach her. The notebook
-// has its own copy of each rule and number on purpose, so that one slip can't change both.
+// An onlooker watches a rehearsal and works out in a notebook what it should teach her. The
+// notebook has its own copy of each rule and number on purpose, so that one slip can't change both.
 import random
 import ./helpers { master_with, star_training, tour_in }
 import ./moves { Act, Move, Prompt, Trick, all_moves }
-import ./practice { Practice, Progress }
+import ./rehearsal { Rehearsal, Progress }
 import ./tour { Town }
 import ./training { Training }
 import ./units { Percent }
@@ -87,56 +87,56 @@ fn Notebook.learn(edit self, credits: [(Sighting, Int)]) {
 }
 
 // `elapsed` is shorter than any act, so she can't begin one and end it unseen.
-fn Notebook.watch(edit self, edit practice: Practice, elapsed: Int) {
-  (beat, was_acting) = (practice.beat, practice.act_under_way() is not none)
-  practice.advance(elapsed)
-  if @unpaid_click is some(clicked) and practice.now > clicked + 3000 { @write_off_click() }
-  if practice.now >= beat.ends() {
+fn Notebook.watch(edit self, edit rehearsal: Rehearsal, elapsed: Int) {
+  (beat, was_acting) = (rehearsal.beat, rehearsal.act_under_way() is not none)
+  rehearsal.advance(elapsed)
+  if @unpaid_click is some(clicked) and rehearsal.now > clicked + 3000 { @write_off_click() }
+  if rehearsal.now >= beat.ends() {
     match beat.activity {
       :eat => @start_over()
       :act(:attempt(trick, 100)) => @prompt = place_after(trick)
       else => {}
     }
-  } else if not was_acting and practice.act_under_way() is some(act) {
+  } else if not was_acting and rehearsal.act_under_way() is some(act) {
     expect act is :attempt(_, _) or @since_meal.last()?.act != act
     @since_meal.push(Sighting { act, prompt: @prompt_at_setting_off, began: beat.begins() })
   }
 }
 
-fn Notebook.click(edit self, edit practice: Practice) {
+fn Notebook.click(edit self, edit rehearsal: Rehearsal) {
   @write_off_click()
-  @unpaid_click = practice.now
-  credits = @credits(practice.now)
+  @unpaid_click = rehearsal.now
+  credits = @credits(rehearsal.now)
   @learn(credits)
 
-  practice.click()
-  click = practice.last_click else panic("the click was lost")
+  rehearsal.click()
+  click = rehearsal.last_click else panic("the click was lost")
   expect click.credits.map(
     it => (
       Sighting { act: it.deed.act, prompt: it.deed.prompt, began: it.deed.begins },
       Int(it.amount),
     )
   ) == credits
-  expect habits_of(practice.training) == @habits and skills_of(practice.training) == @skills
+  expect habits_of(rehearsal.training) == @habits and skills_of(rehearsal.training) == @skills
 }
 
-fn Notebook.treat(edit self, edit practice: Practice) {
-  if practice.pocket > 0 and @unpaid_click.take() is not none { @value += share(100 - @value, 30) }
-  practice.treat()
+fn Notebook.treat(edit self, edit rehearsal: Rehearsal) {
+  if rehearsal.pocket > 0 and @unpaid_click.take() is not none { @value += share(100 - @value, 30) }
+  rehearsal.treat()
 }
 
-fn Notebook.start_next_day(edit self, edit practice: Practice) {
-  if practice.pocket == 0 and not @is_touring {
+fn Notebook.start_next_day(edit self, edit rehearsal: Rehearsal) {
+  if rehearsal.pocket == 0 and not @is_touring {
     @write_off_click()
     @start_over()
   }
 
-  practice.start_next_day()
+  rehearsal.start_next_day()
 }
 
 test "whatever a trainer does, she learns what an onlooker works out" (seed: u16, is_star: Bool) {
   training = if is_star { star_training() } else { Training() }
-  follow_session(Progress { training, click_value: 100, pocket: 5 }, [:turn, :reach, :tug], seed)
+  follow_rehearsal(Progress { training, click_value: 100, pocket: 5 }, [:turn, :reach, :tug], seed)
 }
 
 table routine_in(town: Town) -> List<Trick> {
@@ -153,11 +153,11 @@ test "on tour too, she learns what an onlooker works out" (
 ) {
   training = if habits.is_empty() { star_training() } else { master_with(habits) }
   progress = Progress { training, click_value: 100, pocket: 12, tour: tour_in(town) }
-  follow_session(progress, routine_in(town), seed)
+  follow_rehearsal(progress, routine_in(town), seed)
 }
 
-fn follow_session(progress: Progress, routine: List<Trick>, seed: u16) {
-  var practice = Practice(progress, seed)
+fn follow_rehearsal(progress: Progress, routine: List<Trick>, seed: u16) {
+  var rehearsal = Rehearsal(progress, seed)
   var notebook = Notebook {
     habits: habits_of(progress.training),
     skills: skills_of(progress.training),
@@ -167,24 +167,25 @@ fn follow_session(progress: Progress, routine: List<Trick>, seed: u16) {
 
   var whim = random.stream(seed, 1)
   for _ in 0..2000 {
-    beat = practice.beat
+    beat = rehearsal.beat
     match whim.below(150) {
-      0 => notebook.click(edit practice)
-      1 => notebook.treat(edit practice)
+      0 => notebook.click(edit rehearsal)
+      1 => notebook.treat(edit rehearsal)
       2 | 3 => {
-        notebook.click(edit practice)
-        notebook.treat(edit practice)
+        notebook.click(edit rehearsal)
+        notebook.treat(edit rehearsal)
       }
       4 | 5 => {
-        practice.set_props(Trick.all.filter(_ => whim.chance(0.7)))
+        rehearsal.set_props(Trick.all.filter(_ => whim.chance(0.7)))
         notebook.prompt = :cue
       }
-      6 | 7 => notebook.start_next_day(edit practice)
-      else => notebook.watch(edit practice, whim.between(0, 250))
+      6 | 7 => notebook.start_next_day(edit rehearsal)
+      else => notebook.watch(edit rehearsal, whim.between(0, 250))
     }
 
-    has_set_off = (practice.beat.sets_off, practice.beat.to) != (beat.sets_off, beat.to)
+    has_set_off = (rehearsal.beat.sets_off, rehearsal.beat.to) != (beat.sets_off, beat.to)
     if has_set_off { notebook.prompt_at_setting_off = notebook.prompt }
-    expect practice.clicker.value == notebook.value and practice.situation.prompt == notebook.prompt
+    expect rehearsal.clicker.value == notebook.value
+      and rehearsal.situation.prompt == notebook.prompt
   }
 }

@@ -2,7 +2,7 @@
 import json { Json }
 import ../troupe { Performer }
 import ./moves { Trick }
-import ./practice { Day, Progress, Treats, most_unused, pocket_size }
+import ./rehearsal { Day, Progress, Treats, most_unused, home_pocket_size }
 import ./training { Training }
 import ./units { Percent }
 
@@ -25,7 +25,7 @@ pub data RatFile {
 }
   where game == game_name
     and Trick.all.all(trick => props.count(it => it == trick) <= 1)
-    and 0 <= day * pocket_size - pocket - treats_given <= most_unused(day, pocket, none)
+    and 0 <= day * home_pocket_size - pocket - treats_given <= most_unused(day, pocket, none)
 
 RatFile is Json { is_saved = true }
 
@@ -58,7 +58,7 @@ pub fn RatFile.progress(self) -> Progress {
     day: @day,
     props: @props,
     tour: none,
-    treats_unused: @day * pocket_size - @pocket - @treats_given,
+    treats_unused: @day * home_pocket_size - @pocket - @treats_given,
   }
 }
 

@@ -13,7 +13,7 @@ pub type Score = Int where 0 <= it <= 3
 pub table Verdict | label: Str {
   counts          | "counts"
   out_of_order    | "out of order"
-  encore          | "done already"
+  done_already    | "done already"
   off_bill        | "not on the bill"
   unfinished      | "unfinished"
   superstition    | "superstition"
@@ -140,7 +140,7 @@ pub spec fn are_true(marks: [Mark], training: Training, bill: Bill) -> Bool {
 spec fn is_true(mark: Mark, earlier: [Act], training: Training, bill: Bill) -> Bool {
   match mark.verdict {
     :counts => step_of(mark.act, bill) is some(step) and step == score(earlier, bill)
-    :encore => step_of(mark.act, bill) is some(step) and step < score(earlier, bill)
+    :done_already => step_of(mark.act, bill) is some(step) and step < score(earlier, bill)
     :out_of_order => step_of(mark.act, bill) is some(step) and step > score(earlier, bill)
     :off_bill => mark.act is :attempt(trick, 100) and not bill.steps.has(trick)
     :unfinished => mark.act is :attempt(_, 0..=99)
@@ -167,7 +167,7 @@ pub fn marks(acts: [Act], training: Training, bill: Bill) -> List<Mark> {
 
   // It's said to be done already exactly when the same act has counted earlier in the show.
   claim every i in 0..acts.size {
-    (result[i].verdict == :encore)
+    (result[i].verdict == :done_already)
       == any j in 0..i { acts[j] == acts[i] and result[j].verdict == :counts }
   }
 
@@ -186,7 +186,7 @@ pub fn marks(acts: [Act], training: Training, bill: Bill) -> List<Mark> {
     }
 
     invariant every i in 0..at {
-      marked[i].verdict != :encore
+      marked[i].verdict != :done_already
         or any j in 0..i { acts[j] == acts[i] and marked[j].verdict == :counts }
     }
 
@@ -206,7 +206,7 @@ fn verdict(act: Act, steps_done: Score, prompt: Prompt, training: Training, bill
     :attempt(trick, 100) => match bill.steps.find(trick) {
       none => :off_bill
       some(step) if step == steps_done => :counts
-      some(step) if step < steps_done => :encore
+      some(step) if step < steps_done => :done_already
       some(_) => :out_of_order
     }
     :attempt(_, _) => :unfinished

@@ -22,8 +22,10 @@ test "each act is marked with the reason, and a quirk is a superstition only whe
   var training = star_training()
   reward(edit training, :after_turn, twirl)
   acts = [twirl, reach, turn, twirl, turn, :attempt(:reach, 60), reach, tug]
-  expect marks(acts, training, home_routine).map(mark => mark.verdict)
-    == [:distraction, :out_of_order, :counts, :superstition, :encore, :unfinished, :counts, :counts]
+  expect marks(acts, training, home_routine).map(mark => mark.verdict) == [
+    :distraction, :out_of_order, :counts, :superstition, :done_already, :unfinished, :counts,
+    :counts,
+  ]
 }
 
 test "a ritual after the reach is marked there alone, and any step that has scored is done already" {

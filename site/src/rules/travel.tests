@@ -1,6 +1,6 @@
 import json
 import ./helpers { master_with, star_training, tour_in }
-import ./practice { Practice }
+import ./rehearsal { Rehearsal }
 import ./tour { Town }
 import ./units { Percent }
 
@@ -22,17 +22,17 @@ test "she can set out only from home, with every trick mastered and both links f
 }
 
 test "a town has 12 treats that aren't refilled, and only those that she's given are counted" {
-  var practice = Practice(set_out(Progress { training: star_training(), day: 2, pocket: 9 }), 1)
-  expect (practice.day, practice.pocket, practice.treats_given()) == (3, 12, 31)
-  for _ in 0..15 { practice.treat() }
-  practice.start_next_day()
-  expect (practice.day, practice.pocket, practice.treats_given()) == (3, 0, 43)
+  var rehearsal = Rehearsal(set_out(Progress { training: star_training(), day: 2, pocket: 9 }), 1)
+  expect (rehearsal.day, rehearsal.pocket, rehearsal.treats_given()) == (3, 12, 31)
+  for _ in 0..15 { rehearsal.treat() }
+  rehearsal.start_next_day()
+  expect (rehearsal.day, rehearsal.pocket, rehearsal.treats_given()) == (3, 0, 43)
 
-  practice = Practice(go_home(practice.progress()), 1)
-  expect (practice.day, practice.pocket, practice.treats_given()) == (4, 20, 43)
-  for _ in 0..20 { practice.treat() }
-  practice.start_next_day()
-  expect (practice.day, practice.pocket, practice.treats_given()) == (5, 20, 63)
+  rehearsal = Rehearsal(go_home(rehearsal.progress()), 1)
+  expect (rehearsal.day, rehearsal.pocket, rehearsal.treats_given()) == (4, 20, 43)
+  for _ in 0..20 { rehearsal.treat() }
+  rehearsal.start_next_day()
+  expect (rehearsal.day, rehearsal.pocket, rehearsal.treats_given()) == (5, 20, 63)
 }
 
 test "she goes on only after a town's third show, through the four towns and then home" {
@@ -79,10 +79,10 @@ test "a day at home that began with a town's 12 treats keeps its count, however 
   // She has had 3 treats in all, and they were all today's.
   progress = Progress { training: star_training(), day: 2, pocket: 9, treats_unused: 28 }
   expect progress.treats_given() == 3 and set_out(progress).treats_given() == 3
-  var practice = Practice(progress, 1)
-  for _ in 0..9 { practice.treat() }
-  practice.start_next_day()
-  expect (practice.day, practice.pocket, practice.treats_given()) == (3, 20, 12)
+  var rehearsal = Rehearsal(progress, 1)
+  for _ in 0..9 { rehearsal.treat() }
+  rehearsal.start_next_day()
+  expect (rehearsal.day, rehearsal.pocket, rehearsal.treats_given()) == (3, 20, 12)
 }
 
 test "a last day that comes round again never takes the count below 0" {
@@ -94,7 +94,7 @@ test "a last day that comes round again never takes the count below 0" {
   }
 
   expect progress.treats_given() == 12 and set_out(progress).treats_given() == 0
-  var practice = Practice(progress, 1)
-  practice.start_next_day()
-  expect (practice.pocket, practice.treats_given()) == (20, 0)
+  var rehearsal = Rehearsal(progress, 1)
+  rehearsal.start_next_day()
+  expect (rehearsal.pocket, rehearsal.treats_given()) == (20, 0)
 }

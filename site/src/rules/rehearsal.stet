@@ -1,4 +1,4 @@
-// A training session as it runs: the rat moves, and the trainer clicks and gives treats.
+// A rehearsal as it runs: the rat moves, and the trainer clicks and gives treats.
 import json { Json }
 import random { Rng }
 import ./beat { Beat, sitting_at_home }
@@ -11,30 +11,31 @@ import ./tour { Tour }
 import ./training { Training }
 import ./units { Milliseconds, Percent }
 
-pub const pocket_size = 20
+pub const home_pocket_size = 20
 const tour_pocket_size = 12
 const last_day = 1_000_000
 
-pub type Treats = Int where 0 <= it <= pocket_size
+pub type Treats = Int where 0 <= it <= home_pocket_size
 pub type Day = Int where 1 <= it <= last_day
 
 pub fn full_pocket(tour: Tour?) -> Treats {
-  if tour is none { pocket_size } else { tour_pocket_size }
+  if tour is none { home_pocket_size } else { tour_pocket_size }
 }
 
 // Every treat of the earlier days may have gone unused. A day at home may also have begun in a
 // town, whose pocket is smaller.
 pub fn most_unused(day: Day, pocket: Treats, tour: Tour?) -> Int {
   may_be_from_town = tour is none and pocket <= tour_pocket_size
-  (day - 1) * pocket_size + if may_be_from_town { pocket_size - tour_pocket_size } else { 0 }
+  (day - 1) * home_pocket_size
+    + if may_be_from_town { home_pocket_size - tour_pocket_size } else { 0 }
 }
 
-// What lasts from one session to the next. `treats_unused` is how far the days before this one fell
-// short of 20 treats each, along with today's shortfall if she left a town by way of a file.
+// What lasts from one rehearsal to the next. `treats_unused` is how far the days before this one
+// fell short of 20 treats each, along with today's shortfall if she left a town by way of a file.
 pub data Progress {
   training: Training = Training(),
   click_value: Percent = 0,
-  pocket: Treats = pocket_size,
+  pocket: Treats = home_pocket_size,
   day: Day = 1,
   props: List<Trick> = [:turn, :reach, :tug],
   tour: Tour? = none,
@@ -47,7 +48,7 @@ pub fn Progress.treats_given(self) -> Int {
   claim never panics
   claim result >= 0
 
-  (@day - 1) * pocket_size - @treats_unused + full_pocket(@tour) - @pocket
+  (@day - 1) * home_pocket_size - @treats_unused + full_pocket(@tour) - @pocket
 }
 
 // The count stops at the last day, so that the page can read whatever it saves.
@@ -62,9 +63,9 @@ pub fn Progress.next_day(self) -> Day {
 // count of treats, which may leave none.
 pub fn Progress.next_treats_unused(self) -> Size {
   if @day == last_day {
-    min(@treats_unused, (@day - 1) * pocket_size)
+    min(@treats_unused, (@day - 1) * home_pocket_size)
   } else {
-    @day * pocket_size - @treats_given()
+    @day * home_pocket_size - @treats_given()
   }
 }
 
@@ -73,7 +74,7 @@ pub data Click { time: Milliseconds, value: Percent, credits: List<Credit> }
 // How the latest click or treat has turned out. A snack is a treat that no click announced.
 pub type Exchange = none_yet | owed | paid | unpaid | snack
 
-pub type Practice {
+pub type Rehearsal {
   pub readonly training: Training,
   pub readonly clicker: Clicker,
   pub readonly pocket: Treats,
@@ -112,21 +113,21 @@ pub type Practice {
   }
 
 // Whether a click at this moment would reach back to this action.
-spec fn Practice.remembers(self, deed: Deed) -> Bool { @deeds.has(deed) and @is_recent(deed) }
+spec fn Rehearsal.remembers(self, deed: Deed) -> Bool { @deeds.has(deed) and @is_recent(deed) }
 
-spec fn Practice.is_recent(self, deed: Deed) -> Bool { 0 < @now - deed.begins < 8000 }
+spec fn Rehearsal.is_recent(self, deed: Deed) -> Bool { 0 < @now - deed.begins < 8000 }
 
-spec fn Practice.is_on_stage(self, deed: Deed) -> Bool {
+spec fn Rehearsal.is_on_stage(self, deed: Deed) -> Bool {
   @beat.activity is :act(_) and @deeds.last() == deed
 }
 
-spec fn Practice.remembers_same_as(self, earlier: Practice) -> Bool {
+spec fn Rehearsal.remembers_same_as(self, earlier: Rehearsal) -> Bool {
   @now == earlier.now and every deed: Deed { @remembers(deed) == earlier.remembers(deed) }
 }
 
 // Whether she has just set off for a treat that's waiting, or else on a move that `rng` drew from
 // her training. The move is recorded under the prompt that it was drawn for.
-spec fn Practice.has_set_off(self, rng: Rng) -> Bool {
+spec fn Rehearsal.has_set_off(self, rng: Rng) -> Bool {
   if @beat.sets_off != @now { return false }
   if @has_treat_waiting { return @beat.activity == :eat }
   @beat.activity is :act(act)
@@ -135,10 +136,10 @@ spec fn Practice.has_set_off(self, rng: Rng) -> Bool {
     and @deeds.last()?.prompt == @situation.prompt
 }
 
-pub fn Practice.new(progress: Progress, seed: Int) -> Practice {
+pub fn Rehearsal.new(progress: Progress, seed: Int) -> Rehearsal {
   claim result.progress() == progress and result.deeds.is_empty()
 
-  Practice {
+  Rehearsal {
     training: progress.training,
     clicker: Clicker(value: progress.click_value),
     pocket: progress.pocket,
@@ -151,7 +152,7 @@ pub fn Practice.new(progress: Progress, seed: Int) -> Practice {
 }
 
 // A click that's still owed its treat is counted as unpaid, so that leaving doesn't excuse it.
-pub fn Practice.progress(self) -> Progress {
+pub fn Rehearsal.progress(self) -> Progress {
   claim identical(result.training, @training) and result.click_value == @clicker.value_if_unpaid()
   claim result.tour == @tour and result.pocket == @pocket
 
@@ -166,32 +167,32 @@ pub fn Practice.progress(self) -> Progress {
   }
 }
 
-pub fn Practice.bill(self) -> Bill {
+pub fn Rehearsal.bill(self) -> Bill {
   claim if @tour is some(tour) { result == tour.town.bill } else { result.steps == Trick.all }
 
   @tour?.town.bill else home_routine
 }
 
-pub fn Practice.treats_given(self) -> Int {
+pub fn Rehearsal.treats_given(self) -> Int {
   claim never panics
 
   @progress().treats_given()
 }
 
-pub fn Practice.next_day(self) -> Day {
+pub fn Rehearsal.next_day(self) -> Day {
   claim never panics
   claim result == if @day == 1_000_000 { @day } else { @day + 1 }
 
   @progress().next_day()
 }
 
-pub fn Practice.act_under_way(self) -> Act? { @beat.act_under_way(@now) }
+pub fn Rehearsal.act_under_way(self) -> Act? { @beat.act_under_way(@now) }
 
-pub fn Practice.has_clicked_this_beat(self) -> Bool {
+pub fn Rehearsal.has_clicked_this_beat(self) -> Bool {
   @last_click is some(click) and click.time > @beat.begins()
 }
 
-pub fn Practice.advance(edit self, elapsed: Milliseconds) {
+pub fn Rehearsal.advance(edit self, elapsed: Milliseconds) {
   spec has_ended = old @now + elapsed >= old @beat.ends()
   spec has_eaten = has_ended and old @beat.activity == :eat
 
@@ -243,7 +244,7 @@ pub fn Practice.advance(edit self, elapsed: Milliseconds) {
   @move_on()
 }
 
-pub fn Practice.click(edit self) {
+pub fn Rehearsal.click(edit self) {
   // A click that doesn't mean food teaches nothing.
   claim if old @clicker.value == 0 { identical(@training, old @training) }
 
@@ -318,7 +319,7 @@ pub fn Practice.click(edit self) {
   }
 }
 
-pub fn Practice.treat(edit self) {
+pub fn Rehearsal.treat(edit self) {
   claim identical(@training, old @training)
   claim if old @pocket == 0 { identical(self, old self) } else { @pocket == old @pocket - 1 }
   claim @remembers_same_as(old self)
@@ -349,7 +350,7 @@ pub fn Practice.treat(edit self) {
 
 // Uncovers these props and covers the rest, which sends her back to the cue. She still finishes
 // a trick that she has set off on, if its prop stays out.
-pub fn Practice.set_props(edit self, props: [Trick]) {
+pub fn Rehearsal.set_props(edit self, props: [Trick]) {
   claim identical(@training, old @training) and identical(@clicker, old @clicker)
   claim @remembers_same_as(old self)
   claim @situation.prompt == :cue and @situation.last_quirk == old @situation.last_quirk
@@ -363,7 +364,7 @@ pub fn Practice.set_props(edit self, props: [Trick]) {
 }
 
 // A day at home lasts for as long as its treats do. On tour, only travel ends it.
-pub fn Practice.start_next_day(edit self) {
+pub fn Rehearsal.start_next_day(edit self) {
   spec is_due = old @pocket == 0 and old @tour is none
   claim identical(@training, old @training) and @situation.props == old @situation.props
 
@@ -380,7 +381,7 @@ pub fn Practice.start_next_day(edit self) {
     identical(self, old self)
   } else {
     @day == old @next_day()
-      and @pocket == pocket_size
+      and @pocket == home_pocket_size
       and @deeds.is_empty()
       and @situation.prompt == :cue
   }
@@ -389,13 +390,13 @@ pub fn Practice.start_next_day(edit self) {
   today = @progress()
   @day = today.next_day()
   @treats_unused = today.next_treats_unused()
-  @pocket = pocket_size
+  @pocket = home_pocket_size
   @clicker = Clicker(value: @clicker.value_if_unpaid())
   @start_from_cue()
 }
 
 // Each try at the routine stands alone, so a later click says nothing about this one.
-fn Practice.start_from_cue(edit self) {
+fn Rehearsal.start_from_cue(edit self) {
   @beat = sitting_at_home(@now)
   @has_treat_waiting = false
   @situation = Situation { props: @situation.props }
@@ -403,7 +404,7 @@ fn Practice.start_from_cue(edit self) {
 }
 
 // Sets off on the next beat. If she hadn't begun the last one, then it never happened.
-fn Practice.move_on(edit self) {
+fn Rehearsal.move_on(edit self) {
   claim @remembers_same_as(old self)
   claim @has_set_off(old @rng)
 

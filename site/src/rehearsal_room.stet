@@ -12,7 +12,7 @@ import ./stage/caption { Caption }
 import ./stage/flourishes { ClickRing }
 import ./stage/scene { Scene }
 
-pub view Rehearsal() {
+pub view RehearsalRoom() {
   <div class="theater">
     <div class="center">
       <Stage/>
@@ -36,28 +36,28 @@ pub view Rehearsal() {
 }
 
 view Stage() {
-  session = game.session
+  rehearsal = game.rehearsal
 
   <div id="stage" class="stage" tabindex="-1">
     <Scene
-      beat={session.beat}
-      now={session.now}
-      props={session.situation.props}
-      town={session.tour?.town}
-      has_treat={session.has_treat_waiting}
+      beat={rehearsal.beat}
+      now={rehearsal.now}
+      props={rehearsal.situation.props}
+      town={rehearsal.tour?.town}
+      has_treat={rehearsal.has_treat_waiting}
     >
-      if session.last_click is some(click) {
-        <ClickRing feet={session.beat.place(session.now)} age={session.now - click.time}/>
+      if rehearsal.last_click is some(click) {
+        <ClickRing feet={rehearsal.beat.place(rehearsal.now)} age={rehearsal.now - click.time}/>
       }
     </Scene>
-    if session.act_under_way() is some(act) {
+    if rehearsal.act_under_way() is some(act) {
       <Caption
         act={act}
-        feet={session.beat.to}
-        training={session.training}
+        feet={rehearsal.beat.to}
+        training={rehearsal.training}
         is_click_due={game.is_click_due}
-        is_plain={session.tour is not none}
-        is_clicked={session.has_clicked_this_beat()}
+        is_plain={rehearsal.tour is not none}
+        is_clicked={rehearsal.has_clicked_this_beat()}
       />
     }
     if game.is_paused {
@@ -65,16 +65,16 @@ view Stage() {
         <p>"Paused."</p>
         <button class="primary" on.click={game.toggle_pause()}>"Carry on"</button>
       </div>
-    } else if session.tour is some(tour) {
+    } else if rehearsal.tour is some(tour) {
       <TourStagehand tour={tour}/>
-    } else if session.pocket == 0 {
+    } else if rehearsal.pocket == 0 {
       <div class="placard paper">
         <p>"Your pocket is empty."</p>
         <button class="primary" on.click={game.start_next_day()}>
-          "Start day {session.next_day()}"
+          "Start day {rehearsal.next_day()}"
         </button>
       </div>
-    } else if session.exchange != :owed {
+    } else if rehearsal.exchange != :owed {
       <Stagehand/>
     }
   </div>
