@@ -44,14 +44,6 @@ pub fn Training.knows_ending_from(self, trick: Trick, bill: Bill) -> Bool {
     (:reach_turn_tug, :reach) => @has_link(:reach, :turn) and @has_link(:turn, :tug)
   }
 
-  // At home, the steps are all three tricks in their own order.
-  claim if bill == home_routine {
-    result == every step: Trick {
-      (Int(step) < Int(trick) or @skill(step) == 100)
-        and (Int(step) <= Int(trick) or @habit(Prompt.all[Int(step)], :trick(step)) >= 50)
-    }
-  }
-
   at = bill.steps.find(trick) else return false
   @has_mastered(trick)
     and bill.steps[at + 1..].all(step => @has_mastered(step) and @is_linked_to(step, bill))
