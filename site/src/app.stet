@@ -5,8 +5,8 @@ import widgets/shortcuts { Command }
 import ./game
 import ./rehearsal_room { RehearsalRoom }
 import ./rules/box_office
-import ./rules/rehearsal as rehearsal { Rehearsal }
 import ./rules/rat_file { RatFile }
+import ./rules/rehearsal as rehearsal { Rehearsal }
 import ./rules/scrapbook { Scrapbook }
 import ./rules/tour { Tour }
 import ./rules/training { Training }

@@ -1,9 +1,9 @@
 import test_tabs { css, open_tab, wait }
-import ./game { Saved }
 import ./helpers {
   Change, click_and_treat, figures, make_change, offer_of_new_rat, open_game, open_with, save_in,
   saved_text, set_saved_text, text_of, whole_save, write_save,
 }
+import ./rules/save_format { Saved }
 
 with test_tabs
 

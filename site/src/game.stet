@@ -7,45 +7,16 @@ import ./rules/box_office
 import ./rules/coach
 import ./rules/moves { Trick }
 import ./rules/performance { Performance }
-import ./rules/rehearsal { Rehearsal, Progress }
+import ./rules/progress { Progress }
 import ./rules/rat_file { RatFile }
+import ./rules/rehearsal { Rehearsal }
+import ./rules/save_format { Saved }
 import ./rules/scrapbook { Scrapbook }
 import ./rules/tour { Tour }
 import ./rules/training { Training }
 import ./rules/travel
 import ./rules/units { Milliseconds }
 import ./sound
-import ./troupe { Performer }
-
-pub data Saved {
-  rat: Performer = :fig,
-  progress: Progress = Progress {},
-  scrapbook: Scrapbook = Scrapbook(),
-}
-
-Saved is Json
-
-// What every version of the game has written, with no defaults to hide a part that has gone. A tour
-// is left out at home, and is never null.
-data RequiredParts { rat: Performer, progress: RequiredProgress }
-
-data RequiredProgress {
-  training: Training,
-  click_value: Int,
-  pocket: Int,
-  day: Int,
-  props: List<Trick>,
-  tour: Tour?,
-}
-
-RequiredParts is Json
-RequiredProgress is Json { null_is_none = false }
-
-// A save is unreadable if it lacks one of those, or has a part that the game never writes.
-fn Saved.read(text: Str) -> Saved? {
-  _ = try json.try_decode<RequiredParts>(text)
-  json.decode_strict<Saved>(text) catch _ { return none }
-}
 
 live saved = storage.slot(
   "grand-finale",

@@ -7,9 +7,7 @@ import ./helpers {
   whole_save,
 }
 import ./rules/helpers as rats
-import ./rules/pay { Coins }
 import ./rules/scrapbook { Entry }
-import ./rules/tour { Town }
 
 with test_tabs
 
@@ -356,15 +354,6 @@ test "a save from before the days had a limit still opens" {
   expect figures(tab) == "Day 2 with Biscuit|93|16" and not has_notice(tab)
   expect text_of(tab, ".skill, .chance") == "20%|11% likely|38%|29% likely|15%|29% likely"
   expect ["drum", "bell", "safe"].map(prop => tab.is_checked(prop)) == [false, true, true]
-}
-
-test "whatever the page can save, it reads back" (contents: Saved) {
-  expect Saved.read(json.encode(contents)) == contents
-}
-
-test "it reads back a tour at any stage" (town: Town, coins: [Coins; 12], played: u8) {
-  contents = save_in(town, takings: coins[..Int(town) * 3 + played % 4])
-  expect Saved.read(json.encode(contents)) == contents
 }
 
 test "a tab that has missed a save catches up with it, and doesn't save over it" {

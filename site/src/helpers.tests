@@ -1,10 +1,10 @@
 // Steps that the page tests share.
 import json
 import test_tabs { BrowserTab, becomes_true, css, open_tab, role, wait }
-import ./game { Saved }
 import ./rules/helpers as rats
 import ./rules/pay { Coins }
-import ./rules/rehearsal { Progress }
+import ./rules/progress { Progress }
+import ./rules/save_format { Saved }
 import ./rules/tour { Town }
 import ./rules/training { Training }
 

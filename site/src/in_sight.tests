@@ -1,9 +1,9 @@
 // What's on the screen around a show, wherever the trainer had scrolled.
 import test_tabs { BrowserTab, css, wait }
-import ./game { Saved }
 import ./helpers { open_with, read_save, save_in, text_of, wait_to_see }
 import ./rules/helpers as rats
-import ./rules/rehearsal { Progress }
+import ./rules/progress { Progress }
+import ./rules/save_format { Saved }
 import ./rules/tour { Town }
 
 with test_tabs

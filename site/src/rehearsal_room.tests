@@ -1,7 +1,7 @@
 import test_tabs { BrowserTab, css, wait }
-import ./game { Saved }
 import ./helpers { click_and_treat, look_away, open_game, open_with, text_of, wait_to_see }
-import ./rules/rehearsal { Progress }
+import ./rules/progress { Progress }
+import ./rules/save_format { Saved }
 
 with test_tabs
 

@@ -1,11 +1,11 @@
 // Which sounds are played, and when.
 import test_tabs { BrowserTab, wait }
-import ./game { Saved }
 import ./helpers {
   click_and_treat, cue_show, open_with, save_at_home, set_muted, text_of, wait_to_see,
 }
 import ./rules/helpers as rats
-import ./rules/rehearsal { Progress }
+import ./rules/progress { Progress }
+import ./rules/save_format { Saved }
 
 with test_tabs, Speaker = FakeSpeaker {}
 

@@ -2,13 +2,13 @@
 import json
 import random
 import test_tabs { BrowserTab, becomes_true, css, wait }
-import ./game { Saved }
 import ./helpers {
   cue_show, ledger, make_change, open_game, open_with, read_save, save_in, saved_text,
   set_saved_text, text_of, wait_for_review, watch_show, write_save,
 }
 import ./rules/helpers as rats
-import ./rules/rehearsal { Progress }
+import ./rules/progress { Progress }
+import ./rules/save_format { Saved }
 import ./rules/training { Training }
 
 with test_tabs

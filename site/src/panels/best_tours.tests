@@ -1,11 +1,11 @@
 import test_tabs { BrowserTab, css, wait }
-import ../game { Saved }
 import ../helpers {
   cue_show, ledger, make_change, open_game, open_with, open_with_text, read_save, save_in, text_of,
   watch_show, whole_save,
 }
 import ../rules/helpers as rats { book_of }
 import ../rules/pay { Coins }
+import ../rules/save_format { Saved }
 import ../rules/scrapbook { Scrapbook }
 
 with test_tabs

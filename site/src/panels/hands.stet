@@ -2,7 +2,8 @@
 import ../game
 import ../rules/clicker { treat_window }
 import ../rules/coach
-import ../rules/rehearsal { Exchange, full_pocket }
+import ../rules/progress { full_pocket }
+import ../rules/rehearsal { Exchange }
 
 pub view Hands() {
   live value = game.rehearsal.clicker.value

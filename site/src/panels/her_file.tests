@@ -1,7 +1,6 @@
 // Saving her to a file, and loading her from one.
 import json
 import test_tabs { BrowserTab, becomes_true, css, open_tab, role, wait }
-import ../game { Saved }
 import ../helpers {
   alerts, click_and_treat, cue_show, erase_unread_text, figures, make_change, open_game, open_with,
   open_with_text, read_save, save_in, saved_text, set_saved_text, text_of, unread_text,
@@ -9,7 +8,8 @@ import ../helpers {
 }
 import ../rules/helpers as rats { book_of, pearl_on_day_two, pearls_file }
 import ../rules/moves { Prompt, all_moves }
-import ../rules/rehearsal { Progress }
+import ../rules/progress { Progress }
+import ../rules/save_format { Saved }
 import ../rules/scrapbook { Entry, Scrapbook }
 import ../rules/units { Percent }
 
@@ -248,6 +248,7 @@ test "a tab that has missed a save catches up with it, and doesn't load over it"
   tab = open_game()
   choose_file(tab, pearls_file)
   newer = Saved { rat: :biscuit, scrapbook: book_of([Entry { rat: :fig, towns: [15, 15, 7, 7] }]) }
+
   write_save(tab, newer, is_heard: false)
   tab.click("Load Pearl")
   expect read_save(tab) == newer and figures(tab) == "Day 1 with Biscuit|0|20"

@@ -1,9 +1,9 @@
 import test_tabs { BrowserTab, css, wait }
-import ../game { Saved }
 import ../helpers { open_with, read_save, save_in, text_of, write_save }
 import ../rules/helpers as rats
 import ../rules/moves { Trick }
-import ../rules/rehearsal { Rehearsal, Progress }
+import ../rules/progress { Progress }
+import ../rules/save_format { Saved }
 import ../rules/tour { Town }
 
 with test_tabs
@@ -81,6 +81,7 @@ test "on tour too, the coach's words fit the click's value" {
   value = each(0, 1, 59, 60)
   saved = save_in(:wainscot_royal)
   tab = open_with(Saved { ..saved, progress: Progress { ..saved.progress, click_value: value } })
+
   expect tab.has_text(css(".advice"), "a clean run from the cue: turn, reach, tug.")
   expect tab.has_text(css(".advice"), "only a noise") == (value == 0)
   expect tab.has_text(css(".advice"), "weak") == (1 <= value <= 59)

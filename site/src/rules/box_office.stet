@@ -1,7 +1,7 @@
 // The cue, which is the one moment at which a show on tour is counted.
 import ../troupe { Performer }
 import ./performance { Performance }
-import ./rehearsal { Progress }
+import ./progress { Progress }
 import ./scrapbook { Entry, Scrapbook, TownCoins }
 import ./tour { Tour, Town }
 

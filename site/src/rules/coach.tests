@@ -4,7 +4,7 @@ import ./helpers {
   coached, credit_for, expect_quick_to_tour, master_with, star_training, train_until,
 }
 import ./moves { Move, Prompt }
-import ./rehearsal { Progress }
+import ./progress { Progress }
 import ./show
 import ./units { Percent }
 

@@ -2,7 +2,8 @@
 import ./coach
 import ./helpers { coached, expect_quick_to_tour, frame, master_with, skip_shows, tour_in }
 import ./moves { Act, Move, Prompt }
-import ./rehearsal { Rehearsal, Progress }
+import ./progress { Progress }
+import ./rehearsal { Rehearsal }
 import ./tour { Town }
 import ./travel
 import ./units { Percent }

@@ -5,7 +5,8 @@ import ./coach { lesson, wants_click }
 import ./credit { Credit, Deed }
 import ./moves { Act, Move, Prompt, Trick }
 import ./pay { Coins }
-import ./rehearsal { Rehearsal, Progress }
+import ./progress { Progress }
+import ./rehearsal { Rehearsal }
 import ./scrapbook { Entry, Scrapbook }
 import ./tour { Tour, Town }
 import ./training { Training }

@@ -3,7 +3,8 @@
 import random
 import ./helpers { master_with, star_training, tour_in }
 import ./moves { Act, Move, Prompt, Trick, all_moves }
-import ./rehearsal { Rehearsal, Progress }
+import ./progress { Progress }
+import ./rehearsal { Rehearsal }
 import ./tour { Town }
 import ./training { Training }
 import ./units { Percent }

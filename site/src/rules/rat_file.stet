@@ -2,7 +2,7 @@
 import json { Json }
 import ../troupe { Performer }
 import ./moves { Trick }
-import ./rehearsal { Day, Progress, Treats, most_unused, home_pocket_size }
+import ./progress { Day, Progress, Treats, most_unused, home_pocket_size }
 import ./training { Training }
 import ./units { Percent }
 

@@ -1,3 +1,4 @@
+import json
 import ./coach
 import ./helpers { reward, star_training }
 import ./performance { Performance }

@@ -1,7 +1,7 @@
 // Setting out, going from town to town, and coming home.
 import ./bill { home_routine }
 import ./moves { Trick }
-import ./rehearsal { Progress }
+import ./progress { Progress, full_pocket }
 import ./tour { Tour }
 
 pub fn can_set_out(progress: Progress) -> Bool {
@@ -56,5 +56,5 @@ spec fn has_arrived(after: Progress, before: Progress, tour: Tour?) -> Bool {
 
 fn arrive(progress: Progress, tour: Tour?) -> Progress {
   (day, treats_unused) = (progress.next_day(), progress.next_treats_unused())
-  Progress { ..progress, tour, day, pocket: rehearsal.full_pocket(tour), treats_unused }
+  Progress { ..progress, tour, day, pocket: full_pocket(tour), treats_unused }
 }
