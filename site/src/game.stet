@@ -10,7 +10,7 @@ import ./rules/performance { Performance }
 import ./rules/progress { Progress }
 import ./rules/rat_file { RatFile }
 import ./rules/rehearsal { Rehearsal }
-import ./rules/save_format { Saved }
+import ./rules/save_format { Saved, Stored }
 import ./rules/scrapbook { Scrapbook }
 import ./rules/tour { Tour }
 import ./rules/training { Training }
@@ -20,12 +20,12 @@ import ./sound
 
 live saved = storage.slot(
   "grand-finale",
-  Saved {},
-  from_text: Saved.read,
+  Stored {},
+  from_text: Stored.read,
   on.outside_change: follow_other_tab(),
 )
 
-pub var rehearsal = Rehearsal(@saved.value.progress, new_seed())
+pub var rehearsal = Rehearsal(@saved.value.contents().progress, new_seed())
 pub var rat = @saved.value.rat
 pub var scrapbook = @saved.value.scrapbook
 pub live is_click_due = coach.wants_click(@rehearsal)
@@ -68,7 +68,7 @@ fn resume(contents: Saved) {
 }
 
 fn follow_other_tab() {
-  if @saved.found is some(contents) { switch_to(contents) } else { lose_save() }
+  if @saved.found is some(stored) { switch_to(stored.contents()) } else { lose_save() }
 }
 
 // The slot doesn't count unreadable text as an outside change, and holds on to its last value.
@@ -124,12 +124,12 @@ fn to_save() -> Saved {
 // The slot skips a value that it already holds, even if what's in storage has become unreadable. So
 // it's first given the same rat with other props out.
 fn store(contents: Saved) {
-  if @saved.is_unreadable and contents == @saved.value {
+  if @saved.is_unreadable and contents == @saved.value.contents() {
     props: List<Trick> = if contents.progress.props.is_empty() { Trick.all } else { [] }
-    @saved.set(Saved { ..contents, progress: Progress { ..contents.progress, props } })
+    @saved.set(Stored(Saved { ..contents, progress: Progress { ..contents.progress, props } }))
   }
 
-  @saved.set(contents)
+  @saved.set(Stored(contents))
 }
 
 // Only the trainer's own actions change her progress, so it's saved after each of those.

@@ -219,7 +219,7 @@ test "a tour or a scrapbook that breaks the rules is unreadable" {
 }
 
 test "one wrong letter in the name of a part is announced, and the text is kept" {
-  good = json.encode(save_in(:pantry_cross, takings: [5, 3, 1, 5]))
+  good = rats.save_text(save_in(:pantry_cross, takings: [5, 3, 1, 5]))
   (right, wrong) = each(
     (`"rat"`, `"rbt"`),
     (`"progress"`, `"progresr"`),
@@ -261,7 +261,7 @@ test "a save opens only with the parts that the game writes, and all that it alw
   set_time_limit(120s)
   var contents = save_in(:pantry_cross, takings: [5, 3, 1, 5])
   contents.scrapbook.add(Entry { rat: :fig, towns: [15, 9, 9, 9] })
-  (good, slip) = (json.encode(contents), each(Slip.all))
+  (good, slip) = (rats.save_text(contents), each(Slip.all))
   parts = parts_of(json.parse(good).root())
   expect parts.size == 17
   tab = open_game()
@@ -286,7 +286,14 @@ test "a save opens only with the parts that the game writes, and all that it alw
 }
 
 test "a save made at home today opens with its scrapbook, and one from before tours with none" {
-  progress = Progress { training: rats.star_training(), click_value: 80, pocket: 7, day: 3 }
+  progress = Progress {
+    training: rats.star_training(),
+    click_value: 80,
+    pocket: 7,
+    day: 3,
+    treats_given: 53,
+  }
+
   var contents = Saved { rat: :pearl, progress }
   has_book = each(false, true)
   if has_book {
@@ -294,12 +301,13 @@ test "a save made at home today opens with its scrapbook, and one from before to
   }
 
   later_parts = `,"treats_unused":0},"scrapbook":{"entries":[]}}`
-  text = json.encode(contents).replace(later_parts, "}}")
+  text = rats.save_text(contents).replace(later_parts, "}}")
   expect text.contains("scrapbook") == has_book
   tab = open_with_text(text)
   expect figures(tab) == "Day 3 with Pearl|80|7" and not has_notice(tab)
   tab.press("t")
-  expect read_save(tab) == Saved { ..contents, progress: Progress { ..progress, pocket: 6 } }
+  expect read_save(tab)
+    == Saved { ..contents, progress: Progress { ..progress, pocket: 6, treats_given: 54 } }
 }
 
 type Figure = day | pocket | click_value | skill | habit

@@ -4,7 +4,7 @@ import test_tabs { BrowserTab, becomes_true, css, open_tab, role, wait }
 import ./rules/helpers as rats
 import ./rules/pay { Coins }
 import ./rules/progress { Progress }
-import ./rules/save_format { Saved }
+import ./rules/save_format { Saved, Stored }
 import ./rules/tour { Town }
 import ./rules/training { Training }
 
@@ -20,7 +20,7 @@ pub fn open_game(browser: Str = "tab") -> BrowserTab {
 }
 
 // These two load the page with something already saved.
-pub fn open_with(contents: Saved) -> BrowserTab { open_with_text(json.encode(contents)) }
+pub fn open_with(contents: Saved) -> BrowserTab { open_with_text(rats.save_text(contents)) }
 
 pub fn open_with_text(text: Str) -> BrowserTab {
   tab = open_game()
@@ -32,7 +32,7 @@ pub fn open_with_text(text: Str) -> BrowserTab {
 pub fn saved_text(tab: BrowserTab) -> Text? { tab.stored(:local, save_key) }
 
 pub fn read_save(tab: BrowserTab) -> Saved {
-  json.try_decode<Saved>(saved_text(tab) else "") else panic("it's unreadable")
+  Stored.read(saved_text(tab) else "")?.contents() else panic("it's unreadable")
 }
 
 // To the page, these three are another tab's writes.
@@ -41,7 +41,7 @@ pub fn set_saved_text(tab: BrowserTab, text: Str?, is_heard: Bool = true) {
 }
 
 pub fn write_save(tab: BrowserTab, contents: Saved, is_heard: Bool = true) {
-  set_saved_text(tab, json.encode(contents), is_heard: is_heard)
+  set_saved_text(tab, rats.save_text(contents), is_heard: is_heard)
 }
 
 pub fn set_muted(tab: BrowserTab, is_muted: Bool) {
@@ -65,13 +65,14 @@ pub fn save_in(
   training: Training = rats.star_training(),
 ) -> Saved {
   tour = rats.tour_in(town, takings: takings)
-  Saved { rat: :pearl, progress: Progress { training, click_value: 100, pocket: 12, day: 5, tour } }
+  progress = Progress { training, click_value: 100, pocket: 12, day: 5, tour, treats_given: 80 }
+  Saved { rat: :pearl, progress }
 }
 
 // Fills in, from a new Fig's, each part that the game has always written and `sketch` lacks.
 pub fn whole_save(sketch: Str) -> Text {
   var save = json.Tree.read_json(sketch) else panic("it isn't JSON")
-  fig = json.Tree.read_json(json.encode(Saved {})) else panic("it's always JSON")
+  fig = json.Tree.read_json(rats.save_text(Saved {})) else panic("it's always JSON")
   if save.get("rat") is none { _ = save.put("rat", :text("fig")) }
   for name in ["training", "click_value", "pocket", "day", "props"] {
     if save.get("progress")?.get(name) is not none { continue }

@@ -85,7 +85,7 @@ view Story(phase: Phase, marks: [Mark], bill: Bill, pay: Pay?) {
       }
       <small id="cost">
         "Trained in {game.rehearsal.day.with_noun("day", "days")}, "
-        "on {game.rehearsal.treats_given().with_noun("treat", "treats")}."
+        "on {game.rehearsal.treats_given.with_noun("treat", "treats")}."
       </small>
     } else {
       <h2>"Tonight: the great {game.rat.title}"</h2>

@@ -109,7 +109,7 @@ test "a tab that the browser won't yet let sound waits for a press, when another
 }
 
 test "a click sounds unless the game is paused, and a treat only if one is given" {
-  tab = open_with(Saved { progress: Progress { pocket: 1, props: [] } })
+  tab = open_with(Saved { progress: Progress { pocket: 1, props: [], treats_given: 19 } })
   tab.click("Mute")
   for key in ["p", "c", "t"] { tab.press(key) }
   expect pitches().is_empty()

@@ -38,7 +38,7 @@ fn worth_of_listed_moves(tab: BrowserTab, steps: Int) -> Int {
 
 test "a clean show is scored by the bill, and the review gives its coins and the reason" {
   tab = open_with(Saved {
-    progress: Progress { training: rats.star_training(), day: 2, pocket: 9 },
+    progress: Progress { training: rats.star_training(), day: 2, pocket: 9, treats_given: 31 },
   })
 
   tab.click("Go on tour")

@@ -1,5 +1,4 @@
 // Saving her to a file, and loading her from one.
-import json
 import test_tabs { BrowserTab, becomes_true, css, open_tab, role, wait }
 import ../helpers {
   alerts, click_and_treat, cue_show, erase_unread_text, figures, make_change, open_game, open_with,
@@ -213,7 +212,7 @@ fn press_on_fig(tab: BrowserTab, press: Press) -> Saved {
   }
 
   match press {
-    :treat => Saved { progress: Progress { pocket: 19 } }
+    :treat => Saved { progress: Progress { pocket: 19, treats_given: 1 } }
     :prop => Saved { progress: Progress { props: [:reach, :tug] } }
     :new_rat => Saved { rat: :biscuit }
     :load_pearl => Saved { rat: :pearl, progress: pearl_on_day_two() }
@@ -234,7 +233,7 @@ test "whatever was saved and however it was lost, the next press in either tab s
     set_saved_text(tabs[0], if loss == :erased { none } else { some("not json") })
     if loss == :damaged_while_closed { tabs[0].reload() }
     expected = press_on_fig(tabs[Int(later) % 2], later)
-    expect saved_text(tabs[0]) == json.encode(expected)
+    expect saved_text(tabs[0]) == rats.save_text(expected)
     expect (unread_text(tabs[0]) == "not json") == (loss != :erased)
     for tab in tabs {
       expect text_of(tab, "#day").ends_with(expected.rat.title)
@@ -265,7 +264,7 @@ test "of two tabs that are asking, only the first yes counts" {
 }
 
 test "she loads even if the browser refuses to save her" {
-  tab = open_with_text(each(json.encode(Saved { rat: :biscuit }), "not json"))
+  tab = open_with_text(each(rats.save_text(Saved { rat: :biscuit }), "not json"))
   tab.set_storage_full(true)
   load_file(tab, pearls_file)
   tab.press("t")
@@ -307,8 +306,10 @@ test "no file lets a show on tour be played again, or a tour go into the scrapbo
 test "the rats with the least and the greatest figures load, and can be read after a reload" {
   training =
     rats.master_with(Prompt.all.flat_map(prompt => all_moves.map(it => (prompt, it, Percent(100)))))
-  progress =
-    each(Progress { props: [] }, Progress { training, click_value: 100, pocket: 0, day: 1_000_000 })
+  progress = each(
+    Progress { props: [] },
+    Progress { training, click_value: 100, pocket: 0, day: 1_000_000, treats_given: 20_000_000 },
+  )
   tab = open_with(Saved { rat: :pepper, progress })
   file = save_file(tab)
   make_change(tab, :rat)

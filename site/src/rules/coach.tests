@@ -53,7 +53,7 @@ fn cost_of_tug(reaction: Int, is_worthy: fn(Rehearsal) -> Bool) -> Int {
   for seed in 0..10 {
     var rehearsal = Rehearsal(Progress { click_value: 100, props: [:tug] }, seed)
     train_until(edit rehearsal, it => lesson(it) == :shape_reach, reaction, is_worthy)
-    treats += rehearsal.treats_given()
+    treats += rehearsal.treats_given
   }
 
   treats

@@ -7,6 +7,7 @@ import ./moves { Act, Move, Prompt, Trick }
 import ./pay { Coins }
 import ./progress { Progress }
 import ./rehearsal { Rehearsal }
+import ./save_format { Saved, Stored }
 import ./scrapbook { Entry, Scrapbook }
 import ./tour { Tour, Town }
 import ./training { Training }
@@ -67,6 +68,12 @@ pub fn book_of(entries: [Entry]) -> Scrapbook {
   book
 }
 
+pub fn save_text(contents: Saved) -> Text { json.encode(Stored(contents)) }
+
+pub fn survives_saving(contents: Saved) -> Bool {
+  Stored.read(save_text(contents))?.contents() == contents
+}
+
 // The milliseconds between two looks that a simulated trainer takes.
 pub const frame = 50
 
@@ -124,7 +131,14 @@ pub fn pearl_on_day_two() -> Progress {
   habits = `[[0,0,0,0,15,0,0],[0,0,0,0,0,0,0],[0,0,78,0,0,0,0]]`
   training = json.try_decode<Training>("\{\"skills\":[64,100,100],\"habits\":{habits}}")
     else panic("every figure is in range")
-  Progress { training, click_value: 100, pocket: 9, day: 2, props: [:reach, :tug] }
+  Progress {
+    training,
+    click_value: 100,
+    pocket: 9,
+    day: 2,
+    props: [:reach, :tug],
+    treats_given: 31,
+  }
 }
 
 // Her file, as the first build to have files wrote it.

@@ -137,7 +137,8 @@ fn Notebook.start_next_day(edit self, edit rehearsal: Rehearsal) {
 
 test "whatever a trainer does, she learns what an onlooker works out" (seed: u16, is_star: Bool) {
   training = if is_star { star_training() } else { Training() }
-  follow_rehearsal(Progress { training, click_value: 100, pocket: 5 }, [:turn, :reach, :tug], seed)
+  progress = Progress { training, click_value: 100, pocket: 5, treats_given: 15 }
+  follow_rehearsal(progress, [:turn, :reach, :tug], seed)
 }
 
 table routine_in(town: Town) -> List<Trick> {

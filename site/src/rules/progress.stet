@@ -1,5 +1,4 @@
 // What lasts from one rehearsal to the next, and how days and treats are counted.
-import json { Json }
 import ./moves { Trick }
 import ./tour { Tour }
 import ./training { Training }
@@ -12,20 +11,7 @@ const last_day = 1_000_000
 pub type Treats = Int where 0 <= it <= home_pocket_size
 pub type Day = Int where 1 <= it <= last_day
 
-pub fn full_pocket(tour: Tour?) -> Treats {
-  if tour is none { home_pocket_size } else { tour_pocket_size }
-}
-
-// Every treat of the earlier days may have gone unused. A day at home may also have begun in a
-// town, whose pocket is smaller.
-pub fn most_unused(day: Day, pocket: Treats, tour: Tour?) -> Int {
-  may_be_from_town = tour is none and pocket <= tour_pocket_size
-  (day - 1) * home_pocket_size
-    + if may_be_from_town { home_pocket_size - tour_pocket_size } else { 0 }
-}
-
-// What lasts from one rehearsal to the next. `treats_unused` is how far the days before this one
-// fell short of 20 treats each, along with today's shortfall if she left a town by way of a file.
+// `treats_given` counts every treat that she has ever had.
 pub data Progress {
   training: Training = Training(),
   click_value: Percent = 0,
@@ -33,16 +19,27 @@ pub data Progress {
   day: Day = 1,
   props: List<Trick> = [:turn, :reach, :tug],
   tour: Tour? = none,
-  treats_unused: Size = 0,
-} where pocket <= full_pocket(tour) and treats_unused <= most_unused(day, pocket, tour)
+  treats_given: Size = 0,
+} where treats_add_up(treats_given, day, pocket, tour)
 
-Progress is Json
+pub fn full_pocket(tour: Tour?) -> Treats {
+  if tour is none { home_pocket_size } else { tour_pocket_size }
+}
 
-pub fn Progress.treats_given(self) -> Int {
-  claim never panics
-  claim result >= 0
+// Whether she can have had this many treats by this day, and have these left in the pocket.
+pub fn treats_add_up(given: Int, day: Day, pocket: Treats, tour: Tour?) -> Bool {
+  pocket <= full_pocket(tour) and fewest_given(pocket) <= given <= most_given(day, pocket, tour)
+}
 
-  (@day - 1) * home_pocket_size - @treats_unused + full_pocket(@tour) - @pocket
+// She has had at least what's gone from today's pocket. Even at home that may be a town's pocket,
+// since a rat who's loaded from a file keeps hers.
+fn fewest_given(pocket: Treats) -> Int {
+  if pocket <= tour_pocket_size { tour_pocket_size - pocket } else { home_pocket_size - pocket }
+}
+
+// At most, she has had a whole home pocket on each earlier day, and what's gone from today's.
+pub fn most_given(day: Day, pocket: Treats, tour: Tour?) -> Int {
+  (day - 1) * home_pocket_size + full_pocket(tour) - pocket
 }
 
 // The count stops at the last day, so that the page can read whatever it saves.
@@ -53,12 +50,17 @@ pub fn Progress.next_day(self) -> Day {
   min(@day + 1, last_day)
 }
 
-// What `treats_unused` is on the next day. A last day that comes round again is left out of the
-// count of treats, which may leave none.
-pub fn Progress.next_treats_unused(self) -> Size {
-  if @day == last_day {
-    min(@treats_unused, (@day - 1) * home_pocket_size)
-  } else {
-    @day * home_pocket_size - @treats_given()
+// She starts the next day with a full pocket, on this tour or else at home.
+pub fn Progress.next_morning(self, tour: Tour?) -> Progress {
+  claim never panics
+
+  // When the last day comes round again, its treats are counted afresh.
+  uncounted = if @day == last_day { min(full_pocket(@tour) - @pocket, @treats_given) } else { 0 }
+  Progress {
+    ..self,
+    day: @next_day(),
+    tour,
+    pocket: full_pocket(tour),
+    treats_given: @treats_given - uncounted,
   }
 }

@@ -2,7 +2,7 @@
 import json { Json }
 import ../troupe { Performer }
 import ./moves { Trick }
-import ./progress { Day, Progress, Treats, most_unused, home_pocket_size }
+import ./progress { Day, Progress, Treats, treats_add_up }
 import ./training { Training }
 import ./units { Percent }
 
@@ -25,7 +25,7 @@ pub data RatFile {
 }
   where game == game_name
     and Trick.all.all(trick => props.count(it => it == trick) <= 1)
-    and 0 <= day * home_pocket_size - pocket - treats_given <= most_unused(day, pocket, none)
+    and treats_add_up(treats_given, day, pocket, none)
 
 RatFile is Json { is_saved = true }
 
@@ -40,7 +40,7 @@ pub fn write(rat: Performer, progress: Progress) -> Text {
     click_value: progress.click_value,
     pocket: progress.pocket,
     props: Trick.all.filter(trick => progress.props.has(trick)),
-    treats_given: progress.treats_given(),
+    treats_given: progress.treats_given,
   })
 }
 
@@ -58,7 +58,7 @@ pub fn RatFile.progress(self) -> Progress {
     day: @day,
     props: @props,
     tour: none,
-    treats_unused: @day * home_pocket_size - @pocket - @treats_given,
+    treats_given: @treats_given,
   }
 }
 
@@ -70,6 +70,6 @@ pub proof fn keeps_her(rat: Performer, saved: Progress) {
     and file.progress().click_value == saved.click_value
     and file.progress().day == saved.day
     and file.progress().pocket == saved.pocket
-    and file.progress().treats_given() == saved.treats_given()
+    and file.progress().treats_given == saved.treats_given
     and every trick: Trick { file.progress().props.has(trick) == saved.props.has(trick) }
 }

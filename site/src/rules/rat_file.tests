@@ -16,9 +16,7 @@ test "any rat's file is small, and has her as she was but at home" (progress: Pr
   loaded = reloaded(progress)
   expect write(:biscuit, progress).size < 400
   expect Set.of(loaded.props) == Set.of(progress.props)
-  expect loaded.treats_given() == progress.treats_given()
-  expect loaded
-    == Progress { ..progress, tour: none, props: loaded.props, treats_unused: loaded.treats_unused }
+  expect loaded == Progress { ..progress, tour: none, props: loaded.props }
 }
 
 test "a rat from any town keeps her pocket and her count of treats" {
@@ -28,18 +26,18 @@ test "a rat from any town keeps her pocket and her count of treats" {
     day,
     pocket,
     tour: tour_in(each(Town.all)),
-    treats_unused: (day - 1) * 20 - earlier,
+    treats_given: earlier + 12 - pocket,
   })
 
   expect loaded.tour is none and (loaded.day, loaded.pocket) == (day, pocket)
-  expect loaded.treats_given() == earlier + 12 - pocket
+  expect loaded.treats_given == earlier + 12 - pocket
 }
 
 test "setting out and loading, over and over, adds no treat to her count" {
-  var progress = Progress { training: star_training(), pocket: 17 }
+  var progress = Progress { training: star_training(), pocket: 17, treats_given: 3 }
   for day in 2..6 {
     progress = reloaded(travel.set_out(progress))
-    expect (progress.day, progress.pocket, progress.treats_given()) == (day, 12, 3)
+    expect (progress.day, progress.pocket, progress.treats_given) == (day, 12, 3)
   }
 }
 

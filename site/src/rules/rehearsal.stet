@@ -6,7 +6,7 @@ import ./choice { Situation }
 import ./clicker { Clicker }
 import ./credit { Credit, Deed }
 import ./moves { Act, Move, Prompt, Trick }
-import ./progress { Day, Progress, Treats, full_pocket, home_pocket_size, most_unused }
+import ./progress { Day, Progress, Treats, home_pocket_size, treats_add_up }
 import ./tour { Tour }
 import ./training { Training }
 import ./units { Milliseconds, Percent }
@@ -22,7 +22,7 @@ pub type Rehearsal {
   pub readonly pocket: Treats,
   pub readonly day: Day,
   pub readonly tour: Tour?,
-  treats_unused: Size,
+  pub readonly treats_given: Size,
   pub readonly situation: Situation,
   pub readonly now: Milliseconds = 0,
   pub readonly beat: Beat = sitting_at_home(0),
@@ -32,13 +32,13 @@ pub type Rehearsal {
   pub readonly has_treat_waiting: Bool = false,
   rng: Rng,
 }
-  claim @pocket <= full_pocket(@tour) and @treats_unused <= most_unused(@day, @pocket, @tour)
+  claim treats_add_up(@treats_given, @day, @pocket, @tour)
   // Nothing in a rehearsal changes the tour, or puts a treat back in the pocket during one.
   claim every method {
     @tour == old @tour and (@tour is none or @pocket <= old @pocket)
   }
   // Only a treat adds to the count of them.
-  claim every method except [treat, start_next_day] { @treats_given() == old @treats_given() }
+  claim every method except [treat, start_next_day] { @treats_given == old @treats_given }
   // Her record ends with the act that she has set off on, timed just as the stage begins it.
   claim if @beat.activity is :act(act) {
     @deeds.last() is some(deed) and deed.act == act and deed.begins == @beat.begins()
@@ -87,7 +87,7 @@ pub fn Rehearsal.new(progress: Progress, seed: Int) -> Rehearsal {
     pocket: progress.pocket,
     day: progress.day,
     tour: progress.tour,
-    treats_unused: progress.treats_unused,
+    treats_given: progress.treats_given,
     situation: Situation { props: progress.props },
     rng: random.new(seed),
   }
@@ -96,7 +96,7 @@ pub fn Rehearsal.new(progress: Progress, seed: Int) -> Rehearsal {
 // A click that's still owed its treat is counted as unpaid, so that leaving doesn't excuse it.
 pub fn Rehearsal.progress(self) -> Progress {
   claim identical(result.training, @training) and result.click_value == @clicker.value_if_unpaid()
-  claim result.tour == @tour and result.pocket == @pocket
+  claim result.tour == @tour and result.pocket == @pocket and result.treats_given == @treats_given
 
   Progress {
     training: @training,
@@ -105,7 +105,7 @@ pub fn Rehearsal.progress(self) -> Progress {
     day: @day,
     props: @situation.props,
     tour: @tour,
-    treats_unused: @treats_unused,
+    treats_given: @treats_given,
   }
 }
 
@@ -113,12 +113,6 @@ pub fn Rehearsal.bill(self) -> Bill {
   claim if @tour is some(tour) { result == tour.town.bill } else { result.steps == Trick.all }
 
   @tour?.town.bill else home_routine
-}
-
-pub fn Rehearsal.treats_given(self) -> Int {
-  claim never panics
-
-  @progress().treats_given()
 }
 
 pub fn Rehearsal.next_day(self) -> Day {
@@ -268,7 +262,7 @@ pub fn Rehearsal.treat(edit self) {
   claim @situation == old @situation
   claim identical(@beat, old @beat) or @has_set_off(old @rng)
   claim if old @pocket > 0 {
-    @has_treat_waiting and @treats_given() == old @treats_given() + 1
+    @has_treat_waiting and @treats_given == old @treats_given + 1
   }
 
   // Only a treat from the pocket, within three seconds of a click, makes the click worth more.
@@ -283,6 +277,7 @@ pub fn Rehearsal.treat(edit self) {
 
   if @pocket == 0 { return }
   @pocket -= 1
+  @treats_given += 1
   @exchange = if @clicker.treat(@now) { :paid } else { :snack }
   @has_treat_waiting = true
 
@@ -310,8 +305,8 @@ pub fn Rehearsal.start_next_day(edit self) {
   spec is_due = old @pocket == 0 and old @tour is none
   claim identical(@training, old @training) and @situation.props == old @situation.props
 
-  claim @treats_given() == old @treats_given()
-    or (old @day == 1_000_000 and @treats_given() < old @treats_given())
+  claim @treats_given == old @treats_given
+    or (old @day == 1_000_000 and @treats_given < old @treats_given)
 
   // Tomorrow's treat can't pay for today's click.
   claim if is_due {
@@ -329,10 +324,10 @@ pub fn Rehearsal.start_next_day(edit self) {
   }
 
   if @pocket > 0 or @tour is not none { return }
-  today = @progress()
-  @day = today.next_day()
-  @treats_unused = today.next_treats_unused()
-  @pocket = home_pocket_size
+  morning = @progress().next_morning(none)
+  @day = morning.day
+  @pocket = morning.pocket
+  @treats_given = morning.treats_given
   @clicker = Clicker(value: @clicker.value_if_unpaid())
   @start_from_cue()
 }

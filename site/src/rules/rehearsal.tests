@@ -1,8 +1,8 @@
-import json
 import ./coach
-import ./helpers { reward, star_training }
+import ./helpers { reward, star_training, survives_saving }
 import ./performance { Performance }
 import ./review
+import ./save_format { Saved, Stored, StoredProgress }
 
 fn charged(props: List<Trick>) -> Rehearsal { Rehearsal(Progress { click_value: 100, props }, 3) }
 
@@ -65,7 +65,7 @@ test "the pocket is refilled only once it's empty, and tomorrow's treat doesn't 
   rehearsal.click()
   rehearsal.start_next_day()
   rehearsal.treat()
-  expect (rehearsal.day, rehearsal.pocket, rehearsal.treats_given()) == (2, 19, 21)
+  expect (rehearsal.day, rehearsal.pocket, rehearsal.treats_given) == (2, 19, 21)
   expect rehearsal.clicker.value == 88
 }
 
@@ -100,7 +100,8 @@ test "a click reaches back eight seconds, however often she has set off since" {
 }
 
 test "a new day starts from the cue, and its first click credits nothing from the day before" {
-  var rehearsal = Rehearsal(Progress { training: star_training(), click_value: 100, pocket: 0 }, 3)
+  progress = Progress { training: star_training(), click_value: 100, pocket: 0, treats_given: 20 }
+  var rehearsal = Rehearsal(progress, 3)
   rehearsal.run_until(it => it.situation.prompt == :after_reach)
   rehearsal.start_next_day()
   rehearsal.click()
@@ -143,9 +144,10 @@ test "after a change of props, she finishes a trick whose prop is still out and 
 }
 
 test "any progress that can be saved plays through a day and a show" (
-  progress: Progress,
+  stored: StoredProgress,
   seed: u8,
 ) {
+  progress = Stored { progress: stored }.contents().progress
   var rehearsal = Rehearsal(progress, seed)
   while rehearsal.pocket > 0 {
     for _ in 0..10 { rehearsal.advance(250) }
@@ -156,15 +158,15 @@ test "any progress that can be saved plays through a day and a show" (
   rehearsal.start_next_day()
   expect rehearsal.pocket == if progress.tour is none { 20 } else { 0 }
   if progress.day < 1_000_000 {
-    began_at_home = progress.tour is none and progress.treats_unused <= (progress.day - 1) * 20
-    expect rehearsal.treats_given() >= if began_at_home { 20 } else { 12 }
-    expect rehearsal.treats_given() == progress.treats_given() + progress.pocket
+    began_at_home = progress.tour is none and stored.treats_unused <= (progress.day - 1) * 20
+    expect rehearsal.treats_given >= if began_at_home { 20 } else { 12 }
+    expect rehearsal.treats_given == progress.treats_given + progress.pocket
   } else {
-    expect rehearsal.treats_given()
-      == max(19_999_980 - progress.treats_unused, 0) + if progress.tour is none { 0 } else { 12 }
+    expect rehearsal.treats_given
+      == max(19_999_980 - stored.treats_unused, 0) + if progress.tour is none { 0 } else { 12 }
   }
 
-  expect json.try_decode<Progress>(json.encode(rehearsal.progress())) == rehearsal.progress()
+  expect survives_saving(Saved { progress: rehearsal.progress() })
 
   var performance = Performance(rehearsal.training, rehearsal.bill(), seed)
   performance.give_cue()

@@ -1,7 +1,7 @@
 // Setting out, going from town to town, and coming home.
 import ./bill { home_routine }
 import ./moves { Trick }
-import ./progress { Progress, full_pocket }
+import ./progress { Progress }
 import ./tour { Tour }
 
 pub fn can_set_out(progress: Progress) -> Bool {
@@ -22,7 +22,7 @@ pub fn set_out(progress: Progress) -> Progress {
     result == progress
   }
 
-  if can_set_out(progress) { arrive(progress, Tour()) } else { progress }
+  if can_set_out(progress) { progress.next_morning(Tour()) } else { progress }
 }
 
 pub fn go_on(progress: Progress) -> Progress {
@@ -33,13 +33,13 @@ pub fn go_on(progress: Progress) -> Progress {
   }
 
   tour = progress.tour else return progress
-  if tour.next_show() is none { arrive(progress, tour.onward()) } else { progress }
+  if tour.next_show() is none { progress.next_morning(tour.onward()) } else { progress }
 }
 
 pub fn go_home(progress: Progress) -> Progress {
   claim if progress.tour is none { result == progress } else { has_arrived(result, progress, none) }
 
-  if progress.tour is none { progress } else { arrive(progress, none) }
+  if progress.tour is none { progress } else { progress.next_morning(none) }
 }
 
 // It's a new day with a full pocket, and she has learned nothing on the way.
@@ -50,11 +50,6 @@ spec fn has_arrived(after: Progress, before: Progress, tour: Tour?) -> Bool {
     and after.training == before.training
     and after.click_value == before.click_value
     and after.props == before.props
-    and after.treats_given() <= before.treats_given()
-    and (before.day == 1_000_000 or after.treats_given() == before.treats_given())
-}
-
-fn arrive(progress: Progress, tour: Tour?) -> Progress {
-  (day, treats_unused) = (progress.next_day(), progress.next_treats_unused())
-  Progress { ..progress, tour, day, pocket: full_pocket(tour), treats_unused }
+    and after.treats_given <= before.treats_given
+    and (before.day == 1_000_000 or after.treats_given == before.treats_given)
 }

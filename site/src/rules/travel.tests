@@ -1,6 +1,6 @@
-import json
-import ./helpers { master_with, star_training, tour_in }
+import ./helpers { master_with, star_training, survives_saving, tour_in }
 import ./rehearsal { Rehearsal }
+import ./save_format { Saved }
 import ./tour { Town }
 import ./units { Percent }
 
@@ -22,17 +22,18 @@ test "she can set out only from home, with every trick mastered and both links f
 }
 
 test "a town has 12 treats that aren't refilled, and only those that she's given are counted" {
-  var rehearsal = Rehearsal(set_out(Progress { training: star_training(), day: 2, pocket: 9 }), 1)
-  expect (rehearsal.day, rehearsal.pocket, rehearsal.treats_given()) == (3, 12, 31)
+  at_home = Progress { training: star_training(), day: 2, pocket: 9, treats_given: 31 }
+  var rehearsal = Rehearsal(set_out(at_home), 1)
+  expect (rehearsal.day, rehearsal.pocket, rehearsal.treats_given) == (3, 12, 31)
   for _ in 0..15 { rehearsal.treat() }
   rehearsal.start_next_day()
-  expect (rehearsal.day, rehearsal.pocket, rehearsal.treats_given()) == (3, 0, 43)
+  expect (rehearsal.day, rehearsal.pocket, rehearsal.treats_given) == (3, 0, 43)
 
   rehearsal = Rehearsal(go_home(rehearsal.progress()), 1)
-  expect (rehearsal.day, rehearsal.pocket, rehearsal.treats_given()) == (4, 20, 43)
+  expect (rehearsal.day, rehearsal.pocket, rehearsal.treats_given) == (4, 20, 43)
   for _ in 0..20 { rehearsal.treat() }
   rehearsal.start_next_day()
-  expect (rehearsal.day, rehearsal.pocket, rehearsal.treats_given()) == (5, 20, 63)
+  expect (rehearsal.day, rehearsal.pocket, rehearsal.treats_given) == (5, 20, 63)
 }
 
 test "she goes on only after a town's third show, through the four towns and then home" {
@@ -55,17 +56,23 @@ test "she goes on only after a town's third show, through the four towns and the
     "Upper Attic: reach, turn, tug",
     "Wainscot Royal: turn, reach, tug",
   ]
-  expect (progress.day, progress.pocket, progress.treats_given()) == (6, 20, 0)
+  expect (progress.day, progress.pocket, progress.treats_given) == (6, 20, 0)
 }
 
 test "a journey on the last day keeps its number, and can be saved" {
-  var progress = Progress { training: star_training(), day: 999_999, pocket: 9 }
+  var progress = Progress {
+    training: star_training(),
+    day: 999_999,
+    pocket: 9,
+    treats_given: 19_999_971,
+  }
+
   for _ in 0..3 {
     progress = set_out(progress)
-    expect (progress.day, progress.pocket, progress.treats_given()) == (1_000_000, 12, 19_999_971)
-    expect json.try_decode<Progress>(json.encode(progress)) == progress
+    expect (progress.day, progress.pocket, progress.treats_given) == (1_000_000, 12, 19_999_971)
+    expect survives_saving(Saved { progress })
     progress = go_home(progress)
-    expect (progress.day, progress.pocket, progress.treats_given()) == (1_000_000, 20, 19_999_971)
+    expect (progress.day, progress.pocket, progress.treats_given) == (1_000_000, 20, 19_999_971)
   }
 }
 
@@ -77,24 +84,19 @@ test "each town's takings are its own three shows" {
 
 test "a day at home that began with a town's 12 treats keeps its count, however low" {
   // She has had 3 treats in all, and they were all today's.
-  progress = Progress { training: star_training(), day: 2, pocket: 9, treats_unused: 28 }
-  expect progress.treats_given() == 3 and set_out(progress).treats_given() == 3
+  progress = Progress { training: star_training(), day: 2, pocket: 9, treats_given: 3 }
+  expect set_out(progress).treats_given == 3
   var rehearsal = Rehearsal(progress, 1)
   for _ in 0..9 { rehearsal.treat() }
   rehearsal.start_next_day()
-  expect (rehearsal.day, rehearsal.pocket, rehearsal.treats_given()) == (3, 20, 12)
+  expect (rehearsal.day, rehearsal.pocket, rehearsal.treats_given) == (3, 20, 12)
 }
 
 test "a last day that comes round again never takes the count below 0" {
-  progress = Progress {
-    training: star_training(),
-    day: 1_000_000,
-    pocket: 0,
-    treats_unused: 19_999_988,
-  }
+  progress = Progress { training: star_training(), day: 1_000_000, pocket: 0, treats_given: 12 }
 
-  expect progress.treats_given() == 12 and set_out(progress).treats_given() == 0
+  expect set_out(progress).treats_given == 0
   var rehearsal = Rehearsal(progress, 1)
   rehearsal.start_next_day()
-  expect (rehearsal.pocket, rehearsal.treats_given()) == (20, 0)
+  expect (rehearsal.pocket, rehearsal.treats_given) == (20, 0)
 }
