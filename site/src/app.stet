@@ -2,6 +2,7 @@
 import icons { Icon }
 import widgets/dialog { ConfirmDialog }
 import widgets/shortcuts { Command }
+import ./clock
 import ./game
 import ./rehearsal_room { RehearsalRoom }
 import ./rules/box_office
@@ -11,7 +12,9 @@ import ./rules/scrapbook { Scrapbook }
 import ./rules/tour { Tour }
 import ./rules/training { Training }
 import ./show_night { ShowNight }
+import ./shows
 import ./sound
+import ./soundtrack { Soundtrack }
 import ./speaker { Speaker, WebAudio }
 
 with Speaker = WebAudio {}
@@ -50,7 +53,7 @@ fn press(key: KeyEvent) {
   match @listener.press(key, commands) else return {
     :click => game.click()
     :treat => game.give_treat()
-    :pause => game.toggle_pause()
+    :pause => clock.toggle_pause()
   }
 }
 
@@ -62,12 +65,13 @@ view Page() {
       <Toolbar/>
     </header>
     if game.has_lost_save { <LostSave/> }
-    if game.performance is some(performance) {
+    if shows.performance is some(performance) {
       <ShowNight performance={performance}/>
     } else {
       <RehearsalRoom/>
     }
     <ConfirmDialog/>
+    <Soundtrack/>
   </main>
 }
 
@@ -81,11 +85,11 @@ view LostSave() {
 
 view Toolbar() {
   <div class="toolbar">
-    if not game.is_show_night {
-      <Toggle label="Pause" is_on={game.is_paused} on.toggle={game.toggle_pause()}>
+    if not shows.is_open {
+      <Toggle label="Pause" is_on={clock.is_paused} on.toggle={clock.toggle_pause()}>
         <Icon name={icons.pause}/>
       </Toggle>
-      <Toggle label="Slow" is_on={game.is_slow} on.toggle={game.toggle_slow()}>
+      <Toggle label="Slow" is_on={clock.is_slow} on.toggle={clock.toggle_slow()}>
         <Icon name={icons.snail}/>
       </Toggle>
       <button class="ghost small" on.click={game.start_new_rat()}>

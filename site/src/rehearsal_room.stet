@@ -1,4 +1,5 @@
 // The screen where the rat is trained.
+import ./clock
 import ./game
 import ./panels/best_tours { BestTours }
 import ./panels/hands { Hands }
@@ -60,10 +61,10 @@ view Stage() {
         is_clicked={rehearsal.has_clicked_this_beat()}
       />
     }
-    if game.is_paused {
+    if clock.is_paused {
       <div class="placard paper">
         <p>"Paused."</p>
-        <button class="primary" on.click={game.toggle_pause()}>"Carry on"</button>
+        <button class="primary" on.click={clock.toggle_pause()}>"Carry on"</button>
       </div>
     } else if rehearsal.tour is some(tour) {
       <TourStagehand tour={tour}/>

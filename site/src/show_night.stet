@@ -9,6 +9,7 @@ import ./rules/performance { Performance, Phase }
 import ./rules/review
 import ./rules/show { Mark, Score, most_moves }
 import ./rules/tour { shows_per_town }
+import ./shows
 import ./stage/house { Audience, Confetti, Curtain, Spotlight }
 import ./stage/scene { Scene }
 
@@ -48,7 +49,7 @@ pub view ShowNight(performance: Performance) {
         <Scoreboard score={@score} bill={performance.bill}/>
         <Moves marks={@seen}/>
       </article>
-      if game.revealed_tour is some(tour) { <TourCard tour={tour}></TourCard> }
+      if shows.revealed_tour is some(tour) { <TourCard tour={tour}></TourCard> }
     </aside>
   </div>
 }
@@ -57,10 +58,12 @@ pub view ShowNight(performance: Performance) {
 view Controls(phase: Phase, pay: Pay?) {
   <div class="controls" tabindex="-1">
     match phase {
-      :waiting => <button class="grand" autofocus on.click={game.give_cue()}>"Give the cue"</button>
+      :waiting => <button class="grand" autofocus on.click={shows.give_cue()}>
+        "Give the cue"
+      </button>
       :playing => <p>"It’s all up to {game.rat.title} now."</p>
       :over if pay is some(earned) => <p>"{game.rat.title} takes {coins_of(earned)}."</p>
-      :over => <button class="grand" on.click={game.open_show()}>"Encore"</button>
+      :over => <button class="grand" on.click={shows.open()}>"Encore"</button>
     }
     if game.tour is some(tour) and tour.next_show() is some(number) {
       <p id="stakes">
@@ -68,7 +71,7 @@ view Controls(phase: Phase, pay: Pay?) {
         if phase == :waiting { " It counts from your cue." }
       </p>
     }
-    <button class="ghost" on.click={game.leave_show()}>"Back to rehearsal"</button>
+    <button class="ghost" on.click={shows.leave()}>"Back to rehearsal"</button>
   </div>
 }
 

@@ -4,6 +4,7 @@ import ../game
 import ../rules/coach { Lesson, charged_value }
 import ../rules/moves { Trick }
 import ../rules/units { Percent }
+import ../shows
 
 pub view Lessons() {
   live plan = coach.plan(game.training)
@@ -24,7 +25,7 @@ pub view Lessons() {
 }
 
 pub view OpenShow(is_ready: Bool) {
-  <button class="open-show" class.primary={is_ready} on.click={game.open_show()}>
+  <button class="open-show" class.primary={is_ready} on.click={shows.open()}>
     if is_ready { "Open the show" } else { "Open the show anyway" }
   </button>
 }
@@ -65,7 +66,7 @@ pub view Stagehand() {
   } else if @current == :show {
     <div class="placard paper">
       <p>"{game.rat.title} is ready!"</p>
-      <button class="primary" on.click={game.open_show()}>"Raise the curtain"</button>
+      <button class="primary" on.click={shows.open()}>"Raise the curtain"</button>
     </div>
   }
 }

@@ -5,6 +5,7 @@ import ../rules/coach { charged_value }
 import ../rules/drills { Drill }
 import ../rules/tour { Tour, shows_per_town }
 import ../rules/units { Percent }
+import ../shows
 import ./lessons { CoachCard, OpenShow, props_request }
 
 pub view TourCoach(tour: Tour) {
@@ -42,7 +43,7 @@ pub view TourStagehand(tour: Tour) {
   } else if game.rehearsal.pocket == 0 {
     <div class="placard paper">
       <p>"Your pocket is empty."</p>
-      <button class="primary" on.click={game.open_show()}>"Raise the curtain"</button>
+      <button class="primary" on.click={shows.open()}>"Raise the curtain"</button>
     </div>
   } else if game.rehearsal.exchange != :owed and @current.props() != game.props_out {
     <div class="placard paper">
