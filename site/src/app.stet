@@ -4,6 +4,7 @@ import widgets/dialog { ConfirmDialog }
 import widgets/shortcuts { Command }
 import ./clock
 import ./game
+import ./questions
 import ./rehearsal_room { RehearsalRoom }
 import ./rules/box_office
 import ./rules/rat_file { RatFile }
@@ -92,7 +93,7 @@ view Toolbar() {
       <Toggle label="Slow" is_on={clock.is_slow} on.toggle={clock.toggle_slow()}>
         <Icon name={icons.snail}/>
       </Toggle>
-      <button class="ghost small" on.click={game.start_new_rat()}>
+      <button class="ghost small" on.click={questions.ask(:new_rat)}>
         <Icon name={icons.rat}/>"New rat"
       </button>
     }

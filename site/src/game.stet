@@ -1,8 +1,8 @@
 // The page's state, and everything that changes it.
 import storage
-import widgets/dialog
 import ./clock
 import ./in_sight
+import ./questions
 import ./rules/coach
 import ./rules/moves { Trick }
 import ./rules/progress { Progress }
@@ -74,9 +74,7 @@ fn switch_to(contents: Saved) {
   shows.follow_changes_since(earlier)
 
   // An open question was about the rat as she was, and a yes would erase the other tab's work.
-  start_new_rat.stop()
-  go_home.stop()
-  offer_to_load.stop()
+  questions.withdraw()
 }
 
 // A tab can be slow to hear of another's save, and saving over that could undo a show. So each
@@ -135,18 +133,7 @@ pub fn go_on_tour() { arrive(travel.set_out(@rehearsal.progress())) }
 
 pub fn travel_on() { arrive(travel.go_on(@rehearsal.progress())) }
 
-pub action go_home() {
-  skip if running
-
-  if await dialog.confirm(
-    "Go home now?",
-    detail: "The tour will end here, and it won’t go in the scrapbook.",
-    accept: "End the tour",
-    is_destructive: true,
-  ) {
-    arrive(travel.go_home(@rehearsal.progress()))
-  }
-}
+pub fn go_home() { arrive(travel.go_home(@rehearsal.progress())) }
 
 fn arrive(progress: Progress) {
   @rehearsal = Rehearsal(progress, new_seed())
@@ -154,47 +141,12 @@ fn arrive(progress: Progress) {
   save()
 }
 
-pub action start_new_rat() {
-  skip if running
-
-  next = @rat.understudy()
-  detail = "{@rat.title} will retire with all that she has learned, and {next.title} knows nothing yet."
-    + if @tour is none { "" } else { " The tour will end, but the scrapbook stays." }
-  if await dialog.confirm(
-    "Train a new rat?",
-    detail: detail,
-    accept: "Meet {next.title}",
-    is_destructive: true,
-  ) {
-    resume(Saved { rat: next, scrapbook: @scrapbook })
-    save()
-  }
+pub fn start_new_rat() {
+  resume(Saved { rat: @rat.understudy(), scrapbook: @scrapbook })
+  save()
 }
 
-pub fn save_to_file() {
-  text = rat_file.write(@rat, @rehearsal.progress())
-  Files.download(Files.from_bytes(rat_file.name(@rat, @rehearsal.day), "application/json", text))
-}
-
-pub action offer_to_load(file: RatFile) {
-  skip if running
-
-  // The trainer may have gone on to something else while the file was being read.
-  if shows.is_open or start_new_rat.running or go_home.running { return }
-  detail = "{@rat.title} will retire with all that she has learned. "
-    + "You’ll carry on at home with {file.rat.title} from the file, as she was on day {file.day}."
-    + if @tour is none { "" } else { " The tour will end, but the scrapbook stays." }
-  if await dialog.confirm(
-    "Replace {@rat.title} with {file.rat.title}?",
-    detail: detail,
-    accept: "Load {file.rat.title}",
-    is_destructive: true,
-  ) {
-    load(file)
-  }
-}
-
-fn load(file: RatFile) {
+pub fn load(file: RatFile) {
   if catch_up() { return }
   resume(Saved { rat: file.rat, progress: file.progress(), scrapbook: @scrapbook })
   @has_lost_save = false

@@ -2,6 +2,7 @@
 import icons { Icon }
 import uploads { FileButton }
 import ../game
+import ../questions
 import ../rules/rat_file { RatFile }
 
 pub view HerFile() {
@@ -13,7 +14,7 @@ pub view HerFile() {
 
     if await read(file) is some(contents) {
       @refusals = 0
-      game.offer_to_load(contents)
+      questions.ask(:load(contents))
     } else {
       @refusals += 1
     }
@@ -22,7 +23,7 @@ pub view HerFile() {
   <section class="panel" id="her-file">
     <h2>"Keep her in a file"</h2>
     <div class="buttons">
-      <button class="small" on.click={game.save_to_file()}>
+      <button class="small" on.click={download()}>
         <Icon name={icons.download}/>"Save to a file"
       </button>
       <FileButton class="small" multiple={false} on.files={for file in value { choose(file) }}>
@@ -33,6 +34,12 @@ pub view HerFile() {
       <p role="alert" key={@refusals}>"That isn't a rat that I can load."</p>
     }
   </section>
+}
+
+fn download() {
+  name = rat_file.name(game.rat, game.rehearsal.day)
+  text = rat_file.write(game.rat, game.rehearsal.progress())
+  Files.download(Files.from_bytes(name, "application/json", text))
 }
 
 fn read(file: File) -> RatFile? {

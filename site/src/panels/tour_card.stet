@@ -2,6 +2,7 @@
 import fields
 import extra/data_table
 import ../game
+import ../questions
 import ../rules/tour { Tour, Town, most_coins, shows_per_town }
 
 // `children` go below the total.
@@ -45,6 +46,6 @@ view Takings(tour: Tour) {
 // It only asks if the tour would be cut short. A finished one goes home by the coach's card.
 pub view GoHome(tour: Tour) {
   if not tour.is_finished() {
-    <button class="small" on.click={game.go_home()}>"Go home"</button>
+    <button class="small" on.click={questions.ask(:go_home)}>"Go home"</button>
   }
 }
