@@ -12,6 +12,7 @@ import ./rules/rehearsal as rehearsal { Rehearsal }
 import ./rules/scrapbook { Scrapbook }
 import ./rules/tour { Tour }
 import ./rules/training { Training }
+import ./saving
 import ./show_night { ShowNight }
 import ./shows
 import ./sound
@@ -36,7 +37,7 @@ claim before game.load(_) { dialog.confirm returned true }
 claim never uses RatFile.progress except [game.load]
 
 // Every save goes by the one way that also replaces unreadable text.
-claim never uses Storage.set except [game.store, sound.toggle]
+claim never uses Storage.set except [saving.store, sound.toggle]
 
 type Shortcut = click | treat | pause
 
@@ -65,7 +66,7 @@ view Page() {
       <p id="day">"Day {game.rehearsal.day} with {game.rat.title}"</p>
       <Toolbar/>
     </header>
-    if game.has_lost_save { <LostSave/> }
+    if saving.has_lost_save { <LostSave/> }
     if shows.performance is some(performance) {
       <ShowNight performance={performance}/>
     } else {
@@ -80,7 +81,7 @@ view Page() {
 view LostSave() {
   <div class="alert warning lost-save">
     <p role="alert">"Your saved rat couldn’t be read, so you’re starting afresh with Fig."</p>
-    <button class="ghost small" on.click={game.dismiss_lost_save()}>"Dismiss"</button>
+    <button class="ghost small" on.click={saving.dismiss_lost_save()}>"Dismiss"</button>
   </div>
 }
 

@@ -6,6 +6,7 @@ import ./rules/performance { Performance }
 import ./rules/progress { Progress }
 import ./rules/save_format { Saved }
 import ./rules/units { Milliseconds }
+import ./saving
 import ./sound
 
 pub var performance: Performance? = none
@@ -28,22 +29,19 @@ pub fn open() {
   in_sight.scroll_to_stage()
 }
 
-// On tour, the show starts only if it's counted.
+// On tour, the cue counts the show and saves its coins, or else the show doesn't start.
 pub fn give_cue() {
-  if game.tour is not none and game.catch_up() { return }
-  edit show = @performance else return
+  var show = copy (@performance else return)
   if game.tour is none {
     show.give_cue()
   } else {
     var contents = game.contents()
-    if not box_office.cue(edit show, edit contents.progress, edit contents.scrapbook, game.rat) {
-      return
-    }
-
-    game.store(contents)
+    is_due = box_office.cue(edit show, edit contents.progress, edit contents.scrapbook, game.rat)
+    if not is_due or not saving.save(contents) { return }
     @after_show = contents
   }
 
+  @performance = show
   sound.cue()
   in_sight.scroll_to_stage()
 }
