@@ -128,6 +128,23 @@ pub fn look_away(tab: BrowserTab, time: Duration) {
   tab.show()
 }
 
+pub fn save_file(tab: BrowserTab) -> Text {
+  tab.click("Save to a file")
+  (tab.downloads().last() else panic("nothing was downloaded")).text()
+}
+
+pub fn choose_file(tab: BrowserTab, contents: [u8], name: Str = "rat.json") {
+  tab.add_file(name, "application/json", contents)
+  tab.type(css("#her-file input"), name)
+}
+
+pub fn load_file(tab: BrowserTab, contents: Str) {
+  choose_file(tab, contents)
+  tab.click(css("dialog .danger"))
+}
+
+pub fn is_asking(tab: BrowserTab) -> Bool { tab.count(css("dialog .danger")) == 1 }
+
 // Each way that a trainer can change what's saved.
 pub type Change = teach | treat | prop | day | rat
 

@@ -1,8 +1,9 @@
 import test_tabs
 import ./helpers {
-  Change, click_and_treat, figures, make_change, offer_of_new_rat, open_game, open_with, save_in,
-  saved_text, text_of, write_save,
+  Change, choose_file, click_and_treat, figures, is_asking, make_change, offer_of_new_rat,
+  open_game, open_with, save_in, saved_text, text_of, write_save,
 }
+import ./rules/helpers as rats { pearls_file }
 import ./rules/save_format { Saved }
 
 with test_tabs
@@ -57,4 +58,21 @@ test "no answer erases what another tab has saved since the question was asked" 
   saved = saved_text(second)
   if offer_of_new_rat(first) is some(label) { first.click(label) }
   expect saved_text(second) == saved
+}
+
+test "another tab's save withdraws the question" {
+  (tab, other) = (open_game(), open_game())
+  choose_file(tab, pearls_file)
+  expect is_asking(tab)
+  other.click("Treat")
+  expect not is_asking(tab)
+  for it in [tab, other] { expect figures(it) == "Day 1 with Fig|0|19" }
+}
+
+test "of two tabs that are asking, only the first yes counts" {
+  (first, second) = (open_game(), open_game())
+  choose_file(first, pearls_file)
+  choose_file(second, pearls_file.replace("pearl", "pepper"))
+  second.click("Load Pepper")
+  expect not is_asking(first) and figures(first) == "Day 2 with Pepper|100|9"
 }

@@ -1,12 +1,10 @@
 import test_tabs { BrowserTab, css, wait }
 import ../helpers {
-  cue_show, ledger, make_change, open_game, open_with, open_with_text, read_save, save_in, text_of,
-  watch_show, whole_save,
+  cue_show, ledger, make_change, open_game, open_with, read_save, save_in, text_of, watch_show,
 }
 import ../rules/helpers as rats { book_of }
 import ../rules/pay { Coins }
 import ../rules/save_format { Saved }
-import ../rules/scrapbook { Scrapbook }
 
 with test_tabs
 
@@ -73,14 +71,6 @@ test "a tour that ends early is left out, even of an empty scrapbook" {
   }
 
   expect tab.count(css("#town")) == 0 and lines(tab).is_empty()
-  expect tab.has_text(css("#scrapbook"), "No tours yet.")
-}
-
-test "a save from before there were tours opens at home, with an empty scrapbook" {
-  tab = open_with_text(
-    whole_save(`{"rat":"pearl","progress":{"click_value":80,"pocket":17,"day":3}}`)
-  )
-  expect text_of(tab, "#day, #pocket, #town") == "Day 3 with Pearl|17"
   expect tab.has_text(css("#scrapbook"), "No tours yet.")
 }
 

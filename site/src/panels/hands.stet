@@ -1,7 +1,6 @@
 // The trainer's two tools: the clicker, and the pocket of treats.
 import ../game
 import ../rules/clicker { treat_window }
-import ../rules/coach
 import ../rules/progress { full_pocket }
 import ../rules/rehearsal { Exchange }
 

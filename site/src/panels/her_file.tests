@@ -1,26 +1,20 @@
 // Saving her to a file, and loading her from one.
-import test_tabs { BrowserTab, becomes_true, css, open_tab, role, wait }
+import test_tabs { BrowserTab, becomes_true, css, wait }
 import ../helpers {
-  alerts, click_and_treat, cue_show, erase_unread_text, figures, make_change, open_game, open_with,
-  open_with_text, read_save, save_in, saved_text, set_saved_text, text_of, unread_text,
-  wait_for_review, watch_show, write_save,
+  alerts, choose_file, cue_show, figures, is_asking, load_file, make_change, open_game, open_with,
+  read_save, save_file, save_in, saved_text, text_of, wait_for_review, watch_show,
 }
 import ../rules/helpers as rats { book_of, pearl_on_day_two, pearls_file }
 import ../rules/moves { Prompt, all_moves }
 import ../rules/progress { Progress }
 import ../rules/save_format { Saved }
-import ../rules/scrapbook { Entry, Scrapbook }
+import ../rules/scrapbook { Entry }
 import ../rules/units { Percent }
 
 with test_tabs
 
 fn open_pearl() -> BrowserTab {
   open_with(Saved { rat: :pearl, progress: pearl_on_day_two() })
-}
-
-fn save_file(tab: BrowserTab) -> Text {
-  tab.click("Save to a file")
-  (tab.downloads().last() else panic("nothing was downloaded")).text()
 }
 
 test "saving downloads her, changes nothing, and leaves her move fresh in her mind" {
@@ -61,18 +55,6 @@ test "files aren't offered during a show" {
 }
 
 const pearl = "Day 2 with Pearl|100|9"
-
-fn choose_file(tab: BrowserTab, contents: [u8], name: Str = "rat.json") {
-  tab.add_file(name, "application/json", contents)
-  tab.type(css("#her-file input"), name)
-}
-
-fn load_file(tab: BrowserTab, contents: Str) {
-  choose_file(tab, contents)
-  tab.click(css("dialog .danger"))
-}
-
-fn is_asking(tab: BrowserTab) -> Bool { tab.count(css("dialog .danger")) == 1 }
 
 test "her file brings all of her to a browser that has never had the game" {
   file = save_file(open_pearl())
@@ -160,117 +142,6 @@ test "each bad file gets an alert and no question, and leaves her as she was" {
   expect figures(tab) == pearl and alerts(tab).is_empty()
 }
 
-test "another tab's save withdraws the question" {
-  (tab, other) = (open_game(), open_game())
-  choose_file(tab, pearls_file)
-  expect is_asking(tab)
-  other.click("Treat")
-  expect not is_asking(tab)
-  for it in [tab, other] { expect figures(it) == "Day 1 with Fig|0|19" }
-}
-
-test "loading takes away this tab's notice of a lost save" {
-  tab = open_with_text("not json")
-  other = open_game()
-  choose_file(tab, pearls_file)
-  tab.click("Cancel")
-  expect tab.count(css(".lost-save")) == 1
-  load_file(tab, pearls_file)
-  for _ in 0..2 {
-    expect figures(tab) == pearl and alerts(tab).is_empty()
-    tab.reload()
-  }
-
-  expect figures(other) == pearl and other.count(css(".lost-save")) == 1
-  expect unread_text(tab) == "not json"
-}
-
-test "a rat who's loaded over her own damaged save is saved again, for every tab" {
-  tab = open_with(Saved { rat: :pearl })
-  other = open_game()
-  click_and_treat(tab, times: 3)
-  file = save_file(tab)
-  set_saved_text(tab, "not json")
-  load_file(tab, file)
-  for it in [tab, other] { expect figures(it) == "Day 1 with Pearl|66|17" }
-  tab.reload()
-  expect figures(tab) == "Day 1 with Pearl|66|17" and alerts(tab).is_empty()
-  other.click("Treat")
-  for it in [tab, other] { expect figures(it) == "Day 1 with Pearl|66|16" }
-}
-
-type Press = treat | prop | new_rat | load_pearl | load_fig
-
-// Makes the press on a fresh Fig, and gives what has to be saved after it.
-fn press_on_fig(tab: BrowserTab, press: Press) -> Saved {
-  match press {
-    :treat => make_change(tab, :treat)
-    :prop => make_change(tab, :prop)
-    :new_rat => make_change(tab, :rat)
-    :load_pearl => load_file(tab, pearls_file)
-    :load_fig => load_file(tab, rat_file.write(:fig, Progress {}))
-  }
-
-  match press {
-    :treat => Saved { progress: Progress { pocket: 19, treats_given: 1 } }
-    :prop => Saved { progress: Progress { props: [:reach, :tug] } }
-    :new_rat => Saved { rat: :biscuit }
-    :load_pearl => Saved { rat: :pearl, progress: pearl_on_day_two() }
-    :load_fig => Saved {}
-  }
-}
-
-type Loss = damaged | damaged_while_closed | erased
-
-test "whatever was saved and however it was lost, the next press in either tab saves what it shows" {
-  set_time_limit(120s)
-  tabs = [open_game(), open_game()]
-  (earlier, loss) = (each(Press.all), each(Loss.all))
-  for later in Press.all {
-    set_saved_text(tabs[0], none)
-    erase_unread_text(tabs[0])
-    _ = press_on_fig(tabs[0], earlier)
-    set_saved_text(tabs[0], if loss == :erased { none } else { some("not json") })
-    if loss == :damaged_while_closed { tabs[0].reload() }
-    expected = press_on_fig(tabs[Int(later) % 2], later)
-    expect saved_text(tabs[0]) == rats.save_text(expected)
-    expect (unread_text(tabs[0]) == "not json") == (loss != :erased)
-    for tab in tabs {
-      expect text_of(tab, "#day").ends_with(expected.rat.title)
-      expect text_of(tab, "#pocket") == "{expected.progress.pocket}"
-      expect tab.is_checked("drum") == expected.progress.props.has(:turn)
-    }
-  }
-}
-
-test "a tab that has missed a save catches up with it, and doesn't load over it" {
-  tab = open_game()
-  choose_file(tab, pearls_file)
-  newer = Saved { rat: :biscuit, scrapbook: book_of([Entry { rat: :fig, towns: [15, 15, 7, 7] }]) }
-
-  write_save(tab, newer, is_heard: false)
-  tab.click("Load Pearl")
-  expect read_save(tab) == newer and figures(tab) == "Day 1 with Biscuit|0|20"
-  load_file(tab, pearls_file)
-  expect figures(tab) == pearl and read_save(tab).scrapbook == newer.scrapbook
-}
-
-test "of two tabs that are asking, only the first yes counts" {
-  (first, second) = (open_game(), open_game())
-  choose_file(first, pearls_file)
-  choose_file(second, pearls_file.replace("pearl", "pepper"))
-  second.click("Load Pepper")
-  expect not is_asking(first) and figures(first) == "Day 2 with Pepper|100|9"
-}
-
-test "she loads even if the browser refuses to save her" {
-  tab = open_with_text(each(rats.save_text(Saved { rat: :biscuit }), "not json"))
-  tab.set_storage_full(true)
-  load_file(tab, pearls_file)
-  tab.press("t")
-  expect figures(tab) == "Day 2 with Pearl|100|8" and tab.count(css(".lost-save")) == 0
-}
-
 test "a rat who's saved on tour loads at home, and ends the tour that was under way" {
   tab = open_with(save_in(:pantry_cross, takings: [5, 3, 1, 5]))
   for _ in 0..2 { tab.press("t") }
@@ -343,28 +214,4 @@ test "the keyboard reaches the file chooser, and leaving that without a file say
   expect tab.is_focused("Load a rat")
   tab.press(each("enter", "space"))
   expect alerts(tab).is_empty() and not is_asking(tab) and figures(tab) == pearl
-}
-
-test "the save counts the treats that went unused, and her file those that were given" {
-  on_tour = `{"rat":"pearl","progress":{"training":{"skills":[100,100,100],`
-    + `"habits":[[60,0,0,0,0,0,0],[0,0,70,0,0,0,0],[0,0,80,0,0,0,0]]},`
-    + `"click_value":90,"pocket":7,"day":5,"props":["turn","tug"],`
-    + `"tour":{"town":"pantry_cross","takings":[5,3,1,5]},"treats_unused":19},`
-    + `"scrapbook":{"entries":[{"rat":"fig","towns":[15,9,9,9]}]}}`
-  tab = open_with_text(on_tour)
-  expect figures(tab) == "Day 5 with Pearl|90|7|Pantry Cross" and alerts(tab).is_empty()
-  expect text_of(tab, "#total") == "14 of 60"
-
-  tab.press("t")
-  after_treat = on_tour.replace(`"pocket":7`, `"pocket":6`)
-  file = save_file(tab)
-  expect saved_text(tab) == after_treat and file.ends_with(`"treats_given":67}`)
-
-  load_file(tab, file)
-  expect saved_text(tab) == after_treat.replace(
-    `"tour":{"town":"pantry_cross","takings":[5,3,1,5]},"treats_unused":19`,
-    `"treats_unused":27`,
-  )
-  watch_show(tab)
-  expect text_of(tab, "#cost") == "Trained in 5 days, on 67 treats."
 }

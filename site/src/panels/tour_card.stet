@@ -1,7 +1,6 @@
 // Where she is on tour, what each show has paid, and the way home.
 import fields
 import extra/data_table
-import ../game
 import ../questions
 import ../rules/tour { Tour, Town, most_coins, shows_per_town }
 
