@@ -1,21 +1,22 @@
 // The coach's card: what to do now, and how far through the plan the rat is.
 import icons { Icon }
 import ../game
+import ../rules/bill { home_routine }
 import ../rules/coach { Lesson, charged_value }
 import ../rules/moves { Trick }
+import ../rules/training { Training }
 import ../rules/units { Percent }
 import ../shows
 
 pub view Lessons() {
-  live plan = coach.plan(game.training)
   live current = coach.lesson(game.rehearsal)
-  live done = @plan.map(lesson => lesson.is_done(game.rehearsal))
+  live done = Lesson.all.map(lesson => lesson.is_done(game.rehearsal))
 
   <CoachCard
-    titles={@plan.map(lesson => "{lesson.title}")}
+    titles={Lesson.all.map(lesson => lesson.title(game.training))}
     done={@done}
-    current={@plan.find(@current) else panic("it comes from the plan")}
-    advice={advice(@current, game.rat.title, game.rehearsal.clicker.value)}
+    current={Int(@current)}
+    advice={advice(@current, game.rat.title, game.training, game.rehearsal.clicker.value)}
   >
     <OpenShow is_ready={@current == :show}/>
     if game.can_go_on_tour {
@@ -55,13 +56,12 @@ pub view CoachCard(titles: [Text], done: [Bool], current: Int, advice: Str, chil
 // Offers to set the props that the lesson needs. It's on the stage, where the trainer is looking.
 pub view Stagehand() {
   live current = coach.lesson(game.rehearsal)
+  live props_to_set = coach.props_to_set(game.rehearsal)
 
-  if not @current.suits(game.props_out) {
+  if @props_to_set is some(props) {
     <div class="placard paper">
-      <p class="wide-only">"Next: " <b>{@current.title}</b></p>
-      <button class="primary" on.click={game.set_props(@current.props)}>
-        {props_request(@current.props)}
-      </button>
+      <p class="wide-only">"Next: " <b>{@current.title(game.training)}</b></p>
+      <button class="primary" on.click={game.set_props(props)}>{props_request(props)}</button>
     </div>
   } else if @current == :show {
     <div class="placard paper">
@@ -89,7 +89,7 @@ fn charging_advice(click_value: Percent) -> Text {
   }
 }
 
-fn advice(lesson: Lesson, rat: Str, click_value: Percent) -> Text {
+fn advice(lesson: Lesson, rat: Str, training: Training, click_value: Percent) -> Text {
   match lesson {
     :charge =>
       "{rat}’s act is a turn on the drum, a reach for the bell and a tug that opens the safe. "
@@ -105,8 +105,9 @@ fn advice(lesson: Lesson, rat: Str, click_value: Percent) -> Text {
     :shape_turn =>
       "The first step comes last. Click each fuller turn, until she spins right round. "
         + "Whatever she did just before gets some credit too, so watch for superstitions."
-    :mend_turn => "She has a habit of skipping the bell, so keep the safe covered for now. Click a "
-      + "reach only when her last trick was a turn, and let everything else pass."
+    :link_turn if lesson.drill(training) is some(drill) =>
+      "She has a habit of skipping the bell, so keep the safe covered for now. "
+        + drill.what_to_click(home_routine)
     :link_turn =>
       "She knows the way from the bell, so a link to it will hold. Click only at the end "
         + "of a whole run: turn, reach, tug. It takes a few."

@@ -14,7 +14,7 @@ pub view TourCoach(tour: Tour) {
   live words = advice(@current, game.bill, game.rehearsal.pocket, game.rehearsal.clicker.value)
 
   <CoachCard
-    titles={@plan.map(title)}
+    titles={@plan.map(drill => drill.title())}
     done={@plan.map(drill => drill.is_done(game.training, game.bill))}
     current={@plan.find(@current) else panic("it comes from the plan")}
     advice={@words}
@@ -47,19 +47,11 @@ pub view TourStagehand(tour: Tour) {
     </div>
   } else if game.rehearsal.exchange != :owed and @current.props() != game.props_out {
     <div class="placard paper">
-      <p class="wide-only">"Next: " <b>{title(@current)}</b></p>
+      <p class="wide-only">"Next: " <b>{@current.title()}</b></p>
       <button class="primary" on.click={game.set_props(@current.props())}>
         {props_request(@current.props())}
       </button>
     </div>
-  }
-}
-
-fn title(drill: Drill) -> Text {
-  match drill {
-    :opening(trick) => "Open with the {trick.name}"
-    :link(from, to) => "Link {from.name} to {to.name}"
-    :show => "The bill is firm"
   }
 }
 
@@ -69,18 +61,7 @@ fn advice(drill: Drill, bill: Bill, pocket: Int, click_value: Percent) -> Text {
       + "she knows."
   }
 
-  "{props_request(drill.props())}. {what_to_click(drill, bill)} Treat every click.{on_click(click_value)}"
-}
-
-fn what_to_click(drill: Drill, bill: Bill) -> Text {
-  match drill {
-    :opening(trick) => "Click a {trick.name} only when it’s her first trick since the cue, and let "
-      + "everything else pass. She’s back at the cue after a treat, or once she opens the safe."
-    :link(from, to) => "Click a {to.name} only when her last trick was a {from.name}, and let "
-      + "everything else pass."
-    :show => "She’s ready, and spare treats will make her surer. Click only the tug that ends a "
-      + "clean run from the cue: {bill.text()}."
-  }
+  "{props_request(drill.props())}. {drill.what_to_click(bill)} Treat every click.{on_click(click_value)}"
 }
 
 // There are too few treats to spend any on the click alone, and those for right moves charge it

@@ -1,6 +1,7 @@
 // The lesson plan. The coach only gives advice, and the rat learns the same way without it.
 import ./bill { home_routine }
-import ./moves { Act, Trick }
+import ./drills { Drill }
+import ./moves { Trick }
 import ./rehearsal { Rehearsal }
 import ./training { Training, firm_habit }
 
@@ -10,28 +11,34 @@ pub const charged_value = 60
 // With this much of a habit of going from the turn to the tug, a whole run is too rare to wait for.
 const shortcut_habit = 10
 
-// `props` are the ones to have uncovered.
-pub table Lesson | title: Str                 | props: [Trick] {
+// Every rat has these lessons, in this order. The props are the ones to have uncovered.
+pub table Lesson | usual_title: Str           | usual_props: [Trick] {
   charge         | "Make the click mean food" | []
   shape_tug      | "Shape the tug"            | [:tug]
   shape_reach    | "Shape the reach"          | [:reach]
   link_reach     | "Link reach to tug"        | [:reach, :tug]
   shape_turn     | "Shape the turn"           | [:turn]
-  mend_turn      | "Link turn to reach"       | [:turn, :reach]
   link_turn      | "Link the whole routine"   | [:turn, :reach, :tug]
   show           | "Show night"               | [:turn, :reach, :tug]
 }
 
-// There are two ways to teach the last link. Whole runs firm up every step, so they're the usual
-// one.
-pub fn plan(training: Training) -> List<Lesson> {
-  takes_shortcut = training.habit(:after_turn, :trick(:tug)) >= shortcut_habit
-  left_out: Lesson = if takes_shortcut { :link_turn } else { :mend_turn }
-  Lesson.all.filter(it => it != left_out)
+pub fn lesson(rehearsal: Rehearsal) -> Lesson {
+  Lesson.all.first_where(it => not it.is_done(rehearsal)) else :show
 }
 
-pub fn lesson(rehearsal: Rehearsal) -> Lesson {
-  plan(rehearsal.training).first_where(it => not it.is_done(rehearsal)) else :show
+// The drill from the tour that this lesson is taught by, if its usual way won't do for her. Whole
+// runs firm up every step, but a rat who skips the bell has to learn the last link by itself.
+pub fn Lesson.drill(self, training: Training) -> Drill? {
+  skips_bell = training.habit(:after_turn, :trick(:tug)) >= shortcut_habit
+  if self == :link_turn and skips_bell { Drill.link(:turn, :reach) } else { none }
+}
+
+pub fn Lesson.title(self, training: Training) -> Text {
+  if @drill(training) is some(drill) { drill.title() } else { @usual_title }
+}
+
+pub fn Lesson.props(self, training: Training) -> List<Trick> {
+  if @drill(training) is some(drill) { drill.props() } else { @usual_props }
 }
 
 pub fn Lesson.is_done(self, rehearsal: Rehearsal) -> Bool {
@@ -42,7 +49,7 @@ pub fn Lesson.is_done(self, rehearsal: Rehearsal) -> Bool {
     :shape_reach => opens_with(training, :reach) or training.knows_ending_from(:reach, home_routine)
     :link_reach => training.knows_ending_from(:reach, home_routine)
     :shape_turn => opens_with(training, :turn)
-    :mend_turn | :link_turn => training.knows_ending_from(:turn, home_routine)
+    :link_turn => training.knows_ending_from(:turn, home_routine)
     :show => false
   }
 }
@@ -52,7 +59,12 @@ fn opens_with(training: Training, trick: Trick) -> Bool {
   training.has_mastered(trick) and training.habit(:cue, :trick(trick)) >= firm_habit
 }
 
-pub fn Lesson.suits(self, props: [Trick]) -> Bool { self == :charge or @props == props }
+// The props that her lesson needs, unless they're out already. Any will do for the first lesson.
+pub fn props_to_set(rehearsal: Rehearsal) -> List<Trick>? {
+  current = lesson(rehearsal)
+  props = current.props(rehearsal.training)
+  if current == :charge or props == rehearsal.situation.props { none } else { props }
+}
 
 // Whether the lesson calls for a click at this moment. On tour, the trainer has to judge that.
 pub fn wants_click(rehearsal: Rehearsal) -> Bool {
@@ -66,10 +78,11 @@ pub fn wants_click(rehearsal: Rehearsal) -> Bool {
   ends_chain = trick == :tug and closeness == 100 and rehearsal.situation.prompt == :after_reach
   match current {
     :charge => false
-    :shape_tug | :shape_reach | :shape_turn =>
-      current.props.has(trick) and (closeness == 100 or closeness > rehearsal.training.skill(trick))
+    :shape_tug | :shape_reach | :shape_turn => current.usual_props.has(trick)
+      and (closeness == 100 or closeness > rehearsal.training.skill(trick))
     :link_reach => ends_chain
-    :mend_turn => trick == :reach and closeness == 100 and rehearsal.situation.prompt == :after_turn
+    :link_turn if current.drill(rehearsal.training) is not none =>
+      trick == :reach and closeness == 100 and rehearsal.situation.prompt == :after_turn
     :link_turn | :show => ends_chain and turned_before_reaching(rehearsal)
   }
 }

@@ -3,7 +3,7 @@ import random
 import ./helpers {
   coached, credit_for, expect_quick_to_tour, master_with, star_training, train_until,
 }
-import ./moves { Move, Prompt }
+import ./moves { Act, Move, Prompt }
 import ./progress { Progress }
 import ./show
 import ./units { Percent }

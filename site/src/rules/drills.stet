@@ -53,3 +53,22 @@ pub fn Drill.props(self) -> List<Trick> {
     :show => Trick.all
   }
 }
+
+pub fn Drill.title(self) -> Text {
+  match self {
+    :opening(trick) => "Open with the {trick.name}"
+    :link(from, to) => "Link {from.name} to {to.name}"
+    :show => "The bill is firm"
+  }
+}
+
+pub fn Drill.what_to_click(self, bill: Bill) -> Text {
+  match self {
+    :opening(trick) => "Click a {trick.name} only when it’s her first trick since the cue, and let "
+      + "everything else pass. She’s back at the cue after a treat, or once she opens the safe."
+    :link(from, to) => "Click a {to.name} only when her last trick was a {from.name}, and let "
+      + "everything else pass."
+    :show => "She’s ready, and spare treats will make her surer. Click only the tug that ends a "
+      + "clean run from the cue: {bill.text()}."
+  }
+}
