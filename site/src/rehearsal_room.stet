@@ -1,14 +1,14 @@
 // The screen where the rat is trained.
-import ./clock
 import ./game
 import ./panels/best_tours { BestTours }
 import ./panels/hands { Hands }
 import ./panels/her_file { HerFile }
 import ./panels/last_click { LastClick }
-import ./panels/lessons { Lessons, Stagehand }
+import ./panels/lessons { Lessons }
+import ./panels/placard { Placard }
 import ./panels/routine { Routine }
 import ./panels/tour_card { GoHome, TourCard }
-import ./panels/tour_coach { TourCoach, TourStagehand }
+import ./panels/tour_coach { TourCoach }
 import ./stage/caption { Caption }
 import ./stage/flourishes { ClickRing }
 import ./stage/scene { Scene }
@@ -61,22 +61,6 @@ view Stage() {
         is_clicked={rehearsal.has_clicked_this_beat()}
       />
     }
-    if clock.is_paused {
-      <div class="placard paper">
-        <p>"Paused."</p>
-        <button class="primary" on.click={clock.toggle_pause()}>"Carry on"</button>
-      </div>
-    } else if rehearsal.tour is some(tour) {
-      <TourStagehand tour={tour}/>
-    } else if rehearsal.pocket == 0 {
-      <div class="placard paper">
-        <p>"Your pocket is empty."</p>
-        <button class="primary" on.click={game.start_next_day()}>
-          "Start day {rehearsal.next_day()}"
-        </button>
-      </div>
-    } else if rehearsal.exchange != :owed {
-      <Stagehand/>
-    }
+    <Placard/>
   </div>
 }

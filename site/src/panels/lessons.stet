@@ -1,12 +1,10 @@
-// The coach's card: what to do now, and how far through the plan the rat is.
-import icons { Icon }
+// The coach at home: what to do now, and how far through the plan the rat is.
 import ../game
 import ../rules/bill { home_routine }
 import ../rules/coach { Lesson, charged_value }
-import ../rules/moves { Trick }
 import ../rules/training { Training }
 import ../rules/units { Percent }
-import ../shows
+import ./coach_card { CoachCard, OpenShow }
 
 pub view Lessons() {
   live current = coach.lesson(game.rehearsal)
@@ -23,60 +21,6 @@ pub view Lessons() {
       <button class="set-out primary" on.click={game.go_on_tour()}>"Go on tour"</button>
     }
   </CoachCard>
-}
-
-pub view OpenShow(is_ready: Bool) {
-  <button class="open-show" class.primary={is_ready} on.click={shows.open()}>
-    if is_ready { "Open the show" } else { "Open the show anyway" }
-  </button>
-}
-
-// `done` has a flag for each of the lessons in `titles`, and `current` is a position among them.
-pub view CoachCard(titles: [Text], done: [Bool], current: Int, advice: Str, children: view()) {
-  <section class="paper">
-    <div class="advice" aria-live="polite" tabindex="-1">
-      <small>"Lesson {current + 1} of {titles.size}"</small>
-      <h2 id="lesson">{titles[current]}</h2>
-      <p>{advice}</p>
-    </div>
-    <ol>
-      for i, title in titles key i {
-        <li class.done={done[i]} class.current={i == current}>
-          <span>
-            if done[i] { <Icon name={icons.check}/> } else { "{i + 1}" }
-          </span>
-          {title}
-        </li>
-      }
-    </ol>
-    children()
-  </section>
-}
-
-// Offers to set the props that the lesson needs. It's on the stage, where the trainer is looking.
-pub view Stagehand() {
-  live current = coach.lesson(game.rehearsal)
-  live props_to_set = coach.props_to_set(game.rehearsal)
-
-  if @props_to_set is some(props) {
-    <div class="placard paper">
-      <p class="wide-only">"Next: " <b>{@current.title(game.training)}</b></p>
-      <button class="primary" on.click={game.set_props(props)}>{props_request(props)}</button>
-    </div>
-  } else if @current == :show {
-    <div class="placard paper">
-      <p>"{game.rat.title} is ready!"</p>
-      <button class="primary" on.click={shows.open()}>"Raise the curtain"</button>
-    </div>
-  }
-}
-
-pub fn props_request(props: [Trick]) -> Text {
-  match props {
-    [only] => "Set out just the {only.prop}"
-    [first, second] => "Set out the {first.prop} and the {second.prop}"
-    else => "Set out every prop"
-  }
 }
 
 fn charging_advice(click_value: Percent) -> Text {

@@ -1,5 +1,5 @@
 // Setting out, a day in a town, and coming home.
-import test_tabs { BrowserTab, becomes_true, css }
+import test_tabs { becomes_true, css }
 import ../helpers {
   click_and_treat, figures, make_change, open_game, open_with, open_with_text, read_save, save_in,
   text_of,

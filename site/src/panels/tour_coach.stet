@@ -5,8 +5,7 @@ import ../rules/coach { charged_value }
 import ../rules/drills { Drill }
 import ../rules/tour { Tour, shows_per_town }
 import ../rules/units { Percent }
-import ../shows
-import ./lessons { CoachCard, OpenShow, props_request }
+import ./coach_card { CoachCard, OpenShow, props_request }
 
 pub view TourCoach(tour: Tour) {
   live plan = drills.plan(game.bill)
@@ -29,30 +28,6 @@ pub view TourCoach(tour: Tour) {
       </button>
     }
   </CoachCard>
-}
-
-// Offers whatever comes next in this town. It's on the stage, where the trainer is looking.
-pub view TourStagehand(tour: Tour) {
-  live current = drills.current(game.training, game.bill)
-
-  if tour.next_show() is none {
-    <div class="placard paper">
-      <p>"That was her last show here."</p>
-      <button class="primary" on.click={game.travel_on()}>"Move on"</button>
-    </div>
-  } else if game.rehearsal.pocket == 0 {
-    <div class="placard paper">
-      <p>"Your pocket is empty."</p>
-      <button class="primary" on.click={shows.open()}>"Raise the curtain"</button>
-    </div>
-  } else if game.rehearsal.exchange != :owed and @current.props() != game.props_out {
-    <div class="placard paper">
-      <p class="wide-only">"Next: " <b>{@current.title()}</b></p>
-      <button class="primary" on.click={game.set_props(@current.props())}>
-        {props_request(@current.props())}
-      </button>
-    </div>
-  }
 }
 
 fn advice(drill: Drill, bill: Bill, pocket: Int, click_value: Percent) -> Text {

@@ -37,8 +37,14 @@ pub fn Lesson.title(self, training: Training) -> Text {
   if @drill(training) is some(drill) { drill.title() } else { @usual_title }
 }
 
-pub fn Lesson.props(self, training: Training) -> List<Trick> {
+fn Lesson.props(self, training: Training) -> List<Trick> {
   if @drill(training) is some(drill) { drill.props() } else { @usual_props }
+}
+
+// Its props, unless they're out already. Any will do for the first lesson.
+pub fn Lesson.props_to_set(self, rehearsal: Rehearsal) -> List<Trick>? {
+  props = @props(rehearsal.training)
+  if self == :charge or props == rehearsal.situation.props { none } else { props }
 }
 
 pub fn Lesson.is_done(self, rehearsal: Rehearsal) -> Bool {
@@ -57,13 +63,6 @@ pub fn Lesson.is_done(self, rehearsal: Rehearsal) -> Bool {
 // A trick can't be linked to the next one until she offers it of her own accord.
 fn opens_with(training: Training, trick: Trick) -> Bool {
   training.has_mastered(trick) and training.habit(:cue, :trick(trick)) >= firm_habit
-}
-
-// The props that her lesson needs, unless they're out already. Any will do for the first lesson.
-pub fn props_to_set(rehearsal: Rehearsal) -> List<Trick>? {
-  current = lesson(rehearsal)
-  props = current.props(rehearsal.training)
-  if current == :charge or props == rehearsal.situation.props { none } else { props }
 }
 
 // Whether the lesson calls for a click at this moment. On tour, the trainer has to judge that.

@@ -1,7 +1,7 @@
 // Rats at known points in their training, for tests to start from, and a trainer to take them on.
 import json
 import ./bill { home_routine }
-import ./coach { lesson, props_to_set, wants_click }
+import ./coach { lesson, wants_click }
 import ./credit { Credit, Deed }
 import ./moves { Act, Move, Prompt, Trick }
 import ./pay { Coins }
@@ -90,7 +90,7 @@ pub fn train_until(
   is_worthy: fn(Rehearsal) -> Bool,
 ) {
   loop {
-    if props_to_set(rehearsal) is some(props) { rehearsal.set_props(props) }
+    if lesson(rehearsal).props_to_set(rehearsal) is some(props) { rehearsal.set_props(props) }
     if is_done(rehearsal) { return }
     expect rehearsal.now < 30m.ms()
 
