@@ -8,7 +8,7 @@ import ./questions
 import ./rehearsal_room { RehearsalRoom }
 import ./rules/box_office
 import ./rules/rat_file { RatFile }
-import ./rules/rehearsal as rehearsal { Rehearsal }
+import ./rules/rehearsal { Rehearsal }
 import ./rules/scrapbook { Scrapbook }
 import ./rules/tour { Tour }
 import ./rules/training { Training }
@@ -35,6 +35,10 @@ claim before game.load(file) {
 
 claim before game.load(_) { dialog.confirm returned true }
 claim never uses RatFile.progress except [game.load]
+
+// Nor does she retire, or a tour end early, without a yes.
+claim before game.start_new_rat() { dialog.confirm returned true }
+claim before game.go_home() { dialog.confirm returned true }
 
 // Every save goes by the one way that also replaces unreadable text.
 claim never uses Storage.set except [saving.store, sound.toggle]

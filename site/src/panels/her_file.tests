@@ -142,6 +142,14 @@ test "each bad file gets an alert and no question, and leaves her as she was" {
   expect figures(tab) == pearl and alerts(tab).is_empty()
 }
 
+test "the alert about a bad file goes when a show is opened" {
+  tab = open_game()
+  choose_file(tab, `{}`)
+  expect alerts(tab).size == 1
+  for label in ["Open the show anyway", "Back to rehearsal"] { tab.click(label) }
+  expect alerts(tab).is_empty()
+}
+
 test "a rat who's saved on tour loads at home, and ends the tour that was under way" {
   tab = open_with(save_in(:pantry_cross, takings: [5, 3, 1, 5]))
   for _ in 0..2 { tab.press("t") }
