@@ -8,10 +8,11 @@ import ./coach_card { CoachCard, OpenShow }
 
 pub view Lessons() {
   live current = coach.lesson(game.rehearsal)
+  live titles = Lesson.all.map(lesson => lesson.title(game.training))
   live done = Lesson.all.map(lesson => lesson.is_done(game.rehearsal))
 
   <CoachCard
-    titles={Lesson.all.map(lesson => lesson.title(game.training))}
+    titles={@titles}
     done={@done}
     current={Int(@current)}
     advice={advice(@current, game.rat.title, game.training, game.rehearsal.clicker.value)}

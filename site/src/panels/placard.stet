@@ -1,10 +1,11 @@
 // The placard that offers the next thing to do. It's on the stage, where the trainer is looking.
 import ../clock
 import ../game
-import ../rules/coach
-import ../rules/drills
+import ../rules/coach { Lesson }
+import ../rules/drills { Drill }
 import ../rules/moves { Trick }
 import ../rules/rehearsal { Rehearsal }
+import ../rules/training { Training }
 import ../shows
 import ./coach_card { props_request }
 
@@ -18,36 +19,38 @@ type Offer =
   | set_out(title: Text, props: List<Trick>)
 
 // The first that applies is chosen. The coach keeps quiet while a click is owed its treat.
-fn choose(rehearsal: Rehearsal, is_paused: Bool) -> Offer {
+fn choose(rehearsal: Rehearsal, is_paused: Bool, from_coach: Offer) -> Offer {
   if is_paused { return :carry_on }
   if rehearsal.tour is some(tour) and tour.next_show() is none { return :move_on }
-  is_at_home = rehearsal.tour is none
   if rehearsal.pocket == 0 {
-    return if is_at_home { :next_day } else { :show_for_want_of_treats }
+    return if rehearsal.tour is none { :next_day } else { :show_for_want_of_treats }
   }
 
-  if rehearsal.exchange == :owed { return :nothing }
-  if is_at_home { for_lesson(rehearsal) } else { for_drill(rehearsal) }
+  if rehearsal.exchange == :owed { :nothing } else { from_coach }
 }
 
-fn for_lesson(rehearsal: Rehearsal) -> Offer {
-  lesson = coach.lesson(rehearsal)
-  if lesson.props_to_set(rehearsal) is some(props) {
-    return :set_out(lesson.title(rehearsal.training), props)
+fn for_lesson(lesson: Lesson, training: Training, props_out: [Trick]) -> Offer {
+  if lesson.props_to_set(training, props_out) is some(props) {
+    return :set_out(lesson.title(training), props)
   }
 
   if lesson == :show { :show_when_ready } else { :nothing }
 }
 
-fn for_drill(rehearsal: Rehearsal) -> Offer {
-  drill = drills.current(rehearsal.training, rehearsal.bill())
-  props = drill.props()
-  if props == rehearsal.situation.props { :nothing } else { :set_out(drill.title(), props) }
+fn for_drill(drill: Drill, props_out: [Trick]) -> Offer {
+  if drill.props() == props_out { :nothing } else { :set_out(drill.title(), drill.props()) }
 }
 
 // Each offer has a button of its own, so that a second press can't land on the one that follows.
 pub view Placard() {
-  live offer = choose(game.rehearsal, clock.is_paused)
+  live lesson = coach.lesson(game.rehearsal)
+  live from_coach = if game.tour is none {
+    for_lesson(@lesson, game.training, game.props_out)
+  } else {
+    for_drill(drills.current(game.training, game.bill), game.props_out)
+  }
+
+  live offer = choose(game.rehearsal, clock.is_paused, @from_coach)
 
   match @offer {
     :nothing => {}

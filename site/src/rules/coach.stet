@@ -42,9 +42,9 @@ fn Lesson.props(self, training: Training) -> List<Trick> {
 }
 
 // Its props, unless they're out already. Any will do for the first lesson.
-pub fn Lesson.props_to_set(self, rehearsal: Rehearsal) -> List<Trick>? {
-  props = @props(rehearsal.training)
-  if self == :charge or props == rehearsal.situation.props { none } else { props }
+pub fn Lesson.props_to_set(self, training: Training, props_out: [Trick]) -> List<Trick>? {
+  props = @props(training)
+  if self == :charge or props == props_out { none } else { props }
 }
 
 pub fn Lesson.is_done(self, rehearsal: Rehearsal) -> Bool {

@@ -90,7 +90,8 @@ pub fn train_until(
   is_worthy: fn(Rehearsal) -> Bool,
 ) {
   loop {
-    if lesson(rehearsal).props_to_set(rehearsal) is some(props) { rehearsal.set_props(props) }
+    wanted = lesson(rehearsal).props_to_set(rehearsal.training, rehearsal.situation.props)
+    if wanted is some(props) { rehearsal.set_props(props) }
     if is_done(rehearsal) { return }
     expect rehearsal.now < 30m.ms()
 
